@@ -1,0 +1,242 @@
+// The album, and every change that can be made to it. No other file can write its fields, so the
+// claims below its type hold for every album there is.
+import ./frames { Frame }
+import ./records {
+  Chain, Figure, FigureId, Person, PersonId, Photo, PhotoId, Suggestion, SuggestionId, Testimony,
+  Words,
+}
+import ./years { Lifetime }
+
+pub type Album {
+  pub readonly people: Map<PersonId, Person> = Map(),
+  pub readonly photos: Map<PhotoId, Photo> = Map(),
+  pub readonly figures: Map<FigureId, Figure> = Map(),
+  pub readonly suggestions: Map<SuggestionId, Suggestion> = Map(),
+  next_id: Int = 1,
+}
+  // Whatever a record refers to is there.
+  claim every _, figure in @figures { @photos.has(figure.photo) }
+  claim every _, said in @suggestions { @figures.has(said.figure) and @people.has(said.person) }
+  // Nobody is confirmed in a picture that may have been taken outside their lifetime.
+  claim every _, said in @suggestions {
+    not said.is_confirmed() or every _, figure in @figures {
+      figure.chain != @figures[said.figure].chain
+        or @people[said.person].life.covers(@photos[figure.photo].taken)
+    }
+  }
+  // A chain has at most one name, and two chains with the same name never meet in a picture.
+  claim every _, one in @suggestions {
+    not one.is_confirmed() or every _, other in @suggestions {
+      not other.is_confirmed()
+        or can_be_beside(@figures, one.person, @figures[one.figure].chain, other)
+    }
+  }
+  // No chain passes through a picture twice.
+  claim every id, one in @figures {
+    every other_id, other in @figures {
+      id == other_id or one.chain != other.chain or one.photo != other.photo
+    }
+  }
+  // A new record can't take the place of an old one.
+  claim every id, _ in @people { Int(id) < @next_id }
+  claim every id, _ in @photos { Int(id) < @next_id }
+  claim every id, figure in @figures { Int(id) < @next_id and Int(figure.chain) < @next_id }
+  claim every id, _ in @suggestions { Int(id) < @next_id }
+  claim every method { keeps_rejections(old self, self) }
+
+// Whether a person can be a chain's figures while another suggestion is right too.
+fn can_be_beside(
+  figures: Map<FigureId, Figure>,
+  person: PersonId,
+  chain: Chain,
+  other: Suggestion,
+) -> Bool {
+  other_chain = figures[other.figure].chain
+  if chain == other_chain { return person == other.person }
+  person != other.person or never_meet(figures, chain, other_chain)
+}
+
+fn never_meet(figures: Map<FigureId, Figure>, first: Chain, second: Chain) -> Bool {
+  every _, one in figures {
+    one.chain != first or not passes_through(figures, second, one.photo)
+  }
+}
+
+fn passes_through(figures: Map<FigureId, Figure>, chain: Chain, photo: PhotoId) -> Bool {
+  any _, figure in figures { figure.chain == chain and figure.photo == photo }
+}
+
+// A rejected suggestion is never changed or removed, so it keeps its source and its reason.
+spec fn keeps_rejections(before: Album, after: Album) -> Bool {
+  every id, said in before.suggestions {
+    not said.is_rejected() or after.suggestions.get(id) == said
+  }
+}
+
+// Why a change wasn't made.
+pub type Refusal =
+  | missing
+  | outside_lifetime(person: PersonId, photo: PhotoId)
+  | named_otherwise(person: PersonId)
+  | twice(person: PersonId, photo: PhotoId)
+  | already_rejected
+
+pub fn Album.new() -> Album { Album {} }
+
+pub fn Album.add_person(edit self, person: Person) -> PersonId {
+  id = PersonId(@next_id)
+  @next_id += 1
+  @people[id] = person
+  id
+}
+
+pub fn Album.add_photo(edit self, photo: Photo) -> PhotoId {
+  id = PhotoId(@next_id)
+  @next_id += 1
+  @photos[id] = photo
+  id
+}
+
+pub fn Album.add_figure(edit self, photo: PhotoId, frame: Frame) -> FigureId {
+  if not @photos.has(photo) { fail Refusal.missing }
+  id = FigureId(@next_id)
+  @next_id += 1
+  @figures[id] = Figure { photo, frame, chain: Chain(Int(id)) }
+  id
+}
+
+// Any name can be suggested, however impossible, since the album records what people said.
+pub fn Album.suggest(
+  edit self,
+  figure: FigureId,
+  person: PersonId,
+  testimony: Testimony,
+) -> SuggestionId {
+  claim succeeds == (old @figures.has(figure) and old @people.has(person))
+  claim if succeeds {
+    @suggestions.get(result) == Suggestion { figure, person, testimony }
+  }
+
+  if not @figures.has(figure) or not @people.has(person) { fail Refusal.missing }
+  id = SuggestionId(@next_id)
+  @next_id += 1
+  @suggestions[id] = Suggestion { figure, person, testimony }
+  id
+}
+
+pub fn Album.confirm(edit self, id: SuggestionId) {
+  claim succeeds
+    == (old @suggestions.get(id) is some(was)
+      and not was.is_rejected()
+      and (old self).has_room(was.person, (old self).chain_of(was)))
+  claim if succeeds { @suggestions[id].is_confirmed() } else { identical(self, old self) }
+
+  said = @standing(id)
+  if @objection(said.person, @chain_of(said)) is some(refusal) { fail refusal }
+  @suggestions[id].verdict = :confirmed
+}
+
+// Whether the rules leave room for this person to be the figures of a chain.
+spec fn Album.has_room(self, person: PersonId, chain: Chain) -> Bool {
+  fits_dates = every _, figure in @figures {
+    figure.chain != chain or @people[person].life.covers(@photos[figure.photo].taken)
+  }
+
+  fits_others = every _, other in @suggestions {
+    not other.is_confirmed() or can_be_beside(@figures, person, chain, other)
+  }
+
+  fits_dates and fits_others
+}
+
+pub fn Album.reopen(edit self, id: SuggestionId) {
+  _ = @standing(id)
+  @suggestions[id].verdict = :open
+}
+
+pub fn Album.reject(edit self, id: SuggestionId, reason: Words) {
+  claim if succeeds {
+    @suggestions.get(id) == Suggestion { ..(old @suggestions)[id], verdict: :rejected(reason) }
+  }
+
+  _ = @standing(id)
+  @suggestions[id].verdict = :rejected(reason)
+}
+
+// The suggestion with this id, unless it has been rejected.
+fn Album.standing(self, id: SuggestionId) -> Suggestion {
+  said = @suggestions.get(id) else fail Refusal.missing
+  if said.is_rejected() { fail Refusal.already_rejected }
+  said
+}
+
+pub fn Album.chain_of(self, said: Suggestion) -> Chain { @figures[said.figure].chain }
+
+// The person who is confirmed for the figures of a chain.
+pub fn Album.confirmed_for(self, chain: Chain) -> PersonId? {
+  claim every _, said in @suggestions {
+    not said.is_confirmed() or @chain_of(said) != chain or result == said.person
+  }
+
+  claim result is none or any _, said in @suggestions {
+    said.is_confirmed() and @chain_of(said) == chain and result == said.person
+  }
+
+  for _, said in @suggestions {
+    if said.is_confirmed() and @chain_of(said) == chain { return said.person }
+  }
+
+  none
+}
+
+// Why this person can't be confirmed for the figures of a chain.
+pub fn Album.objection(self, person: PersonId, chain: Chain) -> Refusal? {
+  require @people.has(person)
+  claim (result is none) == @has_room(person, chain)
+
+  if @picture_outside(@people[person].life, chain) is some(photo) {
+    return :outside_lifetime(person, photo)
+  }
+
+  for _, said in @suggestions {
+    if not said.is_confirmed() { continue }
+    if @chain_of(said) == chain {
+      if said.person != person { return :named_otherwise(said.person) }
+    } else if said.person == person and @shared_photo(chain, @chain_of(said)) is some(photo) {
+      return :twice(person, photo)
+    }
+  }
+
+  none
+}
+
+// One of a chain's pictures that may have been taken outside a lifetime.
+fn Album.picture_outside(self, life: Lifetime, chain: Chain) -> PhotoId? {
+  claim (result is none) == every _, figure in @figures {
+    figure.chain != chain or life.covers(@photos[figure.photo].taken)
+  }
+
+  for _, figure in @figures {
+    if figure.chain == chain and not life.covers(@photos[figure.photo].taken) {
+      return figure.photo
+    }
+  }
+
+  none
+}
+
+// A picture that both chains pass through.
+fn Album.shared_photo(self, first: Chain, second: Chain) -> PhotoId? {
+  claim (result is none) == never_meet(@figures, first, second)
+
+  for _, one in @figures {
+    invariant every id, seen in @figures {
+      _rest.has(id) or seen.chain != first or not passes_through(@figures, second, seen.photo)
+    }
+
+    if one.chain != first { continue }
+    if passes_through(@figures, second, one.photo) { return one.photo }
+  }
+
+  none
+}
