@@ -80,6 +80,7 @@ pub type Refusal =
   | named_otherwise(person: PersonId)
   | twice(person: PersonId, photo: PhotoId)
   | already_rejected
+  | linked_in_one_picture(photo: PhotoId)
 
 pub fn Album.new() -> Album { Album {} }
 
@@ -170,6 +171,42 @@ fn Album.standing(self, id: SuggestionId) -> Suggestion {
   said
 }
 
+// Makes two figures the same person, along with all that either is already linked to.
+pub fn Album.link(edit self, one: FigureId, other: FigureId) {
+  claim if succeeds {
+    @figures[one].chain == @figures[other].chain
+  } else {
+    identical(self, old self)
+  }
+
+  kept = @figure(one).chain
+  joining = @figure(other).chain
+  if kept == joining { return }
+  if @link_objection(kept, joining) is some(refusal) { fail refusal }
+  for _, edit figure in @figures {
+    if figure.chain == joining { figure.chain = kept }
+  }
+}
+
+// The figure keeps the suggestions that were made for it, and no longer shares the others'.
+pub fn Album.unlink(edit self, id: FigureId) {
+  _ = @figure(id)
+  @figures[id].chain = Chain(@next_id)
+  @next_id += 1
+}
+
+// Why two different chains can't be joined. A name that's confirmed for one would spread to both.
+pub fn Album.link_objection(self, first: Chain, second: Chain) -> Refusal? {
+  if @shared_photo(first, second) is some(photo) { return :linked_in_one_picture(photo) }
+  if @confirmed_for(first) is some(person) and @objection(person, second) is some(refusal) {
+    return refusal
+  }
+
+  @objection(try @confirmed_for(second), first)
+}
+
+fn Album.figure(self, id: FigureId) -> Figure { @figures.get(id) else fail Refusal.missing }
+
 pub fn Album.chain_of(self, said: Suggestion) -> Chain { @figures[said.figure].chain }
 
 // The person who is confirmed for the figures of a chain.
@@ -198,13 +235,10 @@ pub fn Album.objection(self, person: PersonId, chain: Chain) -> Refusal? {
     return :outside_lifetime(person, photo)
   }
 
+  if @confirmed_for(chain) is some(named) and named != person { return :named_otherwise(named) }
   for _, said in @suggestions {
-    if not said.is_confirmed() { continue }
-    if @chain_of(said) == chain {
-      if said.person != person { return :named_otherwise(said.person) }
-    } else if said.person == person and @shared_photo(chain, @chain_of(said)) is some(photo) {
-      return :twice(person, photo)
-    }
+    if not said.is_confirmed() or said.person != person or @chain_of(said) == chain { continue }
+    if @shared_photo(chain, @chain_of(said)) is some(photo) { return :twice(person, photo) }
   }
 
   none

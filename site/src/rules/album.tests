@@ -48,3 +48,54 @@ test "a rejection takes back a confirmed name, and is final" {
   expect album.suggestions[id].verdict == :rejected("She was in Leeds")
   expect album.suggestions[id].testimony.source == "Joan"
 }
+
+test "a confirmed name follows links, however many, until one is cut" {
+  var album = Album()
+  ada = add_person(edit album, "Ada")
+  girl = add_figure(edit album, add_photo(edit album, 1912))
+  bride = add_figure(edit album, add_photo(edit album, 1926))
+  mother = add_figure(edit album, add_photo(edit album, 1935))
+  confirm_as(edit album, girl, ada)
+  album.link(bride, mother)
+  album.link(girl, bride)
+  expect name_of(album, mother) == ada
+
+  album.unlink(girl)
+  expect name_of(album, girl) == ada and name_of(album, bride) is none
+  expect album.figures[bride].chain == album.figures[mother].chain
+}
+
+test "a link can't make two figures in one picture the same person" {
+  var album = Album()
+  school = add_photo(edit album, 1912)
+  (left, right) = (add_figure(edit album, school), add_figure(edit album, school))
+  bride = add_figure(edit album, add_photo(edit album, 1926))
+  album.link(left, bride)
+  expect album.link(bride, right) fails :linked_in_one_picture(_)
+}
+
+test "a link can't carry a name where it couldn't be confirmed" {
+  var album = Album()
+  (school, wedding) = (add_photo(edit album, 1912), add_photo(edit album, 1926))
+  (boy, groom) = (add_figure(edit album, school), add_figure(edit album, wedding))
+  soldier = confirm_as(edit album, boy, add_person(edit album, "Tom", died: 1918))
+  expect album.link(boy, groom) fails :outside_lifetime(_, _)
+  expect album.link(groom, boy) fails :outside_lifetime(_, _)
+
+  album.reopen(soldier)
+  walter = add_person(edit album, "Walter")
+  confirm_as(edit album, boy, walter)
+  confirm_as(edit album, add_figure(edit album, wedding), walter)
+  expect album.link(groom, boy) fails :twice(_, _)
+
+  confirm_as(edit album, groom, add_person(edit album, "Harold"))
+  expect album.link(boy, groom) fails :named_otherwise(_)
+}
+
+test "a name can't be confirmed if a link would carry it outside its lifetime" {
+  var album = Album()
+  boy = add_figure(edit album, add_photo(edit album, 1912))
+  album.link(boy, add_figure(edit album, add_photo(edit album, 1926)))
+  tom = add_person(edit album, "Tom", died: 1918)
+  expect confirm_as(edit album, boy, tom) fails :outside_lifetime(_, _)
+}
