@@ -1,5 +1,6 @@
 // The album, and every change that can be made to it. No other file can write its fields, so the
 // claims below its type hold for every album there is.
+import ./chains { can_both_hold, fits, passes_through, picture_outside, shared_photo }
 import ./frames { Frame }
 import ./records {
   Chain, Figure, FigureId, Person, PersonId, Photo, PhotoId, Suggestion, SuggestionId, Testimony,
@@ -19,16 +20,18 @@ pub type Album {
   claim every _, said in @suggestions { @figures.has(said.figure) and @people.has(said.person) }
   // Nobody is confirmed in a picture that may have been taken outside their lifetime.
   claim every _, said in @suggestions {
-    not said.is_confirmed() or every _, figure in @figures {
-      figure.chain != @figures[said.figure].chain
-        or @people[said.person].life.covers(@photos[figure.photo].taken)
-    }
+    not said.is_confirmed()
+      or fits(@photos, @figures, @people[said.person].life, @figures[said.figure].chain)
   }
   // A chain has at most one name, and two chains with the same name never meet in a picture.
   claim every _, one in @suggestions {
     not one.is_confirmed() or every _, other in @suggestions {
       not other.is_confirmed()
-        or can_be_beside(@figures, one.person, @figures[one.figure].chain, other)
+        or can_both_hold(
+          @figures,
+          (one.person, @figures[one.figure].chain),
+          (other.person, @figures[other.figure].chain),
+        )
     }
   }
   // No chain passes through a picture twice.
@@ -43,28 +46,6 @@ pub type Album {
   claim every id, figure in @figures { Int(id) < @next_id and Int(figure.chain) < @next_id }
   claim every id, _ in @suggestions { Int(id) < @next_id }
   claim every method { keeps_rejections(old self, self) }
-
-// Whether a person can be a chain's figures while another suggestion is right too.
-fn can_be_beside(
-  figures: Map<FigureId, Figure>,
-  person: PersonId,
-  chain: Chain,
-  other: Suggestion,
-) -> Bool {
-  other_chain = figures[other.figure].chain
-  if chain == other_chain { return person == other.person }
-  person != other.person or never_meet(figures, chain, other_chain)
-}
-
-fn never_meet(figures: Map<FigureId, Figure>, first: Chain, second: Chain) -> Bool {
-  every _, one in figures {
-    one.chain != first or not passes_through(figures, second, one.photo)
-  }
-}
-
-fn passes_through(figures: Map<FigureId, Figure>, chain: Chain, photo: PhotoId) -> Bool {
-  any _, figure in figures { figure.chain == chain and figure.photo == photo }
-}
 
 // A rejected suggestion is never changed or removed, so it keeps its source and its reason.
 spec fn keeps_rejections(before: Album, after: Album) -> Bool {
@@ -81,6 +62,8 @@ pub type Refusal =
   | twice(person: PersonId, photo: PhotoId)
   | already_rejected
   | linked_in_one_picture(photo: PhotoId)
+  | holds_rejections
+  | person_in_use
 
 pub fn Album.new() -> Album { Album {} }
 
@@ -91,11 +74,72 @@ pub fn Album.add_person(edit self, person: Person) -> PersonId {
   id
 }
 
+// New dates are refused if they'd leave out a picture in which the person is confirmed.
+pub fn Album.change_person(edit self, id: PersonId, person: Person) {
+  claim if succeeds { @people.get(id) == person } else { identical(self, old self) }
+
+  if not @people.has(id) { fail Refusal.missing }
+  for _, said in @suggestions {
+    invariant every key, seen in @suggestions {
+      _rest.has(key)
+        or not seen.is_confirmed()
+        or seen.person != id
+        or fits(@photos, @figures, person.life, @figures[seen.figure].chain)
+    }
+
+    if not said.is_confirmed() or said.person != id { continue }
+    if picture_outside(@photos, @figures, person.life, @chain_of(said)) is some(photo) {
+      fail Refusal.outside_lifetime(id, photo)
+    }
+  }
+
+  @people[id] = person
+}
+
+pub fn Album.remove_person(edit self, id: PersonId) {
+  if @suggestions.any((_, said) => said.person == id) { fail Refusal.person_in_use }
+  @people.retain((other, _) => other != id)
+}
+
 pub fn Album.add_photo(edit self, photo: Photo) -> PhotoId {
   id = PhotoId(@next_id)
   @next_id += 1
   @photos[id] = photo
   id
+}
+
+// A new date is refused if it's outside the lifetime of someone who is confirmed in the picture.
+pub fn Album.change_photo(edit self, id: PhotoId, photo: Photo) {
+  claim if succeeds { @photos.get(id) == photo } else { identical(self, old self) }
+
+  if not @photos.has(id) { fail Refusal.missing }
+  for _, said in @suggestions {
+    invariant every key, seen in @suggestions {
+      _rest.has(key)
+        or not seen.is_confirmed()
+        or @people[seen.person].life.covers(photo.taken)
+        or not passes_through(@figures, @figures[seen.figure].chain, id)
+    }
+
+    if not said.is_confirmed() or @people[said.person].life.covers(photo.taken) { continue }
+    if passes_through(@figures, @chain_of(said), id) {
+      fail Refusal.outside_lifetime(said.person, id)
+    }
+  }
+
+  @photos[id] = photo
+}
+
+pub fn Album.remove_photo(edit self, id: PhotoId) {
+  if @suggestions.any((_, said) => said.is_rejected() and @figures[said.figure].photo == id) {
+    fail Refusal.holds_rejections
+  }
+
+  @suggestions.retain((_, said) => @figures[said.figure].photo != id)
+  spec before = @figures
+  @figures.retain((_, figure) => figure.photo != id)
+  proof chains.fewer_pass_through_less(before, @figures)
+  @photos.retain((other, _) => other != id)
 }
 
 pub fn Album.add_figure(edit self, photo: PhotoId, frame: Frame) -> FigureId {
@@ -104,6 +148,22 @@ pub fn Album.add_figure(edit self, photo: PhotoId, frame: Frame) -> FigureId {
   @next_id += 1
   @figures[id] = Figure { photo, frame, chain: Chain(Int(id)) }
   id
+}
+
+pub fn Album.move_figure(edit self, id: FigureId, frame: Frame) {
+  _ = @figure(id)
+  @figures[id].frame = frame
+}
+
+pub fn Album.remove_figure(edit self, id: FigureId) {
+  if @suggestions.any((_, said) => said.is_rejected() and said.figure == id) {
+    fail Refusal.holds_rejections
+  }
+
+  @suggestions.retain((_, said) => said.figure != id)
+  spec before = @figures
+  @figures.retain((other, _) => other != id)
+  proof chains.fewer_pass_through_less(before, @figures)
 }
 
 // Any name can be suggested, however impossible, since the album records what people said.
@@ -139,12 +199,11 @@ pub fn Album.confirm(edit self, id: SuggestionId) {
 
 // Whether the rules leave room for this person to be the figures of a chain.
 spec fn Album.has_room(self, person: PersonId, chain: Chain) -> Bool {
-  fits_dates = every _, figure in @figures {
-    figure.chain != chain or @people[person].life.covers(@photos[figure.photo].taken)
-  }
+  fits_dates = fits(@photos, @figures, @people[person].life, chain)
 
   fits_others = every _, other in @suggestions {
-    not other.is_confirmed() or can_be_beside(@figures, person, chain, other)
+    not other.is_confirmed()
+      or can_both_hold(@figures, (person, chain), (other.person, @figures[other.figure].chain))
   }
 
   fits_dates and fits_others
@@ -162,6 +221,12 @@ pub fn Album.reject(edit self, id: SuggestionId, reason: Words) {
 
   _ = @standing(id)
   @suggestions[id].verdict = :rejected(reason)
+}
+
+// This is for a suggestion that was entered by mistake.
+pub fn Album.withdraw(edit self, id: SuggestionId) {
+  _ = @standing(id)
+  @suggestions.retain((other, _) => other != id)
 }
 
 // The suggestion with this id, unless it has been rejected.
@@ -197,7 +262,7 @@ pub fn Album.unlink(edit self, id: FigureId) {
 
 // Why two different chains can't be joined. A name that's confirmed for one would spread to both.
 pub fn Album.link_objection(self, first: Chain, second: Chain) -> Refusal? {
-  if @shared_photo(first, second) is some(photo) { return :linked_in_one_picture(photo) }
+  if shared_photo(@figures, first, second) is some(photo) { return :linked_in_one_picture(photo) }
   if @confirmed_for(first) is some(person) and @objection(person, second) is some(refusal) {
     return refusal
   }
@@ -207,7 +272,11 @@ pub fn Album.link_objection(self, first: Chain, second: Chain) -> Refusal? {
 
 fn Album.figure(self, id: FigureId) -> Figure { @figures.get(id) else fail Refusal.missing }
 
-pub fn Album.chain_of(self, said: Suggestion) -> Chain { @figures[said.figure].chain }
+pub fn Album.chain_of(self, said: Suggestion) -> Chain {
+  require @figures.has(said.figure)
+
+  @figures[said.figure].chain
+}
 
 // The person who is confirmed for the figures of a chain.
 pub fn Album.confirmed_for(self, chain: Chain) -> PersonId? {
@@ -231,45 +300,16 @@ pub fn Album.objection(self, person: PersonId, chain: Chain) -> Refusal? {
   require @people.has(person)
   claim (result is none) == @has_room(person, chain)
 
-  if @picture_outside(@people[person].life, chain) is some(photo) {
+  if picture_outside(@photos, @figures, @people[person].life, chain) is some(photo) {
     return :outside_lifetime(person, photo)
   }
 
   if @confirmed_for(chain) is some(named) and named != person { return :named_otherwise(named) }
   for _, said in @suggestions {
     if not said.is_confirmed() or said.person != person or @chain_of(said) == chain { continue }
-    if @shared_photo(chain, @chain_of(said)) is some(photo) { return :twice(person, photo) }
-  }
-
-  none
-}
-
-// One of a chain's pictures that may have been taken outside a lifetime.
-fn Album.picture_outside(self, life: Lifetime, chain: Chain) -> PhotoId? {
-  claim (result is none) == every _, figure in @figures {
-    figure.chain != chain or life.covers(@photos[figure.photo].taken)
-  }
-
-  for _, figure in @figures {
-    if figure.chain == chain and not life.covers(@photos[figure.photo].taken) {
-      return figure.photo
+    if shared_photo(@figures, chain, @chain_of(said)) is some(photo) {
+      return :twice(person, photo)
     }
-  }
-
-  none
-}
-
-// A picture that both chains pass through.
-fn Album.shared_photo(self, first: Chain, second: Chain) -> PhotoId? {
-  claim (result is none) == never_meet(@figures, first, second)
-
-  for _, one in @figures {
-    invariant every id, seen in @figures {
-      _rest.has(id) or seen.chain != first or not passes_through(@figures, second, seen.photo)
-    }
-
-    if one.chain != first { continue }
-    if passes_through(@figures, second, one.photo) { return one.photo }
   }
 
   none

@@ -1,3 +1,4 @@
+import ./years { Period }
 import ./fixtures { add_figure, add_person, add_photo, confirm_as, name_of, suggest }
 
 test "a person is confirmed once in a picture, and again in another" {
@@ -98,4 +99,51 @@ test "a name can't be confirmed if a link would carry it outside its lifetime" {
   album.link(boy, add_figure(edit album, add_photo(edit album, 1926)))
   tom = add_person(edit album, "Tom", died: 1918)
   expect confirm_as(edit album, boy, tom) fails :outside_lifetime(_, _)
+}
+
+test "dates can't be changed so as to put a confirmed person outside their lifetime" {
+  var album = Album()
+  (school, wedding) = (add_photo(edit album, 1912), add_photo(edit album, 1926))
+  (girl, bride) = (add_figure(edit album, school), add_figure(edit album, wedding))
+  ada = add_person(edit album, "Ada", born: 1903, died: 1980)
+  confirm_as(edit album, girl, ada)
+  album.link(girl, bride)
+
+  died_young = Person { name: "Ada", life: Lifetime { born: 1903, died: 1925 } }
+  expect album.change_person(ada, died_young) fails :outside_lifetime(_, _)
+  too_late = Photo { ..album.photos[wedding], taken: Period { first: 1926, last: 1981 } }
+  expect album.change_photo(wedding, too_late) fails :outside_lifetime(_, _)
+
+  album.unlink(bride)
+  album.change_photo(wedding, too_late)
+  album.change_person(ada, died_young)
+}
+
+test "nothing that a rejected suggestion rests on can be removed" {
+  var album = Album()
+  photo = add_photo(edit album, 1912)
+  (figure, ada) = (add_figure(edit album, photo), add_person(edit album, "Ada"))
+  id = suggest(edit album, figure, ada)
+  album.reject(id, "She was in Leeds")
+  expect album.withdraw(id) fails :already_rejected
+  expect album.remove_figure(figure) fails :holds_rejections
+  expect album.remove_photo(photo) fails :holds_rejections
+  expect album.remove_person(ada) fails :person_in_use
+}
+
+test "a picture takes its own figures and suggestions with it, and no others" {
+  var album = Album()
+  (school, wedding) = (add_photo(edit album, 1912), add_photo(edit album, 1926))
+  (girl, bride) = (add_figure(edit album, school), add_figure(edit album, wedding))
+  ada = add_person(edit album, "Ada")
+  confirm_as(edit album, girl, ada)
+  kept = suggest(edit album, bride, ada)
+  album.link(girl, bride)
+  album.remove_photo(school)
+  expect album.figures.keys() == [bride] and album.suggestions.keys() == [kept]
+  expect name_of(album, bride) is none
+
+  album.remove_figure(bride)
+  album.remove_person(ada)
+  expect album.suggestions.is_empty() and album.people.is_empty()
 }
