@@ -3,8 +3,8 @@
 import ./chains { can_both_hold, fits, passes_through, picture_outside, shared_photo }
 import ./frames { Frame }
 import ./records {
-  Chain, Figure, FigureId, Person, PersonId, Photo, PhotoId, Suggestion, SuggestionId, Testimony,
-  Words,
+  Chain, Figure, FigureId, Level, Person, PersonId, Photo, PhotoId, Suggestion, SuggestionId,
+  Testimony, Words,
 }
 import ./years { Lifetime }
 
@@ -153,6 +153,11 @@ pub fn Album.add_figure(edit self, photo: PhotoId, frame: Frame) -> FigureId {
 pub fn Album.move_figure(edit self, id: FigureId, frame: Frame) {
   _ = @figure(id)
   @figures[id].frame = frame
+}
+
+pub fn Album.set_level(edit self, id: FigureId, level: Level?) {
+  _ = @figure(id)
+  @figures[id].level = level
 }
 
 pub fn Album.remove_figure(edit self, id: FigureId) {

@@ -1,5 +1,5 @@
 // The things that an album holds. album.stet has the rules that tie them together.
-import ./frames { Frame }
+import ./frames { Frame, picture_height }
 import ./years { Lifetime, Period }
 
 pub type PersonId = distinct Int
@@ -16,7 +16,11 @@ pub data Person { name: Words, life: Lifetime = Lifetime {} }
 
 pub data Photo { title: Words, taken: Period }
 
-pub data Figure { photo: PhotoId, frame: Frame, chain: Chain }
+// `level` is the height at which to sort a figure into a row, if its box would put it in the wrong
+// one.
+pub data Figure { photo: PhotoId, frame: Frame, chain: Chain, level: Level? = none }
+
+pub type Level = Int where 0 <= it <= picture_height
 
 pub table Sureness | label: Str    | verb: Str          | weight: Int {
   certain          | "Certain"     | "is certain"       | 4

@@ -1,0 +1,66 @@
+// Sorts a picture's figures into rows, from the back to the front, and each from left to right.
+import ./records { Figure, FigureId }
+
+pub data Boxed { key id: FigureId, figure: Figure }
+
+pub fn Boxed.x(self) -> Int { @figure.frame.middle().x }
+
+// The top of a box is the top of a head, whether the box holds a face or a whole body.
+pub fn Boxed.level(self) -> Int { @figure.level else @figure.frame.top }
+
+pub spec fn runs_left_to_right(row: [Boxed]) -> Bool {
+  every i in 1..row.size {
+    row[i - 1].figure.frame.middle().x <= row[i].figure.frame.middle().x
+  }
+}
+
+pub fn into_rows(figures: [Boxed]) -> List<List<Boxed>> {
+  claim is_permutation(result.flat_map(row => row), figures)
+  claim every row in result { row.size > 0 and runs_left_to_right(row) }
+
+  from_the_top = figures.sorted_by(boxed => boxed.level())
+  var rows = List<List<Boxed>>(), row = List<Boxed>()
+  for at, boxed in from_the_top {
+    invariant is_permutation(rows.flat_map(it => it) + row, from_the_top[..at])
+    invariant every done in rows { done.size > 0 and runs_left_to_right(done) }
+
+    if is_in_front(boxed, row) { rows.push(left_to_right(row.take())) }
+    row.push(boxed)
+  }
+
+  if not row.is_empty() { rows.push(left_to_right(row)) }
+  rows
+}
+
+fn left_to_right(row: [Boxed]) -> List<Boxed> {
+  claim is_permutation(result, row) and runs_left_to_right(result)
+
+  row.sorted_by(boxed => boxed.x())
+}
+
+// Heads in one row differ in height by less than the width of a box. Comparing with the row's
+// average, and not its lowest head, stops one short figure from running two rows together.
+fn is_in_front(boxed: Boxed, row: [Boxed]) -> Bool {
+  claim not (result and row.is_empty())
+
+  drop = row.sum(other => boxed.level() - other.level())
+  not row.is_empty() and drop > row.sum(other => other.figure.frame.width())
+}
+
+// What a caption calls a row, counting from the back. A lone row needs no name.
+pub fn row_name(index: Int, count: Int) -> Text? {
+  if count == 1 { return none }
+  if index == 0 { return "Back row" }
+  if index == count - 1 { return "Front row" }
+  if count == 3 { "Middle row" } else { "{ordinal(count - index)} row" }
+}
+
+pub fn ordinal(n: Int) -> Text {
+  if n % 100 is 11..=13 { return "{n}th" }
+  match n % 10 {
+    1 => "{n}st"
+    2 => "{n}nd"
+    3 => "{n}rd"
+    else => "{n}th"
+  }
+}
