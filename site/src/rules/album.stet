@@ -305,10 +305,6 @@ pub fn Album.objection(self, person: PersonId, chain: Chain) -> Refusal? {
   require @people.has(person)
   claim (result is none) == @has_room(person, chain)
 
-  if picture_outside(@photos, @figures, @people[person].life, chain) is some(photo) {
-    return :outside_lifetime(person, photo)
-  }
-
   if @confirmed_for(chain) is some(named) and named != person { return :named_otherwise(named) }
   for _, said in @suggestions {
     if not said.is_confirmed() or said.person != person or @chain_of(said) == chain { continue }
@@ -317,5 +313,5 @@ pub fn Album.objection(self, person: PersonId, chain: Chain) -> Refusal? {
     }
   }
 
-  none
+  :outside_lifetime(person, try picture_outside(@photos, @figures, @people[person].life, chain))
 }

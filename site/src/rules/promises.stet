@@ -1,7 +1,10 @@
 // The brief's rules about names, in its own terms. Each is proved for every album, and is about
 // `confirmed_for`, which is where the page gets every name that it shows as confirmed.
 import ./album { Album }
-import ./records { FigureId }
+import ./captions { CaptionRow, caption }
+import ./records { FigureId, PhotoId }
+import ./rows { Boxed, into_rows }
+import ./survey { Survey, figures_in }
 import ./years { was_alive }
 
 pub proof fn nobody_is_confirmed_twice_in_a_picture(
@@ -26,4 +29,54 @@ pub proof fn nobody_is_confirmed_outside_their_lifetime(album: Album, id: Figure
   claim if taken.first <= year <= taken.last and album.confirmed_for(figure.chain) is some(person) {
     was_alive(album.people[person].life, year)
   }
+}
+
+// The figures that a caption mentions, row by row.
+spec fn mentioned(rows: [CaptionRow]) -> [[FigureId]] {
+  rows.map(row => row.mentions.map(mention => mention.figure))
+}
+
+pub proof fn a_caption_lists_every_figure_once(album: Album, photo: PhotoId, id: FigureId) {
+  require album.photos.has(photo)
+  claim if Survey.of(album, photo) returns survey and caption(album, survey) returns rows {
+    mentioned(rows).flat_map(row => row).count(other => other == id)
+      == if album.figures.get(id)?.photo == photo { 1 } else { 0 }
+  }
+
+  mentions_follow_rows(album, photo)
+  counting_ids(into_rows(figures_in(album, photo)), id)
+}
+
+pub proof fn a_caption_goes_left_to_right(album: Album, photo: PhotoId) {
+  require album.photos.has(photo)
+  claim if Survey.of(album, photo) returns survey and caption(album, survey) returns rows {
+    every row in mentioned(rows) {
+      every i in 1..row.size {
+        album.figures.get(row[i - 1]) is some(left)
+          and album.figures.get(row[i]) is some(right)
+          and left.frame.middle().x <= right.frame.middle().x
+      }
+    }
+  }
+
+  mentions_follow_rows(album, photo)
+  spec sorted = into_rows(figures_in(album, photo))
+  prove every boxed in sorted.flat_map(row => row) { album.figures.get(boxed.id) == boxed.figure }
+  prove every row in sorted {
+    every boxed in row { album.figures.get(boxed.id) == boxed.figure }
+  }
+}
+
+proof fn mentions_follow_rows(album: Album, photo: PhotoId) {
+  require album.photos.has(photo)
+  claim if Survey.of(album, photo) returns survey and caption(album, survey) returns rows {
+    mentioned(rows) == into_rows(figures_in(album, photo)).map(row => row.map(boxed => boxed.id))
+  }
+}
+
+proof fn counting_ids(rows: [List<Boxed>], id: FigureId) {
+  claim rows.map(row => row.map(boxed => boxed.id)).flat_map(row => row).count(other => other == id)
+    == rows.flat_map(row => row).count(boxed => boxed.id == id)
+
+  if rows.size > 0 { counting_ids(rows[..rows.size - 1], id) }
 }

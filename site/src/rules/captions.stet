@@ -1,0 +1,44 @@
+// The caption for a picture, which names every boxed figure in turn.
+import ./album { Album }
+import ./records { FigureId }
+import ./rows { row_name }
+import ./survey { Entry, Survey }
+
+pub data Mention { key figure: FigureId, number: Int, name: Text, is_confirmed: Bool }
+pub data CaptionRow { heading: Text, mentions: List<Mention> }
+
+pub fn caption(album: Album, survey: Survey) -> List<CaptionRow> {
+  claim result.map(row => row.mentions.map(mention => mention.figure))
+    == survey.rows.map(row => row.map(entry => entry.boxed.id))
+
+  List.filled_by(survey.rows.size, index => CaptionRow {
+    heading: heading(index, survey.rows.size),
+    mentions: survey.rows[index].map(entry => Mention {
+      figure: entry.boxed.id,
+      number: survey.number_of(entry.boxed.id),
+      name: name_in_caption(album, entry),
+      is_confirmed: entry.confirmed is not none,
+    }),
+  })
+}
+
+fn heading(index: Int, count: Int) -> Text {
+  if row_name(index, count) is some(name) { "{name}, left to right" } else { "Left to right" }
+}
+
+// Only a confirmed name is given plainly, and one that's ruled out isn't given at all.
+pub fn name_in_caption(album: Album, entry: Entry) -> Text {
+  if entry.confirmed is some(person) { return album.people[person].name }
+  names =
+    entry.candidates.filter(it => not it.is_ruled_out()).map(it => album.people[it.person].name)
+  if names.is_empty() { "unknown" } else { "possibly {names.join(" or ")}" }
+}
+
+pub fn caption_text(album: Album, survey: Survey) -> Text {
+  photo = album.photos[survey.photo]
+  lines = caption(album, survey).map(row => {
+    "{row.heading}: {row.mentions.map(it => "({it.number}) {it.name}").join("; ")}."
+  })
+
+  (["{photo.title}, {photo.taken.label()}."] + lines).join("\n")
+}

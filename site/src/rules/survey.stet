@@ -1,0 +1,129 @@
+// What an album says about one picture: who stands where, who they may be, and what can't be right.
+import ./album { Album, Refusal }
+import ./clashes { Clash, Naming, find_clashes }
+import ./records { Chain, FigureId, PersonId, PhotoId, SuggestionId }
+import ./rows { Boxed, into_rows }
+
+// How a suggested name stands against the dates and the confirmed names, in every linked picture.
+pub type Outlook =
+  | confirmed
+  | possible
+  // The person was alive for only some of the years that this picture may be from.
+  | needs_closer_date(photo: PhotoId)
+  | ruled_out(why: Refusal)
+
+// A name for a figure, with the unrejected suggestions for it, including those for linked figures.
+pub data Candidate { key person: PersonId, suggestions: List<SuggestionId>, outlook: Outlook }
+
+pub data Entry { boxed: Boxed, confirmed: PersonId?, candidates: List<Candidate> }
+
+pub data Survey { key photo: PhotoId, rows: List<List<Entry>>, clashes: List<Clash> }
+
+pub fn Survey.of(album: Album, photo: PhotoId) -> Survey {
+  require album.photos.has(photo)
+  claim result.photo == photo
+  claim result.rows.map(row => row.map(entry => entry.boxed)) == into_rows(figures_in(album, photo))
+
+  rows = into_rows(figures_in(album, photo)).map(row => row.map(boxed => entry_for(album, boxed)))
+  namings = rows.flat_map(row => row.flat_map(entry => entry.namings(album)))
+  Survey { photo, rows, clashes: find_clashes(namings, album.photos[photo].taken) }
+}
+
+pub fn figures_in(album: Album, photo: PhotoId) -> List<Boxed> {
+  claim every boxed in result { album.figures.get(boxed.id) == boxed.figure }
+  claim every id: FigureId {
+    result.count(boxed => boxed.id == id)
+      == if album.figures.get(id)?.photo == photo { 1 } else { 0 }
+  }
+
+  var found = List<Boxed>()
+  for id, figure in album.figures {
+    invariant every boxed in found { album.figures.get(boxed.id) == boxed.figure }
+    invariant every seen: FigureId {
+      found.count(boxed => boxed.id == seen)
+        == if not _rest.has(seen) and album.figures.get(seen)?.photo == photo { 1 } else { 0 }
+    }
+
+    if figure.photo == photo { found.push(Boxed { id, figure }) }
+  }
+
+  found
+}
+
+fn entry_for(album: Album, boxed: Boxed) -> Entry {
+  claim result.boxed == boxed
+
+  chain = boxed.figure.chain
+  Entry { boxed, confirmed: album.confirmed_for(chain), candidates: candidates_for(album, chain) }
+}
+
+// The confirmed name comes first, and then the others by how many people are how sure of them.
+fn candidates_for(album: Album, chain: Chain) -> List<Candidate> {
+  var by_person = Map<PersonId, List<SuggestionId>>()
+  for id, said in album.suggestions {
+    if not said.is_rejected() and album.chain_of(said) == chain {
+      by_person.get_or_insert(said.person, []).push(id)
+    }
+  }
+
+  by_person
+    .map((person, suggestions) => Candidate {
+      person,
+      suggestions,
+      outlook: outlook(album, person, chain),
+    })
+    .sorted_by(it => (it.outlook is not :confirmed, it.is_ruled_out(), -it.support(album)))
+}
+
+fn outlook(album: Album, person: PersonId, chain: Chain) -> Outlook {
+  life = album.people[person].life
+  for _, figure in album.figures {
+    if figure.chain == chain and life.within(album.photos[figure.photo].taken) is none {
+      return :ruled_out(:outside_lifetime(person, figure.photo))
+    }
+  }
+
+  match album.objection(person, chain) {
+    none => if album.confirmed_for(chain) == person { :confirmed } else { :possible }
+    some(:outside_lifetime(_, photo)) => :needs_closer_date(photo)
+    some(refusal) => :ruled_out(refusal)
+  }
+}
+
+pub fn Candidate.is_ruled_out(self) -> Bool { @outlook is :ruled_out(_) }
+
+// Someone who gives the same name twice, or for two linked figures, is counted once.
+fn Candidate.support(self, album: Album) -> Int {
+  var weights = Map<Text, Int>()
+  for id in @suggestions {
+    testimony = album.suggestions[id].testimony
+    edit weight = weights.get_or_insert(testimony.source, 0)
+    weight = max(weight, testimony.sureness.weight)
+  }
+
+  weights.values().sum()
+}
+
+pub fn Entry.namings(self, album: Album) -> List<Naming> {
+  @candidates.map(it => Naming {
+    figure: @boxed.id,
+    person: it.person,
+    life: album.people[it.person].life,
+  })
+}
+
+// In the order of the caption.
+pub fn Survey.entries(self) -> List<Entry> { @rows.flat_map(row => row) }
+
+// The figures are numbered from 1, in the order of the caption.
+pub fn Survey.number_of(self, figure: FigureId) -> Int {
+  var number = 0
+  for row in @rows {
+    for entry in row {
+      number += 1
+      if entry.boxed.id == figure { return number }
+    }
+  }
+
+  panic("the figure isn't in this picture")
+}
