@@ -2,6 +2,7 @@
 import ./album { Album }
 import ./frames { Frame }
 import ./records { FigureId, Person, PersonId, Photo, PhotoId, SuggestionId, Sureness, Testimony }
+import ./scenes { Scene }
 import ./years { Lifetime, Period, Year }
 
 pub fn add_person(
@@ -14,7 +15,8 @@ pub fn add_person(
 }
 
 pub fn add_photo(edit album: Album, first: Year, last: Year? = none) -> PhotoId {
-  album.add_photo(Photo { title: "School {first}", taken: Period { first, last: last else first } })
+  taken = Period { first, last: last else first }
+  album.add_photo(Photo { title: "School {first}", taken, scene: Scene.invent(:school, [1], 0) })
 }
 
 pub fn add_figure(edit album: Album, photo: PhotoId, left: Int = 0, top: Int = 0) -> FigureId {

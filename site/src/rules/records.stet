@@ -1,5 +1,6 @@
 // The things that an album holds. album.stet has the rules that tie them together.
 import ./frames { Frame, picture_height }
+import ./scenes { Scene }
 import ./years { Lifetime, Period }
 
 pub type PersonId = distinct Int
@@ -14,7 +15,7 @@ pub type Words = Text where not it.is_blank(), "can't be blank"
 
 pub data Person { name: Words, life: Lifetime = Lifetime {} }
 
-pub data Photo { title: Words, taken: Period }
+pub data Photo { title: Words, taken: Period, scene: Scene }
 
 // `level` is the height at which to sort a figure into a row, if its box would put it in the wrong
 // one.

@@ -127,3 +127,23 @@ pub fn Survey.number_of(self, figure: FigureId) -> Int {
 
   panic("the figure isn't in this picture")
 }
+
+pub table Standing | label: Str {
+  confirmed        | "Confirmed"
+  suggested        | "Suggested"
+  disputed         | "In dispute"
+  unknown          | "Unknown"
+}
+
+pub fn Survey.standing_of(self, album: Album, entry: Entry) -> Standing {
+  if entry.confirmed is not none { return :confirmed }
+  if entry.candidates.is_empty() { return :unknown }
+  has_clash = entry.namings(album).any(naming => @clashes.any(clash => clash.involves(naming)))
+  if has_clash or entry.candidates.any(it => it.is_ruled_out()) { :disputed } else { :suggested }
+}
+
+// Every picture, from the oldest.
+pub fn survey_all(album: Album) -> List<Survey> {
+  oldest_first = album.photos.keys().sorted_by(id => album.photos[id].taken.first)
+  oldest_first.map(id => Survey.of(album, id))
+}
