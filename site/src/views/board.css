@@ -1,0 +1,39 @@
+.board {
+  position: relative;
+  inline-size: 100%;
+  aspect-ratio: 3 / 2;
+  container-type: inline-size;
+  overflow: hidden;
+  user-select: none;
+}
+
+/* An old lens darkens the corners. */
+.board::before {
+  content: "";
+  position: absolute;
+  inset: 0;
+  box-shadow: inset 0 0 12cqi hsl(25 50% 12% / 45%);
+}
+
+.box {
+  position: absolute;
+  min-block-size: 0;
+  padding: 0;
+  border: 2px solid var(--standing);
+  border-radius: 4px;
+  box-shadow: 0 0 0 1px #fff9;
+  background: none;
+  cursor: pointer;
+}
+
+.box[data-standing="unknown"] { border-style: dashed; box-shadow: 0 0 0 1px #0004 }
+.box:hover { background: #fff2 }
+.box[aria-pressed="true"] { z-index: 1; box-shadow: 0 0 0 3px #fff, 0 0 0 200cqi #2a1a0a40 }
+
+.tag {
+  position: absolute;
+  inset-block-start: 100%;
+  inset-inline-start: 50%;
+  translate: -50% -25%;
+  font-size: clamp(0.55rem, 1.75cqi, 0.85rem);
+}

@@ -1,0 +1,36 @@
+.pictures {
+  display: grid;
+  grid-template-columns: 10.5rem minmax(0, 1fr) clamp(21rem, 27vw, 27rem);
+  gap: 1.25rem;
+  align-items: start;
+}
+
+.picture { display: grid; gap: 0.7rem; min-inline-size: 0 }
+.picture > header { display: flex; flex-wrap: wrap; align-items: center; gap: 0.4rem }
+.picture h2 { margin: 0; font-size: 1.45rem; overflow-wrap: anywhere }
+.date { color: var(--muted-foreground); font-weight: 400; white-space: nowrap }
+
+.mount { padding: clamp(4px, 1vw, 12px); background: var(--mount); box-shadow: var(--lift) }
+
+.legend {
+  display: flex;
+  flex-wrap: wrap;
+  gap: 0.3rem 1rem;
+  margin: 0;
+  padding: 0;
+  list-style: none;
+  color: var(--muted-foreground);
+  font-size: 0.8rem;
+}
+
+.legend li { display: flex; align-items: center; gap: 0.35rem; margin: 0 }
+.legend .tag { block-size: 1.6em; padding: 0; font-size: 0.7rem }
+
+@media (max-width: 1100px) {
+  .pictures { grid-template-columns: minmax(0, 1fr) 21rem; gap: 1rem }
+  .pictures > :global(.shelf) { grid-column: 1 / -1 }
+}
+
+@media (max-width: 760px) {
+  .pictures { grid-template-columns: minmax(0, 1fr) }
+}

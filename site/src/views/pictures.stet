@@ -1,0 +1,40 @@
+// The main screen: the pictures, the open one with its caption, and what's known about it.
+import ../rules/survey { Standing, Survey }
+import ../state/archive
+import ../state/desk
+import ./board { Board }
+import ./caption { Caption }
+import ./shelf { Shelf }
+
+pub view Pictures() {
+  <div class="pictures">
+    <Shelf/>
+    if desk.survey is some(survey) { <OpenPicture key={survey.photo} survey={survey}/> }
+  </div>
+}
+
+view OpenPicture(survey: Survey) {
+  photo = archive.album.photos.get(survey.photo) else return
+
+  <article class="picture">
+    <header>
+      <h2>{photo.title} " " <span class="date">{photo.taken.label()}</span></h2>
+    </header>
+    <div class="mount"><Board photo={photo} survey={survey}/></div>
+    <Legend survey={survey}/>
+    <Caption survey={survey}/>
+  </article>
+}
+
+view Legend(survey: Survey) {
+  standings = survey.entries().map(entry => survey.standing_of(archive.album, entry))
+
+  <ul class="legend">
+    for standing in Standing.all {
+      <li data-standing={standing.name}>
+        <span class="tag"></span>
+        "{standings.count(other => other == standing)} {standing.label.lower_ascii()}"
+      </li>
+    }
+  </ul>
+}

@@ -1,0 +1,33 @@
+.shelf {
+  display: flex;
+  flex-direction: column;
+  gap: 0.25rem;
+}
+
+.thumbnail {
+  position: relative;
+  display: grid;
+  align-content: start;
+  gap: 0.1rem;
+  padding: 0.5rem;
+  border-radius: var(--radius);
+  text-align: start;
+  line-height: 1.25;
+}
+
+.thumbnail:hover { background: var(--muted) }
+.thumbnail[aria-current="true"] { background: var(--card); box-shadow: 0 0 0 2px var(--primary) }
+.thumbnail strong { font: 600 0.9rem / 1.2 var(--font-heading); overflow-wrap: anywhere }
+.progress { color: var(--muted-foreground); font-size: 0.75rem }
+
+.miniature {
+  aspect-ratio: 3 / 2;
+  margin-block-end: 0.3rem;
+  border: 3px solid var(--mount);
+  box-shadow: var(--lift);
+}
+
+@media (max-width: 1100px) {
+  .shelf { flex-direction: row; overflow-x: auto; padding: 2px }
+  .thumbnail { flex: 0 0 9.5rem }
+}
