@@ -60,6 +60,7 @@ pub type Refusal =
   | outside_lifetime(person: PersonId, photo: PhotoId)
   | named_otherwise(person: PersonId)
   | twice(person: PersonId, photo: PhotoId)
+  | already_confirmed(person: PersonId, photo: PhotoId)
   | already_rejected
   | linked_in_one_picture(photo: PhotoId)
   | holds_rejections
@@ -89,7 +90,7 @@ pub fn Album.change_person(edit self, id: PersonId, person: Person) {
 
     if not said.is_confirmed() or said.person != id { continue }
     if picture_outside(@photos, @figures, person.life, @chain_of(said)) is some(photo) {
-      fail Refusal.outside_lifetime(id, photo)
+      fail Refusal.already_confirmed(id, photo)
     }
   }
 
@@ -123,7 +124,7 @@ pub fn Album.change_photo(edit self, id: PhotoId, photo: Photo) {
 
     if not said.is_confirmed() or @people[said.person].life.covers(photo.taken) { continue }
     if passes_through(@figures, @chain_of(said), id) {
-      fail Refusal.outside_lifetime(said.person, id)
+      fail Refusal.already_confirmed(said.person, id)
     }
   }
 

@@ -110,9 +110,9 @@ test "dates can't be changed so as to put a confirmed person outside their lifet
   album.link(girl, bride)
 
   died_young = Person { name: "Ada", life: Lifetime { born: 1903, died: 1925 } }
-  expect album.change_person(ada, died_young) fails :outside_lifetime(_, _)
+  expect album.change_person(ada, died_young) fails :already_confirmed(_, _)
   too_late = Photo { ..album.photos[wedding], taken: Period { first: 1926, last: 1981 } }
-  expect album.change_photo(wedding, too_late) fails :outside_lifetime(_, _)
+  expect album.change_photo(wedding, too_late) fails :already_confirmed(_, _)
 
   album.unlink(bride)
   album.change_photo(wedding, too_late)

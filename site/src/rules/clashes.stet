@@ -82,11 +82,12 @@ spec fn earliest_year(namings: [Naming], taken: Period) -> Int {
   max(last.life.born else 0, earliest_year(namings[..namings.size - 1], taken))
 }
 
-pub fn Clash.involves(self, naming: Naming) -> Bool {
+// Whether naming this figure as this person is one side of the clash.
+pub fn Clash.involves(self, figure: FigureId, person: PersonId) -> Bool {
   match self {
-    :not_alive(figure, person) => naming.figure == figure and naming.person == person
-    :rival_names(figure) => naming.figure == figure
-    :two_places(person) => naming.person == person
-    :never_met(earlier, later) => naming.person == earlier or naming.person == later
+    :not_alive(place, named) => figure == place and person == named
+    :rival_names(place) => figure == place
+    :two_places(named) => person == named
+    :never_met(earlier, later) => person == earlier or person == later
   }
 }

@@ -71,7 +71,7 @@ fn Draft.add_school(edit self) -> List<FigureId> {
   @offer(figures[4], :tom, "Peter Hale", :certain, "We have his army portrait at home")
   @offer(figures[5], :nellie, "Mary Cobb", :fairly_sure)
   @offer(figures[5], :rose, "Peter Hale", :guess)
-  @offer(figures[7], :tom, "Joan Pryce", :fairly_sure, "Gran always pointed to the boy on the end")
+  @offer(figures[2], :tom, "Joan Pryce", :fairly_sure, "Gran always pointed to the boy by the door")
   @album.confirm(@offer(figures[8], :sidney, "Mary Cobb", :certain, "My grandfather"))
   @offer(figures[9], :doris, "Alan Reeve", :guess, "She has the Tanner look")
   nellie = @offer(figures[10], :nellie, "Alan Reeve", :guess)
@@ -99,7 +99,7 @@ fn Draft.add_wedding(edit self, school: [FigureId]) {
   rows: List<List<Sitter>> = [
     [
       known(:woman, :rose), known(:man, :sidney), stranger(:woman, 121), known(:man, :josiah),
-      stranger(:man, 102), known(:man, :harold),
+      stranger(:man, 101), known(:man, :harold),
     ],
     [
       known(:woman, :edith), known(:groom, :walter), known(:bride, :ada), known(:woman, :martha),

@@ -104,7 +104,7 @@ fn Candidate.support(self, album: Album) -> Int {
   weights.values().sum()
 }
 
-pub fn Entry.namings(self, album: Album) -> List<Naming> {
+fn Entry.namings(self, album: Album) -> List<Naming> {
   @candidates.map(it => Naming {
     figure: @boxed.id,
     person: it.person,
@@ -135,15 +135,24 @@ pub table Standing | label: Str {
   unknown          | "Unknown"
 }
 
-pub fn Survey.standing_of(self, album: Album, entry: Entry) -> Standing {
+pub fn Survey.standing_of(self, entry: Entry) -> Standing {
   if entry.confirmed is not none { return :confirmed }
   if entry.candidates.is_empty() { return :unknown }
-  has_clash = entry.namings(album).any(naming => @clashes.any(clash => clash.involves(naming)))
-  if has_clash or entry.candidates.any(it => it.is_ruled_out()) { :disputed } else { :suggested }
+  if entry.candidates.any(it => @is_disputed(entry, it)) { :disputed } else { :suggested }
+}
+
+pub fn Survey.is_disputed(self, entry: Entry, candidate: Candidate) -> Bool {
+  candidate.is_ruled_out()
+    or @clashes.any(clash => clash.involves(entry.boxed.id, candidate.person))
 }
 
 // Every picture, from the oldest.
 pub fn survey_all(album: Album) -> List<Survey> {
   oldest_first = album.photos.keys().sorted_by(id => album.photos[id].taken.first)
   oldest_first.map(id => Survey.of(album, id))
+}
+
+// The figures that a clash is about.
+pub fn Survey.entries_in(self, clash: Clash) -> List<Entry> {
+  @entries().filter(entry => entry.candidates.any(it => clash.involves(entry.boxed.id, it.person)))
 }

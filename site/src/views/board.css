@@ -37,3 +37,6 @@
   translate: -50% -25%;
   font-size: clamp(0.55rem, 1.75cqi, 0.85rem);
 }
+
+.threads { position: absolute; inset: 0; inline-size: 100%; block-size: 100%; pointer-events: none }
+.threads path { fill: none; stroke: #d32f2f; stroke-width: 3.5; filter: drop-shadow(0 0 1.5px #fff) }

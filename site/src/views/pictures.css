@@ -12,6 +12,18 @@
 
 .mount { padding: clamp(4px, 1vw, 12px); background: var(--mount); box-shadow: var(--lift) }
 
+.panel {
+  display: grid;
+  grid-template-columns: minmax(0, 1fr);
+  gap: 1rem;
+  padding: 1rem;
+  border: 1px solid var(--rule);
+  border-radius: var(--radius);
+  background: var(--card);
+  font-size: 0.9rem;
+  overflow-wrap: anywhere;
+}
+
 .legend {
   display: flex;
   flex-wrap: wrap;

@@ -4,12 +4,16 @@ import ../state/archive
 import ../state/desk
 import ./board { Board }
 import ./caption { Caption }
+import ./disputes { Disputes }
 import ./shelf { Shelf }
 
 pub view Pictures() {
   <div class="pictures">
     <Shelf/>
-    if desk.survey is some(survey) { <OpenPicture key={survey.photo} survey={survey}/> }
+    if desk.survey is some(survey) {
+      <OpenPicture key={survey.photo} survey={survey}/>
+      <aside class="panel"><Disputes survey={survey}/></aside>
+    }
   </div>
 }
 
@@ -27,7 +31,7 @@ view OpenPicture(survey: Survey) {
 }
 
 view Legend(survey: Survey) {
-  standings = survey.entries().map(entry => survey.standing_of(archive.album, entry))
+  standings = survey.entries().map(entry => survey.standing_of(entry))
 
   <ul class="legend">
     for standing in Standing.all {

@@ -8,10 +8,10 @@ test "the first visit shows the school picture, boxed and captioned" {
   expect tab.count(css(".board .sitter")) == 18
   expect tab.count(css(".board .box")) == 16
   expect standings(tab) == ["6 confirmed", "2 suggested", "4 in dispute", "4 unknown"]
-  expect tab.texts(css(".box[data-standing=disputed]")) == ["5", "6", "8", "10"]
+  expect tab.texts(css(".box[data-standing=disputed]")) == ["3", "5", "6", "10"]
   expect caption_rows(tab) == [
-    "Back row, left to right: (1) Josiah Wren; (2) Edith Finch; (3) unknown; (4) Ada Finch; (5) possibly Tom Hale; (6) possibly Nellie Cobb or Rose Tanner; (7) Walter Pryce.",
-    "Middle row, left to right: (8) possibly Tom Hale; (9) Sidney Cobb; (10) unknown; (11) unknown; (12) possibly George Reeve; (13) Harold Finch.",
+    "Back row, left to right: (1) Josiah Wren; (2) Edith Finch; (3) possibly Tom Hale; (4) Ada Finch; (5) possibly Tom Hale; (6) possibly Nellie Cobb or Rose Tanner; (7) Walter Pryce.",
+    "Middle row, left to right: (8) unknown; (9) Sidney Cobb; (10) unknown; (11) unknown; (12) possibly George Reeve; (13) Harold Finch.",
     "Front row, left to right: (14) possibly Lily Marsh; (15) unknown; (16) unknown.",
   ]
 }

@@ -1,0 +1,54 @@
+// Puts the album's facts and refusals into sentences.
+import ./album { Album, Refusal }
+import ./records { PersonId, PhotoId, SuggestionId }
+
+// Such as "Ada, Edith and Tom".
+pub fn listed(items: [Text], conjunction: Str) -> Text {
+  last = items.last() else return ""
+  if items.size == 1 { last } else { "{items[..items.size - 1].join(", ")} {conjunction} {last}" }
+}
+
+pub fn name_of(album: Album, person: PersonId) -> Text { album.people[person].name }
+
+pub fn title_of(album: Album, photo: PhotoId) -> Text { "“{album.photos[photo].title}”" }
+
+// Such as "Joan Pryce is certain and Peter Hale is only guessing".
+pub fn who_says(album: Album, suggestions: [SuggestionId]) -> Text {
+  var voices = List<Text>()
+  for id in suggestions {
+    testimony = album.suggestions[id].testimony
+    voices.push_unique("{testimony.source} {testimony.sureness.verb}")
+  }
+
+  listed(voices, "and")
+}
+
+pub fn explain(album: Album, refusal: Refusal) -> Text {
+  match refusal {
+    :missing => "That has been removed, perhaps in another tab."
+    :outside_lifetime(person, photo) => explain_dates(album, person, photo)
+    :named_otherwise(person) => "This figure is already confirmed as {name_of(album, person)}."
+    :twice(person, photo) =>
+      "{name_of(album, person)} is already confirmed as another figure in {title_of(album, photo)}."
+    :already_confirmed(person, photo) => "{name_of(album, person)} is confirmed in {title_of(album, photo)}, which could then fall outside their lifetime. Take back that confirmation first."
+    :already_rejected => "That suggestion has been rejected, and stays on record as it is."
+    :linked_in_one_picture(photo) => "That would put one person twice in {title_of(album, photo)}."
+    :holds_rejections =>
+      "It can't be removed, since its rejected suggestions have to stay on record."
+    :person_in_use => "Someone whose name has been suggested can't be removed."
+  }
+}
+
+fn explain_dates(album: Album, person: PersonId, photo: PhotoId) -> Text {
+  (life, taken) = (album.people[person].life, album.photos[photo].taken)
+  (name, title) = (name_of(album, person), title_of(album, photo))
+  if life.within(taken) is some(alive) {
+    return "{name} fits {title} only if it's from {alive.label()}. Narrow its date to confirm this."
+  }
+
+  if life.born is some(born) and born > taken.last {
+    "{name} was born in {born}, after {title} was taken ({taken.label()})."
+  } else {
+    "{name} died in {life.died else panic("no year rules this out")}, before {title} was taken ({taken.label()})."
+  }
+}
