@@ -9,11 +9,12 @@
   --mount: #fffcf4;
   --highlight: #f3df9f;
   --rule: #c9bba0;
+  --alarm: #a51d1d;
   --lift: 0 1px 2px #2a1a0a40, 0 4px 14px #2a1a0a20;
 }
 
 @media screen and (prefers-color-scheme: dark) {
-  :root { --paper: #1b1815; --mount: #d9cfba; --highlight: #5a4a1c; --rule: #4a4136 }
+  :root { --paper: #1b1815; --mount: #d9cfba; --highlight: #5a4a1c; --rule: #4a4136; --alarm: #ff9d94 }
 }
 
 @media screen {
@@ -35,6 +36,18 @@ h2, h3 { font-family: var(--font-heading); letter-spacing: 0 }
 }
 
 .masthead h1 { margin: 0; font-size: 1.35rem; font-style: italic; letter-spacing: 0 }
+
+.tools { --gap: 0.15rem; margin-inline-start: auto }
+.page > .alert { margin-block-end: 1rem }
+.problem { margin: 0; color: var(--alarm); font-size: 0.85rem }
+
+.eyebrow {
+  margin: 0 0 0.5rem;
+  color: var(--muted-foreground);
+  font: 600 0.72rem var(--font-sans);
+  letter-spacing: 0.07em;
+  text-transform: uppercase;
+}
 
 /* How far a figure's naming has got. Each has a sign as well as a color. */
 [data-standing="confirmed"] { --standing: #1d7446; --standing-ink: #fff; --standing-sign: " ✓" }

@@ -7,3 +7,16 @@ pub fn caption_rows(tab: BrowserTab) -> List<Text> {
 }
 
 pub fn standings(tab: BrowserTab) -> List<Text> { tab.texts(css(".legend li")) }
+
+pub fn choose(tab: BrowserTab, number: Int) { tab.click(css(".board .box", text: "{number}")) }
+
+// What the caption calls a figure.
+pub fn captioned(tab: BrowserTab, number: Int) -> Text {
+  tab.texts(css(".caption span"))[number - 1].replace("\u{a0}", " ").replace("({number}) ", "")
+}
+
+pub fn reject(tab: BrowserTab, name: Str, reason: Str) {
+  tab.click("Reject {name}")
+  tab.type("Why isn't it {name}?", reason)
+  tab.click("Reject")
+}

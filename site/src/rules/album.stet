@@ -1,5 +1,6 @@
 // The album, and every change that can be made to it. No other file can write its fields, so the
 // claims below its type hold for every album there is.
+import json { Json }
 import ./chains { can_both_hold, fits, passes_through, picture_outside, shared_photo }
 import ./frames { Frame }
 import ./records {
@@ -46,6 +47,9 @@ pub type Album {
   claim every id, figure in @figures { Int(id) < @next_id and Int(figure.chain) < @next_id }
   claim every id, _ in @suggestions { Int(id) < @next_id }
   claim every method { keeps_rejections(old self, self) }
+
+// An album that breaks a claim can't be read.
+pub Album is Json
 
 // A rejected suggestion is never changed or removed, so it keeps its source and its reason.
 spec fn keeps_rejections(before: Album, after: Album) -> Bool {

@@ -3,6 +3,7 @@ import ./album { Album }
 import ./records { FigureId }
 import ./rows { row_name }
 import ./survey { Entry, Survey }
+import ./wording { name_of }
 
 pub data Mention { key figure: FigureId, number: Int, name: Text, is_confirmed: Bool }
 pub data CaptionRow { heading: Text, mentions: List<Mention> }
@@ -28,9 +29,8 @@ fn heading(index: Int, count: Int) -> Text {
 
 // Only a confirmed name is given plainly, and one that's ruled out isn't given at all.
 pub fn name_in_caption(album: Album, entry: Entry) -> Text {
-  if entry.confirmed is some(person) { return album.people[person].name }
-  names =
-    entry.candidates.filter(it => not it.is_ruled_out()).map(it => album.people[it.person].name)
+  if entry.confirmed is some(person) { return name_of(album, person) }
+  names = entry.candidates.filter(it => not it.is_ruled_out()).map(it => name_of(album, it.person))
   if names.is_empty() { "unknown" } else { "possibly {names.join(" or ")}" }
 }
 

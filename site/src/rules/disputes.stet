@@ -97,3 +97,21 @@ fn doubt_from_link(album: Album, survey: Survey, entry: Entry, candidate: Candid
     else => none
   }
 }
+
+// What stands against one name for a figure. If it can't be confirmed, this says just why.
+pub fn doubts_about(
+  album: Album,
+  survey: Survey,
+  entry: Entry,
+  candidate: Candidate,
+) -> List<Text> {
+  clashes = survey.clashes.filter(clash => clash.involves(entry.boxed.id, candidate.person))
+  statements = clashes.map(clash => from_clash(album, survey, clash).statement)
+  match candidate.outlook {
+    :confirmed => []
+    :possible => statements
+    :needs_closer_date(photo) =>
+      statements + [explain(album, :outside_lifetime(candidate.person, photo))]
+    :ruled_out(why) => [explain(album, why)]
+  }
+}

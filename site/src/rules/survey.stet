@@ -115,17 +115,19 @@ fn Entry.namings(self, album: Album) -> List<Naming> {
 // In the order of the caption.
 pub fn Survey.entries(self) -> List<Entry> { @rows.flat_map(row => row) }
 
-// The figures are numbered from 1, in the order of the caption.
-pub fn Survey.number_of(self, figure: FigureId) -> Int {
-  var number = 0
-  for row in @rows {
-    for entry in row {
-      number += 1
-      if entry.boxed.id == figure { return number }
-    }
+// Which row a figure is in, counting from the back, and its place in that row from the left.
+pub fn Survey.place_of(self, figure: FigureId) -> (Int, Int) {
+  for index, row in @rows {
+    if row.find_where(entry => entry.boxed.id == figure) is some(place) { return (index, place) }
   }
 
   panic("the figure isn't in this picture")
+}
+
+// The figures are numbered from 1, in the order of the caption.
+pub fn Survey.number_of(self, figure: FigureId) -> Int {
+  (index, place) = @place_of(figure)
+  @rows[..index].sum(row => row.size) + place + 1
 }
 
 pub table Standing | label: Str {

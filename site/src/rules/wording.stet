@@ -1,6 +1,8 @@
 // Puts the album's facts and refusals into sentences.
 import ./album { Album, Refusal }
-import ./records { PersonId, PhotoId, SuggestionId }
+import ./records { FigureId, PersonId, PhotoId, SuggestionId }
+import ./rows { ordinal, row_name }
+import ./survey { Survey }
 
 // Such as "Ada, Edith and Tom".
 pub fn listed(items: [Text], conjunction: Str) -> Text {
@@ -8,9 +10,21 @@ pub fn listed(items: [Text], conjunction: Str) -> Text {
   if items.size == 1 { last } else { "{items[..items.size - 1].join(", ")} {conjunction} {last}" }
 }
 
-pub fn name_of(album: Album, person: PersonId) -> Text { album.people[person].name }
+// Namesakes, such as a father and his son, are told apart by their dates.
+pub fn name_of(album: Album, id: PersonId) -> Text {
+  person = album.people[id]
+  has_namesake = album.people.any((other_id, other) => other_id != id and other.name == person.name)
+  if has_namesake { "{person.name} ({person.life.label()})" } else { person.name }
+}
 
 pub fn title_of(album: Album, photo: PhotoId) -> Text { "“{album.photos[photo].title}”" }
+
+// Such as "Back row, 2nd from the left".
+pub fn whereabouts(survey: Survey, figure: FigureId) -> Text {
+  (index, place) = survey.place_of(figure)
+  along = "{ordinal(place + 1)} from the left"
+  if row_name(index, survey.rows.size) is some(row) { "{row}, {along}" } else { along }
+}
 
 // Such as "Joan Pryce is certain and Peter Hale is only guessing".
 pub fn who_says(album: Album, suggestions: [SuggestionId]) -> Text {
@@ -51,4 +65,11 @@ fn explain_dates(album: Album, person: PersonId, photo: PhotoId) -> Text {
   } else {
     "{name} died in {life.died else panic("no year rules this out")}, before {title} was taken ({taken.label()})."
   }
+}
+
+// Such as "1903–1991, aged 9".
+pub fn life_at(album: Album, person: PersonId, photo: PhotoId) -> Text {
+  life = album.people[person].life
+  age = life.age_label(album.photos[photo].taken) else return life.label()
+  "{life.label()}, {age}"
 }

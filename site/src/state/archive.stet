@@ -1,6 +1,50 @@
-// The album that's open.
+// The album that's open, which is saved in the browser at every change.
+import storage
+import extra/undo
+import widgets/toasts
+import ../rules/album { Album, Refusal }
 import ../rules/sample { sample_album }
-import ../rules/survey { Survey, survey_all }
+import ../rules/survey { survey_all }
+import ../rules/wording { explain }
 
-pub var album = sample_album()
+var history = undo.History<Album>.new(max_steps: 100)
+
+// Undoing past another tab's change would erase that tab's work.
+live store = storage.slot("album", sample_album(), on.outside_change: @history.clear())
+
+pub live album = @store.value
 pub live surveys = survey_all(@album)
+pub live is_unreadable = @store.is_unreadable
+pub live can_undo = @history.can_undo()
+pub live can_redo = @history.can_redo()
+
+// Makes a change as one step that can be undone. If any of it is refused, none of it is made.
+pub fn change<R: Owned>(make_change: pure fn(edit Album) -> R fails Refusal) -> R fails Refusal {
+  @store.read_again()
+  before = copy @store.value
+  outcome = @store.change(make_change)
+  if @store.value != before { @history.record(before) }
+  outcome
+}
+
+// The same, but a refusal is shown in a toast. Returns whether the change was made.
+pub fn attempt(make_change: pure fn(edit Album) fails Refusal) -> ignorable Bool {
+  change(make_change) catch refusal {
+    toasts.show(explain(@album, refusal), kind: :error, duration: 8s)
+    return false
+  }
+
+  true
+}
+
+pub fn undo_change() {
+  @store.read_again()
+  var earlier = copy @store.value
+  if @history.undo(edit earlier) { @store.set(earlier) }
+}
+
+pub fn redo_change() {
+  @store.read_again()
+  var later = copy @store.value
+  if @history.redo(edit later) { @store.set(later) }
+}

@@ -5,6 +5,7 @@ import ../state/desk
 import ./board { Board }
 import ./caption { Caption }
 import ./disputes { Disputes }
+import ./figure_panel { FigurePanel }
 import ./shelf { Shelf }
 
 pub view Pictures() {
@@ -12,7 +13,13 @@ pub view Pictures() {
     <Shelf/>
     if desk.survey is some(survey) {
       <OpenPicture key={survey.photo} survey={survey}/>
-      <aside class="panel"><Disputes survey={survey}/></aside>
+      <aside id="panel" class="panel" tabindex="-1">
+        if desk.entry is some(entry) {
+          <FigurePanel key={entry.boxed.id} survey={survey} entry={entry}/>
+        } else {
+          <Disputes survey={survey}/>
+        }
+      </aside>
     }
   </div>
 }

@@ -1,0 +1,117 @@
+// One name for a figure: who offered it, what stands against it, and the buttons that decide it.
+import icons { Icon }
+import unicode
+import ../rules/decisions { confirm_name, reject_name, reopen_name }
+import ../rules/disputes { doubts_about }
+import ../rules/records { FigureId, SuggestionId, Words }
+import ../rules/survey { Candidate, Entry, Standing, Survey }
+import ../rules/wording { life_at, name_of, title_of }
+import ../state/archive
+
+pub view CandidateCard(survey: Survey, entry: Entry, candidate: Candidate) {
+  var is_rejecting = false
+
+  name = name_of(archive.album, candidate.person)
+  doubts = doubts_about(archive.album, survey, entry, candidate)
+  standing = if candidate.outlook is :confirmed {
+    Standing.confirmed
+  } else if survey.is_disputed(entry, candidate) {
+    :disputed
+  } else {
+    :suggested
+  }
+
+  <section class="candidate" data-standing={standing.name}>
+    <h4>{name} " " <small>{life_at(archive.album, candidate.person, survey.photo)}</small></h4>
+    <ul>
+      for id in candidate.suggestions { <Voice id={id} figure={entry.boxed.id}/> }
+    </ul>
+    for doubt in doubts { <p class="doubt">{doubt}</p> }
+    if @is_rejecting {
+      <RejectForm
+        name={name}
+        on.reject={archive.attempt(album => reject_name(edit album, candidate, value))}
+        on.close={@is_rejecting = false}
+      />
+    } else {
+      <div class="row">
+        <ConfirmButton name={name} figure={entry.boxed.id} candidate={candidate}/>
+        <button class="small ghost" aria-label="Reject {name}" on.click={@is_rejecting = true}>
+          "Reject…"
+        </button>
+      </div>
+    }
+  </section>
+}
+
+view ConfirmButton(name: Str, figure: FigureId, candidate: Candidate) {
+  if candidate.outlook is :confirmed {
+    <span class="badge success">"Confirmed"</span>
+    <button
+      class="small ghost"
+      on.click={archive.attempt(album => reopen_name(edit album, candidate))}
+    >
+      "Take back"
+    </button>
+  } else {
+    <button
+      class="small"
+      aria-label="Confirm {name}"
+      disabled={candidate.outlook is not :possible}
+      on.click={archive.attempt(album => confirm_name(edit album, figure, candidate))}
+    >
+      <Icon name={icons.check}/>"Confirm"
+    </button>
+  }
+}
+
+view Voice(id: SuggestionId, figure: FigureId) {
+  said = archive.album.suggestions.get(id) else return
+  testimony = said.testimony
+
+  <li>
+    <span class="voice">
+      <b>{testimony.source}</b>
+      " {testimony.sureness.verb}"
+      if said.figure != figure {
+        ", in {title_of(archive.album, archive.album.figures[said.figure].photo)}"
+      }
+      if not testimony.remark.is_empty() { " " <q>{testimony.remark}</q> }
+    </span>
+    <button
+      class="ghost icon small"
+      aria-label="Erase {testimony.source}'s suggestion of {name_of(archive.album, said.person)}"
+      data-tip="Erase, if it was entered by mistake"
+      on.click={archive.attempt(album => album.withdraw(id))}
+    >
+      <Icon name={icons.eraser}/>
+    </button>
+  </li>
+}
+
+view RejectForm(name: Str, on.reject: Words, on.close) {
+  var reason = ""
+  var was_sent = false
+
+  fn reject() {
+    @was_sent = true
+    on.reject(Words.of(unicode.trim(@reason)) else return)
+  }
+
+  <form
+    on.submit={reject()}
+    on.keydown.escape={
+      event.stop_propagation()
+      on.close()
+    }
+  >
+    <label>"Why isn't it {name}?" <input autofocus value={edit @reason}/></label>
+    if @was_sent and unicode.trim(@reason).is_empty() {
+      <p class="problem" role="alert">"Give a reason, so that the name isn't argued over again."</p>
+    }
+    <div class="row">
+      <button class="small danger">"Reject"</button>
+      <button type="button" class="small ghost" on.click={on.close()}>"Cancel"</button>
+    </div>
+  </form>
+}

@@ -1,0 +1,48 @@
+// All that's known about the chosen figure.
+import icons { Icon }
+import ../rules/decisions { rejections_for }
+import ../rules/survey { Entry, Survey }
+import ../rules/wording { name_of, whereabouts }
+import ../state/archive
+import ../state/desk
+import ./candidates { CandidateCard }
+import ./face { Face }
+import ./rejections { Rejections }
+
+pub view FigurePanel(survey: Survey, entry: Entry) {
+  <Heading survey={survey} entry={entry}/>
+  for candidate in entry.candidates {
+    <CandidateCard survey={survey} entry={entry} candidate={candidate}/>
+  }
+  <Rejections rejections={rejections_for(archive.album, entry.boxed.id)}/>
+}
+
+view Heading(survey: Survey, entry: Entry) {
+  id = entry.boxed.id
+
+  <header>
+    <Face figure={id}/>
+    <div class="who">
+      <h3>
+        <span class="tag" data-standing={survey.standing_of(entry).name}>
+          "{survey.number_of(id)}"
+        </span>
+        " "
+        if entry.confirmed is some(person) {
+          {name_of(archive.album, person)}
+        } else {
+          "Who is this?"
+        }
+      </h3>
+      <p>{whereabouts(survey, id)}</p>
+    </div>
+    <button
+      class="ghost icon small"
+      aria-label="Close"
+      data-tip="Back to the disputes"
+      on.click={desk.close_figure()}
+    >
+      <Icon name={icons.x}/>
+    </button>
+  </header>
+}

@@ -1,0 +1,23 @@
+import ../rules/decisions { Rejection }
+import ../rules/wording { name_of }
+import ../state/archive
+
+pub view Rejections(rejections: [Rejection]) {
+  if rejections.is_empty() { return }
+
+  <section>
+    <h4 class="eyebrow">"Rejected"</h4>
+    <ul class="rejections">
+      for rejection in rejections {
+        testimony = rejection.said.testimony
+        <li>
+          <s>{name_of(archive.album, rejection.said.person)}</s>
+          ", from {testimony.source} ({testimony.sureness.label.lower_ascii()}"
+          if not testimony.remark.is_empty() { ": “{testimony.remark}”" }
+          "). "
+          <span class="reason">"Reason: {rejection.reason}"</span>
+        </li>
+      }
+    </ul>
+  </section>
+}

@@ -1,0 +1,25 @@
+import icons { Icon }
+import ../state/archive
+
+pub view Toolbar() {
+  <div class="row end tools">
+    <button
+      class="ghost icon"
+      aria-label="Undo"
+      data-tip="Undo"
+      disabled={not archive.can_undo}
+      on.click={archive.undo_change()}
+    >
+      <Icon name={icons.undo_2}/>
+    </button>
+    <button
+      class="ghost icon"
+      aria-label="Redo"
+      data-tip="Redo"
+      disabled={not archive.can_redo}
+      on.click={archive.redo_change()}
+    >
+      <Icon name={icons.redo_2}/>
+    </button>
+  </div>
+}
