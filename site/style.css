@@ -39,6 +39,7 @@ h2, h3 { font-family: var(--font-heading); letter-spacing: 0 }
 
 .tools { --gap: 0.15rem; margin-inline-start: auto }
 .page > .alert { margin-block-end: 1rem }
+.pair { display: grid; grid-template-columns: repeat(2, minmax(0, 1fr)); gap: 0.6rem }
 .problem { margin: 0; color: var(--alarm); font-size: 0.85rem }
 
 .eyebrow {

@@ -20,3 +20,10 @@ pub fn reject(tab: BrowserTab, name: Str, reason: Str) {
   tab.type("Why isn't it {name}?", reason)
   tab.click("Reject")
 }
+
+// The form has to be showing.
+pub fn suggest(tab: BrowserTab, name: Str, source: Str) {
+  tab.type("Name", name)
+  tab.type("Who says so?", source)
+  tab.click("Record suggestion")
+}

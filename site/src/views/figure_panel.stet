@@ -8,6 +8,7 @@ import ../state/desk
 import ./candidates { CandidateCard }
 import ./face { Face }
 import ./rejections { Rejections }
+import ./suggest_form { SuggestForm }
 
 pub view FigurePanel(survey: Survey, entry: Entry) {
   <Heading survey={survey} entry={entry}/>
@@ -15,6 +16,28 @@ pub view FigurePanel(survey: Survey, entry: Entry) {
     <CandidateCard survey={survey} entry={entry} candidate={candidate}/>
   }
   <Rejections rejections={rejections_for(archive.album, entry.boxed.id)}/>
+  <Suggesting survey={survey} entry={entry}/>
+}
+
+// A figure that has no names yet opens with the form showing.
+view Suggesting(survey: Survey, entry: Entry) {
+  var is_open = entry.candidates.is_empty()
+
+  if @is_open {
+    <section>
+      <h4 class="eyebrow">"Suggest a name"</h4>
+      <SuggestForm figure={entry.boxed.id} photo={survey.photo} on.close={@is_open = false}/>
+    </section>
+  } else {
+    <button
+      on.click={
+        @is_open = true
+        Window.focus("suggested-name")
+      }
+    >
+      <Icon name={icons.message_square_plus}/>"Suggest a name"
+    </button>
+  }
 }
 
 view Heading(survey: Survey, entry: Entry) {

@@ -1,0 +1,74 @@
+// Reads what's typed into the page's forms, and says what's wrong with it.
+import text_search
+import unicode
+import ./album { Album }
+import ./records { PersonId, Words }
+import ./years { Lifetime, Year, is_in_order }
+
+pub data Mistake { message: Text }
+
+// Without the stray spaces that would make one name look like two.
+pub fn tidy(text: Str) -> Text { unicode.trim(text).words().list().join(" ") }
+
+pub fn read_words(text: Str, if_blank: Str) -> Words {
+  Words.of(tidy(text)) else fail Mistake { message: if_blank }
+}
+
+// A blank year is one that isn't known.
+fn read_year(text: Str) -> Year? {
+  if tidy(text).is_empty() { return none }
+  year = Year.of(tidy(text).to_int() else 0)
+    else fail Mistake { message: "Write a year with four digits, such as 1912." }
+
+  year
+}
+
+pub fn read_lifetime(born_text: Str, died_text: Str) -> Lifetime {
+  (born, died) = (read_year(born_text), read_year(died_text))
+  if not is_in_order(born, died) {
+    fail Mistake { message: "The death comes before the birth." }
+  }
+
+  Lifetime { born, died }
+}
+
+pub fn people_named(album: Album, name: Str) -> List<PersonId> {
+  wanted = unicode.name_key(tidy(name))
+  album.people.keys().filter(id => unicode.name_key(album.people[id].name) == wanted)
+}
+
+// The people to offer while a name is being typed, unless it can only be the one that's typed.
+pub fn people_like(album: Album, typed: Str) -> List<PersonId> {
+  words = typed.words().list()
+  found = album.people.keys()
+    .filter(id => words.all(word => text_search.contains(album.people[id].name, word)))
+  if found.size == 1 and found == people_named(album, typed) { return [] }
+  found.sorted_by(id => text_search.fold(album.people[id].name))
+}
+
+// The sources to offer while one is being typed. Once it's typed in full, a list would only cover
+// the rest of the form.
+pub fn sources_like(album: Album, typed: Str) -> List<Text> {
+  if typed.is_blank() { return [] }
+  var found = List<Text>()
+  for _, said in album.suggestions {
+    if text_search.contains(said.testimony.source, tidy(typed)) {
+      found.push_unique(said.testimony.source)
+    }
+  }
+
+  if found is [only] and unicode.name_key(only) == unicode.name_key(tidy(typed)) { return [] }
+  found.sorted_by(source => text_search.fold(source))
+}
+
+// A source that's already in the album keeps the capitals that it has there.
+pub fn read_source(album: Album, text: Str) -> Words {
+  typed = read_words(text, "Say who offered the name, or where it's written.")
+  for _, said in album.suggestions {
+    if unicode.name_key(said.testimony.source) == unicode.name_key(typed) {
+      return said.testimony.source
+    }
+  }
+
+  typed
+}
