@@ -1,7 +1,7 @@
 // What an album says about one picture: who stands where, who they may be, and what can't be right.
 import ./album { Album, Refusal }
 import ./clashes { Clash, Naming, find_clashes }
-import ./records { Chain, FigureId, PersonId, PhotoId, SuggestionId }
+import ./records { Chain, FigureId, Level, PersonId, PhotoId, SuggestionId }
 import ./rows { Boxed, into_rows }
 
 // How a suggested name stands against the dates and the confirmed names, in every linked picture.
@@ -128,6 +128,12 @@ pub fn Survey.place_of(self, figure: FigureId) -> (Int, Int) {
 pub fn Survey.number_of(self, figure: FigureId) -> Int {
   (index, place) = @place_of(figure)
   @rows[..index].sum(row => row.size) + place + 1
+}
+
+// The level at which a figure is sorted into this row.
+pub fn Survey.level_of(self, index: Int) -> Level {
+  levels = @rows[index].map(entry => entry.boxed.level()).sorted()
+  levels[levels.size / 2]
 }
 
 pub table Standing | label: Str {

@@ -30,11 +30,15 @@ pub fn change<R: Owned>(make_change: pure fn(edit Album) -> R fails Refusal) -> 
 // The same, but a refusal is shown in a toast. Returns whether the change was made.
 pub fn attempt(make_change: pure fn(edit Album) fails Refusal) -> ignorable Bool {
   change(make_change) catch refusal {
-    toasts.show(explain(@album, refusal), kind: :error, duration: 8s)
+    show_refusal(refusal)
     return false
   }
 
   true
+}
+
+pub fn show_refusal(refusal: Refusal) {
+  toasts.show(explain(@album, refusal), kind: :error, duration: 8s)
 }
 
 pub fn undo_change() {

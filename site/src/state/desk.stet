@@ -1,9 +1,13 @@
 // What the volunteer is looking at. None of it is saved.
+import ../rules/frames { Frame }
 import ../rules/records { FigureId, PhotoId }
 import ./archive
 
 var chosen_photo: PhotoId? = none
 var chosen_figure: FigureId? = none
+
+// Boxes can be drawn and moved only while this is on, so a stray drag can't spoil one.
+pub var is_boxing = false
 
 // What was chosen may since have been removed, by Undo or in another tab.
 pub live survey =
@@ -14,6 +18,7 @@ pub live entry = @survey?.entries().first_where(it => it.boxed.id == @chosen_fig
 pub fn open_photo(id: PhotoId) {
   @chosen_photo = id
   @chosen_figure = none
+  @is_boxing = not archive.album.figures.any((_, figure) => figure.photo == id)
 }
 
 pub fn open_figure(id: FigureId) {
@@ -22,3 +27,17 @@ pub fn open_figure(id: FigureId) {
 }
 
 pub fn close_figure() { @chosen_figure = none }
+
+pub fn set_boxing(is_on: Bool) { @is_boxing = is_on }
+
+pub fn add_box(photo: PhotoId, frame: Frame) {
+  id = archive.change(album => album.add_figure(photo, frame)) catch refusal {
+    return archive.show_refusal(refusal)
+  }
+
+  open_figure(id)
+}
+
+pub fn reshape_box(id: FigureId, frame: Frame) {
+  if archive.attempt(album => album.move_figure(id, frame)) { open_figure(id) }
+}

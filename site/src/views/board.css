@@ -1,8 +1,8 @@
+/* It's as wide as the mount, which is the container that these sizes are measured against. */
 .board {
   position: relative;
-  inline-size: 100%;
+  inline-size: 100cqi;
   aspect-ratio: 3 / 2;
-  container-type: inline-size;
   overflow: hidden;
   user-select: none;
 }
@@ -16,7 +16,8 @@
 }
 
 .box {
-  position: absolute;
+  position: relative;
+  min-inline-size: 0;
   min-block-size: 0;
   padding: 0;
   border: 2px solid var(--standing);

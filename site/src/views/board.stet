@@ -3,9 +3,12 @@ import ../drawing/print { Print }
 import ../rules/captions { name_in_caption }
 import ../rules/frames { Frame, picture_height, picture_width }
 import ../rules/records { Photo }
+import ../rules/rows { Boxed }
 import ../rules/survey { Entry, Survey }
 import ../state/archive
 import ../state/desk
+import ./outline { Outline }
+import ./sketch { Sketch }
 
 pub view Board(photo: Photo, survey: Survey) {
   <div class="board">
@@ -14,6 +17,7 @@ pub view Board(photo: Photo, survey: Survey) {
     for entry in survey.entries() key entry.boxed.id {
       <FigureBox survey={survey} entry={entry}/>
     }
+    if desk.is_boxing { <Sketch scene={photo.scene} survey={survey}/> }
   </div>
 }
 
@@ -35,22 +39,41 @@ fn thread(from: Frame, to: Frame) -> Text {
 }
 
 view FigureBox(survey: Survey, entry: Entry) {
-  frame = entry.boxed.figure.frame
-  number = survey.number_of(entry.boxed.id)
+  id = entry.boxed.id
+  number = survey.number_of(id)
 
-  <button
-    class="plain box"
-    data-standing={survey.standing_of(entry).name}
-    aria-label="No. {number}, {name_in_caption(archive.album, entry)}"
-    aria-pressed={desk.entry?.boxed.id == entry.boxed.id}
-    style.left="{percent(frame.left, picture_width)}%"
-    style.top="{percent(frame.top, picture_height)}%"
-    style.width="{percent(frame.width(), picture_width)}%"
-    style.height="{percent(frame.height(), picture_height)}%"
-    on.click={desk.open_figure(entry.boxed.id)}
-  >
-    <span class="tag">"{number}"</span>
-  </button>
+  <Outline frame={entry.boxed.figure.frame}>
+    <button
+      id="box-{Int(id)}"
+      class="plain box"
+      data-standing={survey.standing_of(entry).name}
+      aria-label="No. {number}, {name_in_caption(archive.album, entry)}"
+      aria-pressed={desk.entry?.boxed.id == id}
+      on.click={desk.open_figure(id)}
+      on.keydown={if desk.is_boxing { nudge(entry.boxed, event) }}
+    >
+      <span class="tag">"{number}"</span>
+    </button>
+  </Outline>
 }
 
-fn percent(part: Int, whole: Int) -> F64 { 100.0 * F64(part) / F64(whole) }
+table arrow(key: Str) -> (Int, Int)? {
+  "ArrowLeft"  => (-10, 0)
+  "ArrowRight" => (10, 0)
+  "ArrowUp"    => (0, -10)
+  "ArrowDown"  => (0, 10)
+  else         => none
+}
+
+fn nudge(boxed: Boxed, event: KeyEvent) {
+  (dx, dy) = arrow(event.key) else return
+  event.prevent_default()
+  frame = boxed.figure.frame
+  desk.reshape_box(
+    boxed.id,
+    if event.shift { frame.stretched(dx, dy) } else { frame.moved(dx, dy) },
+  )
+
+  // A box that passes another changes places with it, which would lose the focus.
+  Window.focus("box-{Int(boxed.id)}")
+}

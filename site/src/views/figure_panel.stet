@@ -5,6 +5,7 @@ import ../rules/survey { Entry, Survey }
 import ../rules/wording { name_of, whereabouts }
 import ../state/archive
 import ../state/desk
+import ./box_settings { BoxSettings }
 import ./candidates { CandidateCard }
 import ./face { Face }
 import ./rejections { Rejections }
@@ -17,6 +18,7 @@ pub view FigurePanel(survey: Survey, entry: Entry) {
   }
   <Rejections rejections={rejections_for(archive.album, entry.boxed.id)}/>
   <Suggesting survey={survey} entry={entry}/>
+  <BoxSettings survey={survey} entry={entry}/>
 }
 
 // A figure that has no names yet opens with the form showing.

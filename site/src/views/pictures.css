@@ -7,10 +7,10 @@
 
 .picture { display: grid; gap: 0.7rem; min-inline-size: 0 }
 .picture > header { display: flex; flex-wrap: wrap; align-items: center; gap: 0.4rem }
-.picture h2 { margin: 0; font-size: 1.45rem; overflow-wrap: anywhere }
+.picture h2 { margin: 0 auto 0 0; font-size: 1.45rem; overflow-wrap: anywhere }
 .date { color: var(--muted-foreground); font-weight: 400; white-space: nowrap }
 
-.mount { padding: clamp(4px, 1vw, 12px); background: var(--mount); box-shadow: var(--lift) }
+.mount { container-type: inline-size; padding: clamp(4px, 1vw, 12px); background: var(--mount); box-shadow: var(--lift) }
 
 .panel {
   display: grid;

@@ -1,8 +1,10 @@
 // The main screen: the pictures, the open one with its caption, and what's known about it.
+import extra/zoomable { Zoomable }
 import ../rules/survey { Standing, Survey }
 import ../state/archive
 import ../state/desk
 import ./board { Board }
+import ./boxing_bar { BoxingButton, BoxingHint }
 import ./caption { Caption }
 import ./disputes { Disputes }
 import ./figure_panel { FigurePanel }
@@ -30,8 +32,12 @@ view OpenPicture(survey: Survey) {
   <article class="picture">
     <header>
       <h2>{photo.title} " " <span class="date">{photo.taken.label()}</span></h2>
+      <BoxingButton/>
     </header>
-    <div class="mount"><Board photo={photo} survey={survey}/></div>
+    <div class="mount">
+      <Zoomable label="The picture" most={5.0}><Board photo={photo} survey={survey}/></Zoomable>
+    </div>
+    if desk.is_boxing { <BoxingHint id={survey.photo} photo={photo}/> }
     <Legend survey={survey}/>
     <Caption survey={survey}/>
   </article>

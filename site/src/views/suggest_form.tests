@@ -1,4 +1,4 @@
-import test_tabs { css, open_tab, role }
+import test_tabs { css, open_tab }
 import ../steps { captioned, choose, suggest }
 
 with test_tabs
@@ -32,7 +32,8 @@ test "a person can be picked from the list, and then typed over" {
   tab = open_tab("/")
   choose(tab, 11)
   tab.type("Name", "tan")
-  expect tab.texts(role(:option)) == ["Doris Tanner 1918–2009", "Rose Tanner born 1902, aged 10"]
+  expect tab.texts(css("[role=option]"))
+    == ["Doris Tanner 1918–2009", "Rose Tanner born 1902, aged 10"]
   tab.click("Rose Tanner born 1902, aged 10")
   expect tab.value("Name") == "Rose Tanner"
   suggest(tab, "Rosa Tanner", "Alan Reeve")

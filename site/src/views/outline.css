@@ -1,0 +1,1 @@
+.outline { position: absolute; display: grid }
