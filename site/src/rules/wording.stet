@@ -41,7 +41,7 @@ pub fn explain(album: Album, refusal: Refusal) -> Text {
   match refusal {
     :missing => "That has been removed, perhaps in another tab."
     :outside_lifetime(person, photo) => explain_dates(album, person, photo)
-    :named_otherwise(person) => "This figure is already confirmed as {name_of(album, person)}."
+    :named_otherwise(person) => "That figure is already confirmed as {name_of(album, person)}."
     :twice(person, photo) =>
       "{name_of(album, person)} is already confirmed as another figure in {title_of(album, photo)}."
     :already_confirmed(person, photo) => "{name_of(album, person)} is confirmed in {title_of(album, photo)}, which could then fall outside their lifetime. Take back that confirmation first."

@@ -8,6 +8,7 @@ import ../state/desk
 import ./box_settings { BoxSettings }
 import ./candidates { CandidateCard }
 import ./face { Face }
+import ./links { Links }
 import ./rejections { Rejections }
 import ./suggest_form { SuggestForm }
 
@@ -18,6 +19,7 @@ pub view FigurePanel(survey: Survey, entry: Entry) {
   }
   <Rejections rejections={rejections_for(archive.album, entry.boxed.id)}/>
   <Suggesting survey={survey} entry={entry}/>
+  <Links boxed={entry.boxed}/>
   <BoxSettings survey={survey} entry={entry}/>
 }
 
