@@ -70,3 +70,6 @@ h2, h3 { font-family: var(--font-heading); letter-spacing: 0 }
 }
 
 .tag::after { content: var(--standing-sign) / "" }
+
+dialog h2 { margin: 0; font-size: 1.35rem }
+dialog footer .remove { margin-inline-end: auto; color: var(--alarm) }

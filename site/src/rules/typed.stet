@@ -3,7 +3,8 @@ import text_search
 import unicode
 import ./album { Album }
 import ./records { PersonId, Words }
-import ./years { Lifetime, Year, is_in_order }
+import ./scenes { RowSize, most_rows }
+import ./years { Lifetime, Period, Year, is_in_order }
 
 pub data Mistake { message: Text }
 
@@ -30,6 +31,25 @@ pub fn read_lifetime(born_text: Str, died_text: Str) -> Lifetime {
   }
 
   Lifetime { born, died }
+}
+
+// The second year is for a picture whose date isn't known exactly, and may be left blank.
+pub fn read_period(first_text: Str, last_text: Str) -> Period {
+  first = read_year(first_text)
+    else fail Mistake { message: "Give the year, or the earliest that it could be." }
+  last = read_year(last_text) else first
+  if last < first {
+    fail Mistake { message: "The latest year comes before the first." }
+  }
+
+  Period { first, last }
+}
+
+// Reads how many people are in each row, such as "7, 6, 5".
+pub fn read_row_sizes(text: Str) -> List<RowSize>? {
+  var sizes = List<RowSize>()
+  for word in text.replace(",", " ").words() { sizes.push(try RowSize.of(try word.to_int())) }
+  if 1 <= sizes.size <= most_rows { sizes } else { none }
 }
 
 pub fn people_named(album: Album, name: Str) -> List<PersonId> {

@@ -5,6 +5,7 @@ import widgets/toasts
 import ../rules/album { Album, Refusal }
 import ../rules/sample { sample_album }
 import ../rules/survey { survey_all }
+import ../rules/typed { Mistake }
 import ../rules/wording { explain }
 
 var history = undo.History<Album>.new(max_steps: 100)
@@ -35,6 +36,18 @@ pub fn attempt(make_change: pure fn(edit Album) fails Refusal) -> ignorable Bool
   }
 
   true
+}
+
+// Does a form's work, and returns what went wrong in words, or "" if nothing did.
+pub fn problem_with(work: fn() fails Mistake | Refusal) -> Text {
+  work() catch problem {
+    return match problem {
+      Mistake(mistake) => mistake.message
+      Refusal(refusal) => explain(@album, refusal)
+    }
+  }
+
+  ""
 }
 
 pub fn show_refusal(refusal: Refusal) {

@@ -12,6 +12,8 @@
 
 .mount { container-type: inline-size; padding: clamp(4px, 1vw, 12px); background: var(--mount); box-shadow: var(--lift) }
 
+.empty { grid-column: span 2; padding-block: 5rem }
+
 .panel {
   display: grid;
   grid-template-columns: minmax(0, 1fr);
@@ -40,7 +42,7 @@
 
 @media (max-width: 1100px) {
   .pictures { grid-template-columns: minmax(0, 1fr) 21rem; gap: 1rem }
-  .pictures > :global(.shelf) { grid-column: 1 / -1 }
+  .pictures > :global(.shelf), .empty { grid-column: 1 / -1 }
 }
 
 @media (max-width: 760px) {

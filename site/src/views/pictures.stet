@@ -1,4 +1,5 @@
 // The main screen: the pictures, the open one with its caption, and what's known about it.
+import icons { Icon }
 import extra/zoomable { Zoomable }
 import ../rules/survey { Standing, Survey }
 import ../state/archive
@@ -8,11 +9,14 @@ import ./boxing_bar { BoxingButton, BoxingHint }
 import ./caption { Caption }
 import ./disputes { Disputes }
 import ./figure_panel { FigurePanel }
+import ./photo_dialogs { EditPhotoDialog, NewPhotoDialog }
 import ./shelf { Shelf }
 
 pub view Pictures() {
+  var is_adding = false
+
   <div class="pictures">
-    <Shelf/>
+    <Shelf on.add={@is_adding = true}/>
     if desk.survey is some(survey) {
       <OpenPicture key={survey.photo} survey={survey}/>
       <aside id="panel" class="panel" tabindex="-1">
@@ -22,16 +26,28 @@ pub view Pictures() {
           <Disputes survey={survey}/>
         }
       </aside>
+    } else {
+      <div class="empty">
+        <h2>"The album is empty"</h2>
+        <p>"Add a picture, box its figures, and start collecting names."</p>
+        <button class="primary" on.click={@is_adding = true}>"Add the first picture"</button>
+      </div>
     }
+    if @is_adding { <NewPhotoDialog on.close={@is_adding = false}/> }
   </div>
 }
 
 view OpenPicture(survey: Survey) {
+  var is_editing = false
+
   photo = archive.album.photos.get(survey.photo) else return
 
   <article class="picture">
     <header>
       <h2>{photo.title} " " <span class="date">{photo.taken.label()}</span></h2>
+      <button class="ghost small" on.click={@is_editing = true}>
+        <Icon name={icons.pencil}/>"Title and date"
+      </button>
       <BoxingButton/>
     </header>
     <div class="mount">
@@ -40,6 +56,9 @@ view OpenPicture(survey: Survey) {
     if desk.is_boxing { <BoxingHint id={survey.photo} photo={photo}/> }
     <Legend survey={survey}/>
     <Caption survey={survey}/>
+    if @is_editing {
+      <EditPhotoDialog id={survey.photo} photo={photo} on.close={@is_editing = false}/>
+    }
   </article>
 }
 

@@ -25,6 +25,8 @@ test "the shelf has the pictures from the oldest, and opens them" {
     "1933–1935 · no boxes yet",
   ]
 
+  expect tab.texts(css(".flag")) == ["3 disputes", "1 dispute", "1 dispute"]
+
   tab.click("Open Harvest at Glebe Farm")
   expect tab.texts(css(".picture h2")) == ["Harvest at Glebe Farm 1915–1923"]
   expect standings(tab) == ["1 confirmed", "1 suggested", "2 in dispute", "3 unknown"]

@@ -27,6 +27,19 @@
   box-shadow: var(--lift);
 }
 
+.flag {
+  position: absolute;
+  inset: 0.2rem 0.2rem auto auto;
+  padding: 0.1rem 0.4rem;
+  border-radius: 1rem;
+  background: #c62828;
+  color: #fff;
+  font-size: 0.68rem;
+  font-weight: 600;
+}
+
+.add { flex: none; align-self: center }
+
 @media (max-width: 1100px) {
   .shelf { flex-direction: row; overflow-x: auto; padding: 2px }
   .thumbnail { flex: 0 0 9.5rem }

@@ -1,0 +1,128 @@
+// The dialogs that add a picture, and that correct or remove one.
+import icons { Icon }
+import widgets/dialog { AlertDialog }
+import widgets/toasts
+import ../drawing/print { Print }
+import ../rules/album { Refusal }
+import ../rules/records { Photo, PhotoId }
+import ../rules/scenes { Scene, Setting, most_in_a_row, most_rows }
+import ../rules/typed { Mistake, read_period, read_row_sizes, read_words }
+import ../state/archive
+import ../state/desk
+
+data Details { title: Text = "", first: Text = "", last: Text = "" }
+
+fn Details.of(photo: Photo) -> Details {
+  (first, last) = (photo.taken.first, photo.taken.last)
+  Details { title: photo.title, first: "{first}", last: if last == first { "" } else { "{last}" } }
+}
+
+fn Details.read(self, scene: Scene) -> Photo {
+  Photo {
+    title: read_words(@title, "Give the picture a title."),
+    taken: read_period(@first, @last),
+    scene,
+  }
+}
+
+view DetailFields(edit details: Details) {
+  <label>"Title" <input autofocus value={edit @details.title}/></label>
+  <div class="pair">
+    <label>"Year taken" <input inputmode="numeric" value={edit @details.first}/></label>
+    <label>
+      "Or as late as"
+      <input inputmode="numeric" placeholder="If unsure" value={edit @details.last}/>
+    </label>
+  </div>
+}
+
+const rows_rule = "Give up to {most_rows} rows of 1 to {most_in_a_row} people, such as 7, 6, 5."
+
+pub view NewPhotoDialog(on.close) {
+  var details = Details {}
+  var setting = Setting.school
+  var rows = "6, 5"
+  var seed = fresh_seed()
+  var problem = ""
+
+  live scene = if read_row_sizes(@rows) is some(sizes) {
+    Scene.invent(@setting, sizes, @seed)
+  } else {
+    none
+  }
+
+  fn add() {
+    photo = @details.read(@scene else fail Mistake { message: rows_rule })
+    desk.open_photo(archive.change(album => album.add_photo(photo)))
+    on.close()
+  }
+
+  <AlertDialog aria-label="Add a picture" on.close={on.close()}>
+    <form on.submit={@problem = archive.problem_with(() => add())} on.input={@problem = ""}>
+      <h2>"Add a picture"</h2>
+      <DetailFields details={edit @details}/>
+      <div class="pair">
+        <label>
+          "Setting"
+          <select value={edit @setting}>
+            for choice in Setting.all { <option value={choice.name}>{choice.label}</option> }
+          </select>
+        </label>
+        <label>"Rows, from the back" <input value={edit @rows}/></label>
+      </div>
+      <div class="preview">
+        if @scene is some(drawn) {
+          <Print scene={drawn}/>
+          <button type="button" class="small" on.click={@seed = fresh_seed()}>
+            <Icon name={icons.shuffle}/>"Other faces"
+          </button>
+        } else {
+          <p class="muted">{rows_rule}</p>
+        }
+      </div>
+      if not @problem.is_empty() { <p class="problem" role="alert">{@problem}</p> }
+      <footer>
+        <button type="button" class="ghost" on.click={on.close()}>"Cancel"</button>
+        <button class="primary">"Add picture"</button>
+      </footer>
+    </form>
+  </AlertDialog>
+}
+
+fn fresh_seed() -> u32 { u32(Random.below(1_000_000)) }
+
+pub view EditPhotoDialog(id: PhotoId, photo: Photo, on.close) {
+  var details = Details.of(photo)
+  var problem = ""
+
+  fn save() {
+    (target, changed) = (id, @details.read(photo.scene))
+    archive.change(album => album.change_photo(target, changed))
+    desk.open_photo(target)
+    on.close()
+  }
+
+  <AlertDialog aria-label="Title and date" on.close={on.close()}>
+    <form on.submit={@problem = archive.problem_with(() => save())} on.input={@problem = ""}>
+      <h2>"Title and date"</h2>
+      <DetailFields details={edit @details}/>
+      if not @problem.is_empty() { <p class="problem" role="alert">{@problem}</p> }
+      <footer>
+        <button
+          type="button"
+          class="ghost remove"
+          on.click={@problem = archive.problem_with(() => remove_photo(id))}
+        >
+          "Remove picture"
+        </button>
+        <button type="button" class="ghost" on.click={on.close()}>"Cancel"</button>
+        <button class="primary">"Save"</button>
+      </footer>
+    </form>
+  </AlertDialog>
+}
+
+fn remove_photo(id: PhotoId) {
+  archive.change(album => album.remove_photo(id))
+  toasts.show("The picture went with its boxes and suggestions. Undo brings it all back.")
+}
