@@ -1,0 +1,68 @@
+import ./captions { caption }
+import ./fixtures { add_figure, add_person, add_photo, confirm_as, suggest }
+import ./records { PhotoId }
+import ./sample { sample_album }
+import ./survey { survey_all }
+
+fn asked(album: Album, photo: PhotoId) -> List<Text> {
+  questions(album, Survey.of(album, photo)).map(question => question.text)
+}
+
+test "the questions run out as a figure is named, dated and confirmed" {
+  var album = Album()
+  photo = add_photo(edit album, 1915, last: 1920)
+  expect asked(album, photo).is_empty()
+  figure = add_figure(edit album, photo)
+  expect asked(album, photo) == ["Who is no. 1?"]
+
+  tom = suggest(edit album, figure, add_person(edit album, "Tom", died: 1917))
+  expect asked(album, photo) == ["Was “School 1915” taken in 1915–1917?", "When was Tom born?"]
+  album.reject(tom, "He was in France")
+  expect asked(album, photo) == ["Who is no. 1?"]
+
+  walter = add_person(edit album, "Walter", born: 1900)
+  suggest(edit album, figure, walter)
+  expect asked(album, photo) == ["Can anyone confirm that no. 1 is Walter?"]
+  confirm_as(edit album, figure, walter)
+  expect asked(album, photo).is_empty()
+}
+
+type Move = suggest(u8, u8) | confirm(u8) | reject(u8) | link(u8, u8) | unlink(u8)
+
+fn make(edit album: Album, move: Move) {
+  (figures, people, said) = (album.figures.keys(), album.people.keys(), album.suggestions.keys())
+  match move {
+    :suggest(figure, person) =>
+      suggest(edit album, figures[figure % figures.size], people[person % people.size])
+    :confirm(at) => album.confirm(said[at % said.size])
+    :reject(at) => album.reject(said[at % said.size], "No")
+    :link(one, other) => album.link(figures[one % figures.size], figures[other % figures.size])
+    :unlink(figure) => album.unlink(figures[figure % figures.size])
+  }
+}
+
+test "every figure that isn't confirmed is asked about, and every ruled-out name is a dispute" (
+  moves: List<Move>,
+) {
+  var album = sample_album()
+  for move in moves {
+    // A move that's refused changes nothing, and the rest go on.
+    make(edit album, move) catch _ {}
+  }
+
+  for survey in survey_all(album) {
+    subjects = questions(album, survey).flat_map(question => question.figures)
+    for mention in caption(album, survey).flat_map(row => row.mentions) {
+      expect mention.is_confirmed or subjects.has(mention.figure)
+    }
+
+    sides = disputes(album, survey).flat_map(dispute => dispute.sides)
+    for entry in survey.entries() {
+      for candidate in entry.candidates {
+        is_listed =
+          sides.any(side => side.figure == entry.boxed.id and side.person == candidate.person)
+        expect is_listed == survey.is_disputed(entry, candidate)
+      }
+    }
+  }
+}
