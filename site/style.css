@@ -37,6 +37,16 @@ h2, h3 { font-family: var(--font-heading); letter-spacing: 0 }
 
 .masthead h1 { margin: 0; font-size: 1.35rem; font-style: italic; letter-spacing: 0 }
 
+.masthead [role="tablist"] { margin: 0; border: 0; box-shadow: none }
+main [role="tabpanel"] { margin: 0; padding: 0 }
+
+.screen-header { display: flex; flex-wrap: wrap; align-items: center; gap: 0.5rem; margin-block-end: 1rem }
+.screen-header hgroup { margin-inline-end: auto }
+.screen-header h2 { margin: 0; font-size: 1.45rem }
+
+/* The card that a picture is pasted on. */
+.mount { container-type: inline-size; padding: clamp(4px, 1vw, 12px); background: var(--mount); box-shadow: var(--lift) }
+
 .tools { --gap: 0.15rem; margin-inline-start: auto }
 .page > .alert { margin-block-end: 1rem }
 .pair { display: grid; grid-template-columns: repeat(2, minmax(0, 1fr)); gap: 0.6rem }
@@ -73,3 +83,8 @@ h2, h3 { font-family: var(--font-heading); letter-spacing: 0 }
 
 dialog h2 { margin: 0; font-size: 1.35rem }
 dialog footer .remove { margin-inline-end: auto; color: var(--alarm) }
+
+@media print {
+  .page { padding: 0; print-color-adjust: exact }
+  .masthead, .screen-header { display: none }
+}

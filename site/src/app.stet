@@ -1,19 +1,41 @@
 import widgets/dialog
+import widgets/tabs
 import widgets/toasts
 import widgets/tooltips
 import ./state/archive
+import ./state/desk { Screen }
+import ./views/meeting { Meeting }
 import ./views/pictures { Pictures }
 import ./views/toolbar { Toolbar }
 
 view Page() {
   <div class="page">
-    <header class="masthead"><h1>"Names for Old Photographs"</h1><Toolbar/></header>
+    <header id="top" class="masthead">
+      <h1>"Names for Old Photographs"</h1>
+      <tabs.Tabs
+        id="screens"
+        aria-label="Screens"
+        items={Screen.all}
+        selected={desk.screen}
+        on.select={desk.show(value)}
+      >
+        view label(screen) { {screen.label} }
+      </tabs.Tabs>
+      <Toolbar/>
+    </header>
     if archive.is_unreadable {
       <p class="alert warning" role="alert">
         "The album that's saved in this browser is damaged, so this is the sample."
       </p>
     }
-    <main><Pictures/></main>
+    <main>
+      <tabs.Panel id="screens">
+        match desk.screen {
+          :pictures => <Pictures/>
+          :meeting => <Meeting/>
+        }
+      </tabs.Panel>
+    </main>
     <dialog.ConfirmDialog/>
     <toasts.ToastList/>
     <tooltips.Tooltips/>

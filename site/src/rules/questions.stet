@@ -5,7 +5,7 @@ import ./records { FigureId }
 import ./survey { Candidate, Entry, Survey }
 import ./wording { listed, name_of, title_of, who_says }
 
-pub data Question { text: Text, note: Text, figures: List<FigureId> }
+pub data Question { text: Text, notes: List<Text> = [], figures: List<FigureId> }
 
 pub fn questions(album: Album, survey: Survey) -> List<Question> {
   disputes(album, survey).map(about_dispute)
@@ -18,7 +18,7 @@ fn about_dispute(dispute: Dispute) -> Question {
   sides = dispute.sides.map(side => "No. {side.number} as {side.name}: {side.backing}.")
   Question {
     text: dispute.question,
-    note: ([dispute.statement] + sides).join(" "),
+    notes: [dispute.statement] + sides,
     figures: dispute.sides.map(side => side.figure),
   }
 }
@@ -38,14 +38,14 @@ fn about_name(album: Album, survey: Survey, figure: FigureId, candidate: Candida
       and life.within(album.photos[photo].taken) is some(alive) {
     return Question {
       text: "Was {title_of(album, photo)} taken in {alive.label()}?",
-      note: "Only then can no. {number} be {name}. {backing}",
+      notes: ["Only then can no. {number} be {name}.", backing],
       figures: [figure],
     }
   }
 
   Question {
     text: "Can anyone confirm that no. {number} is {name}?",
-    note: backing,
+    notes: [backing],
     figures: [figure],
   }
 }
@@ -60,7 +60,7 @@ fn about_births(album: Album, survey: Survey) -> List<Question> {
 
       found.push_unique(Question {
         text: "When was {name_of(album, candidate.person)} born?",
-        note: "It's needed to check the name against the picture's date.",
+        notes: ["It's needed to check the name against the picture's date."],
         figures: [],
       })
     }
@@ -76,7 +76,7 @@ fn about_strangers(survey: Survey) -> List<Question> {
   numbers = listed(figures.map(id => "{survey.number_of(id)}"), "and")
   match figures.size {
     0 => []
-    1 => [Question { text: "Who is no. {numbers}?", note: "", figures }]
-    else => [Question { text: "Who are nos. {numbers}?", note: "", figures }]
+    1 => [Question { text: "Who is no. {numbers}?", figures }]
+    else => [Question { text: "Who are nos. {numbers}?", figures }]
   }
 }

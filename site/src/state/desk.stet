@@ -3,6 +3,12 @@ import ../rules/frames { Frame }
 import ../rules/records { FigureId, PhotoId }
 import ./archive
 
+pub table Screen | label: Str {
+  pictures       | "Pictures"
+  meeting        | "Meeting sheet"
+}
+
+pub var screen = Screen.pictures
 var chosen_photo: PhotoId? = none
 var chosen_figure: FigureId? = none
 
@@ -15,6 +21,12 @@ pub live survey =
 
 pub live entry = @survey?.entries().first_where(it => it.boxed.id == @chosen_figure)
 
+pub fn show(next: Screen) {
+  @screen = next
+  @chosen_figure = none
+  @is_boxing = false
+}
+
 pub fn open_photo(id: PhotoId) {
   @chosen_photo = id
   @chosen_figure = none
@@ -22,6 +34,8 @@ pub fn open_photo(id: PhotoId) {
 }
 
 pub fn open_figure(id: FigureId) {
+  if @screen != :pictures { Window.scroll_into_view("top") }
+  @screen = :pictures
   @chosen_photo = archive.album.figures[id].photo
   @chosen_figure = id
 }

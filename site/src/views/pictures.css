@@ -10,8 +10,6 @@
 .picture h2 { margin: 0 auto 0 0; font-size: 1.45rem; overflow-wrap: anywhere }
 .date { color: var(--muted-foreground); font-weight: 400; white-space: nowrap }
 
-.mount { container-type: inline-size; padding: clamp(4px, 1vw, 12px); background: var(--mount); box-shadow: var(--lift) }
-
 .empty { grid-column: span 2; padding-block: 5rem }
 
 .panel {
