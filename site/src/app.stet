@@ -5,6 +5,7 @@ import widgets/tooltips
 import ./state/archive
 import ./state/desk { Screen }
 import ./views/meeting { Meeting }
+import ./views/people { People }
 import ./views/pictures { Pictures }
 import ./views/toolbar { Toolbar }
 
@@ -32,6 +33,7 @@ view Page() {
       <tabs.Panel id="screens">
         match desk.screen {
           :pictures => <Pictures/>
+          :people => <People/>
           :meeting => <Meeting/>
         }
       </tabs.Panel>

@@ -149,6 +149,11 @@ pub fn Survey.standing_of(self, entry: Entry) -> Standing {
   if entry.candidates.any(it => @is_disputed(entry, it)) { :disputed } else { :suggested }
 }
 
+pub fn Survey.standing_of_name(self, entry: Entry, candidate: Candidate) -> Standing {
+  if candidate.outlook is :confirmed { return :confirmed }
+  if @is_disputed(entry, candidate) { :disputed } else { :suggested }
+}
+
 pub fn Survey.is_disputed(self, entry: Entry, candidate: Candidate) -> Bool {
   candidate.is_ruled_out()
     or @clashes.any(clash => clash.involves(entry.boxed.id, candidate.person))

@@ -5,6 +5,7 @@ import ./archive
 
 pub table Screen | label: Str {
   pictures       | "Pictures"
+  people         | "People"
   meeting        | "Meeting sheet"
 }
 

@@ -4,7 +4,7 @@ import unicode
 import ../rules/decisions { confirm_name, reject_name, reopen_name }
 import ../rules/disputes { doubts_about }
 import ../rules/records { FigureId, SuggestionId, Words }
-import ../rules/survey { Candidate, Entry, Standing, Survey }
+import ../rules/survey { Candidate, Entry, Survey }
 import ../rules/wording { life_at, name_of, title_of }
 import ../state/archive
 
@@ -13,15 +13,8 @@ pub view CandidateCard(survey: Survey, entry: Entry, candidate: Candidate) {
 
   name = name_of(archive.album, candidate.person)
   doubts = doubts_about(archive.album, survey, entry, candidate)
-  standing = if candidate.outlook is :confirmed {
-    Standing.confirmed
-  } else if survey.is_disputed(entry, candidate) {
-    :disputed
-  } else {
-    :suggested
-  }
 
-  <section class="candidate" data-standing={standing.name}>
+  <section class="candidate" data-standing={survey.standing_of_name(entry, candidate).name}>
     <h4>{name} " " <small>{life_at(archive.album, candidate.person, survey.photo)}</small></h4>
     <ul>
       for id in candidate.suggestions { <Voice id={id} figure={entry.boxed.id}/> }

@@ -1,0 +1,117 @@
+// Everyone in the album, with their lives set against the pictures' dates.
+import fields
+import icons { Icon }
+import extra/data_table
+import ../rules/records { PersonId }
+import ../rules/register { Sighting, Timeline, sightings }
+import ../rules/wording { name_of }
+import ../state/archive
+import ../state/desk
+import ./face { Face }
+import ./lifeline { Lifeline }
+import ./person_dialog { PersonDialog }
+
+// What the table sorts and searches by.
+data Row { id: Int, name: Text, born: Int?, died: Int? }
+Row is fields.Fields
+
+type Editing = nobody | newcomer | person(PersonId)
+
+pub view People() {
+  var editing = Editing.nobody
+
+  live timeline = Timeline.of(archive.album)
+  live seen = sightings(archive.surveys)
+  live rows = archive.album.people.map((id, person) => Row {
+    id: Int(id),
+    name: person.name,
+    born: person.life.born,
+    died: person.life.died,
+  })
+
+  live columns = [
+    data_table.column("name", "Name", width: 190),
+    data_table.column("born", "Born", width: 90),
+    data_table.column("died", "Died", width: 90),
+    data_table.column(
+      "life",
+      "Life, from {@timeline.start} to {@timeline.end}",
+      sortable: false,
+      width: 470,
+      has_data: false,
+    ),
+    data_table.column("faces", "Named in", sortable: false, has_data: false),
+    data_table.actions_column("Change"),
+  ]
+  live table =
+    data_table.table(@rows, row => "{row.id}", @columns, default_sort: "born", is_paged: false)
+
+  <div class="people">
+    <header class="screen-header">
+      <hgroup>
+        <h2>"People"</h2>
+        <p>
+          "The yellow bands are the pictures. A dot beyond the end of a life is a name that can't be right."
+        </p>
+      </hgroup>
+      <data_table.Search table={@table} label="Search people"/>
+      <button class="primary" on.click={@editing = :newcomer}>
+        <Icon name={icons.user_plus}/>"Add a person"
+      </button>
+    </header>
+    <data_table.Table
+      class="register"
+      table={@table}
+      label="People"
+      empty="Nobody yet. People join this list as their names are suggested."
+    >
+      view cell(row, field) {
+        id = PersonId(row.id)
+        person = archive.album.people.get(id) else return
+        match field {
+          "name" => <strong>{row.name}</strong>
+          "life" => <Lifeline
+            timeline={@timeline}
+            life={person.life}
+            sightings={@seen.get(id) else []}
+          />
+          "faces" => <Faces sightings={@seen.get(id) else []}/>
+          "actions" => {
+            <button
+              class="ghost icon small"
+              aria-label="Change {name_of(archive.album, id)}"
+              on.click={@editing = :person(id)}
+            >
+              <Icon name={icons.pencil}/>
+            </button>
+          }
+          else => "{@table.cell_text(row, field)}"
+        }
+      }
+    </data_table.Table>
+    match @editing {
+      :nobody => {}
+      :newcomer => <PersonDialog id={none} on.close={@editing = :nobody}/>
+      :person(id) => <PersonDialog id={id} on.close={@editing = :nobody}/>
+    }
+  </div>
+}
+
+view Faces(sightings: [Sighting]) {
+  <div class="faces">
+    for sighting in sightings {
+      photo = archive.album.photos.get(sighting.photo) else continue
+      label = "No. {sighting.number} in {photo.title}, {sighting.standing.label.lower_ascii()}"
+      <button
+        class="plain"
+        aria-label={label}
+        data-tip={label}
+        data-standing={sighting.standing.name}
+        on.click={desk.open_figure(sighting.figure)}
+      >
+        <Face figure={sighting.figure}/>
+        <span class="tag"></span>
+      </button>
+    }
+  </div>
+}

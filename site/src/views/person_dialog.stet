@@ -1,0 +1,58 @@
+// Adds a person, or corrects or removes one.
+import widgets/dialog { AlertDialog }
+import ../rules/records { Person, PersonId }
+import ../rules/typed { read_lifetime, read_words }
+import ../state/archive
+import ./life_fields { LifeFields }
+
+// The id is none for someone new.
+pub view PersonDialog(id: PersonId?, on.close) {
+  live saved = if id is some(known) { archive.album.people.get(known) } else { none }
+  live title = if id is none { "Add a person" } else { "Name and dates" }
+
+  var name = "{@saved?.name else ""}"
+  var born = @saved?.life.born.map(year => "{year}") else ""
+  var died = @saved?.life.died.map(year => "{year}") else ""
+  var problem = ""
+
+  fn save() {
+    person = Person {
+      name: read_words(@name, "Give the person's name."),
+      life: read_lifetime(@born, @died),
+    }
+
+    match copy id {
+      some(known) => archive.change(album => album.change_person(known, person))
+      none => _ = archive.change(album => album.add_person(person))
+    }
+
+    on.close()
+  }
+
+  fn remove(known: PersonId) {
+    archive.change(album => album.remove_person(known))
+    on.close()
+  }
+
+  <AlertDialog aria-label={@title} on.close={on.close()}>
+    <form on.submit={@problem = archive.problem_with(() => save())} on.input={@problem = ""}>
+      <h2>{@title}</h2>
+      <label>"Name" <input autofocus value={edit @name}/></label>
+      <LifeFields born={edit @born} died={edit @died}/>
+      if not @problem.is_empty() { <p class="problem" role="alert">{@problem}</p> }
+      <footer>
+        if id is some(known) {
+          <button
+            type="button"
+            class="ghost remove"
+            on.click={@problem = archive.problem_with(() => remove(known))}
+          >
+            "Remove person"
+          </button>
+        }
+        <button type="button" class="ghost" on.click={on.close()}>"Cancel"</button>
+        <button class="primary">"Save"</button>
+      </footer>
+    </form>
+  </AlertDialog>
+}
