@@ -15,6 +15,7 @@ live store = storage.slot("album", sample_album(), on.outside_change: @history.c
 
 pub live album = @store.value
 pub live surveys = survey_all(@album)
+pub live is_untouched_sample = @store.found is none
 pub live is_unreadable = @store.is_unreadable
 pub live can_undo = @history.can_undo()
 pub live can_redo = @history.can_redo()

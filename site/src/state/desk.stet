@@ -1,4 +1,5 @@
 // What the volunteer is looking at. None of it is saved.
+import ../rules/album { Album }
 import ../rules/frames { Frame }
 import ../rules/records { FigureId, PhotoId }
 import ./archive
@@ -10,6 +11,7 @@ pub table Screen | label: Str {
 }
 
 pub var screen = Screen.pictures
+pub var shows_album_dialog = false
 var chosen_photo: PhotoId? = none
 var chosen_figure: FigureId? = none
 
@@ -56,3 +58,11 @@ pub fn add_box(photo: PhotoId, frame: Frame) {
 pub fn reshape_box(id: FigureId, frame: Frame) {
   if archive.attempt(album => album.move_figure(id, frame)) { open_figure(id) }
 }
+
+pub fn replace_album(other: Album) {
+  archive.attempt(album => album = other)
+  @chosen_photo = none
+  show(:pictures)
+}
+
+pub fn set_album_dialog(is_open: Bool) { @shows_album_dialog = is_open }

@@ -24,6 +24,14 @@
   overflow-wrap: anywhere;
 }
 
+.sample-note {
+  margin: 0;
+  padding-block-start: 0.8rem;
+  border-block-start: 1px solid var(--border);
+  color: var(--muted-foreground);
+  font-size: 0.85rem;
+}
+
 .legend {
   display: flex;
   flex-wrap: wrap;

@@ -24,6 +24,7 @@ pub view Pictures() {
           <FigurePanel key={entry.boxed.id} survey={survey} entry={entry}/>
         } else {
           <Disputes survey={survey}/>
+          if archive.is_untouched_sample { <SampleNote/> }
         }
       </aside>
     } else {
@@ -73,4 +74,12 @@ view Legend(survey: Survey) {
       </li>
     }
   </ul>
+}
+
+view SampleNote() {
+  <p class="sample-note">
+    "This village is made up, so try anything. You can "
+    <button class="link" on.click={desk.set_album_dialog(true)}>"start your own album"</button>
+    " at any time."
+  </p>
 }

@@ -1,5 +1,7 @@
 import icons { Icon }
 import ../state/archive
+import ../state/desk
+import ./album_dialog { AlbumDialog }
 
 pub view Toolbar() {
   <div class="row end tools">
@@ -21,5 +23,9 @@ pub view Toolbar() {
     >
       <Icon name={icons.redo_2}/>
     </button>
+    <button class="ghost" aria-label="Your album" on.click={desk.set_album_dialog(true)}>
+      <Icon name={icons.archive}/><span class="wide-only">"Your album"</span>
+    </button>
+    if desk.shows_album_dialog { <AlbumDialog on.close={desk.set_album_dialog(false)}/> }
   </div>
 }

@@ -1,0 +1,78 @@
+// Where the album is kept, and how to copy it to a file or replace it.
+import browser
+import icons { Icon }
+import json { Json }
+import uploads { FileButton }
+import widgets/dialog { Dialog }
+import ../rules/album { Album }
+import ../rules/sample { sample_album }
+import ../state/archive
+import ../state/desk
+
+pub view AlbumDialog(on.close) {
+  var problem = ""
+
+  action replace_with(album: Album, question: Text) {
+    skip if running
+
+    detail = "It takes the place of every picture, name and rejection here. Undo can bring those back until you close the page."
+    if not await dialog.confirm(question, detail: detail, accept: "Replace", is_destructive: true) {
+      return
+    }
+
+    desk.replace_album(album)
+    await on.close()
+  }
+
+  action open_file(file: File) {
+    restart if running
+
+    @problem = ""
+    if await Files.read_text(file) is some(text) and json.try_decode<Backup>(text) is some(backup) {
+      replace_with(backup.album, "Open “{Files.name(file)}”?")
+    } else {
+      @problem = "That file isn't a backup of an album, or it breaks an album's rules."
+    }
+  }
+
+  <Dialog aria-label="Your album" on.close={on.close()}>
+    <div class="stack">
+      <h2>"Your album"</h2>
+      <p>
+        "Every change is saved in this browser, and goes nowhere else. Download a backup to keep it safe, or to pass it to another volunteer."
+      </p>
+      <div class="row">
+        <button class="primary" on.click={download()}>
+          <Icon name={icons.download}/>"Download a backup"
+        </button>
+        <FileButton
+          accept=".json,application/json"
+          multiple={false}
+          on.files={for file in value { open_file(file) }}
+        >
+          <Icon name={icons.folder_open}/>"Open a backup"
+        </FileButton>
+      </div>
+      if not @problem.is_empty() { <p class="problem" role="alert">{@problem}</p> }
+    </div>
+    <footer>
+      <button class="ghost" on.click={replace_with(Album(), "Start an empty album?")}>
+        "Start empty"
+      </button>
+      <button class="ghost" on.click={replace_with(sample_album(), "Go back to the sample?")}>
+        "Restore the sample"
+      </button>
+      <button on.click={on.close()}>"Done"</button>
+    </footer>
+  </Dialog>
+}
+
+// The field is required, so that some other JSON file isn't taken for an empty album.
+data Backup { album: Album }
+Backup is Json { is_saved = true }
+
+fn download() {
+  Files.download(
+    File([json.encode(Backup { album: archive.album })], "names-for-old-photographs.json")
+  )
+}

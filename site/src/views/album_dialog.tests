@@ -1,0 +1,54 @@
+import test_tabs { BrowserTab, css, open_tab }
+import ../steps { captioned, choose, reject }
+
+with test_tabs
+
+fn open_backup(tab: BrowserTab, contents: [u8]) {
+  tab.add_file("backup.json", "application/json", contents)
+  tab.type(css("input[type=file]"), "backup.json")
+}
+
+test "a backup takes the names, links and rejections to another browser" {
+  tab = open_tab("/")
+  choose(tab, 3)
+  reject(tab, "Tom Hale", "Too short")
+  tab.click("Your album")
+  tab.click("Download a backup")
+
+  other = open_tab("/", browser: "laptop")
+  other.click("Your album")
+  open_backup(other, tab.downloads()[0].body)
+  other.click("Replace")
+  expect (captioned(other, 3), captioned(other, 7)) == ("unknown", "Walter Pryce")
+  choose(other, 3)
+  expect other.texts(css(".reason")) == ["Reason: Too short"]
+}
+
+test "a file that isn't a sound album is turned away" {
+  tab = open_tab("/")
+  tab.click("Your album")
+  all_confirmed = json.encode(Backup { album: sample_album() }).replace(`"open"`, `"confirmed"`)
+  for contents in ["Dear Joan", "\{}", all_confirmed[..]] {
+    open_backup(tab, contents.bytes)
+    expect tab.texts(css(".problem"))
+      == ["That file isn't a backup of an album, or it breaks an album's rules."]
+  }
+}
+
+test "starting empty asks first, leaves each screen with a hint, and can be undone" {
+  tab = open_tab("/")
+  tab.click("start your own album")
+  tab.click("Start empty")
+  tab.click("Cancel")
+  expect tab.count(css(".thumbnail")) == 4
+
+  tab.click("Start empty")
+  tab.click("Replace")
+  expect tab.is_visible("The album is empty")
+  tab.click("People")
+  expect tab.is_visible("Nobody yet. People join this list as their names are suggested.")
+  tab.click("Meeting sheet")
+  expect tab.is_visible("Box some figures in a picture, and its sheet will appear here.")
+  tab.click("Undo")
+  expect tab.count(css(".sheet")) == 3
+}
