@@ -4,13 +4,14 @@ import widgets/toasts
 import widgets/tooltips
 import ./state/archive
 import ./state/desk { Screen }
+import ./views/keys
 import ./views/meeting { Meeting }
 import ./views/people { People }
 import ./views/pictures { Pictures }
 import ./views/toolbar { Toolbar }
 
 view Page() {
-  <div class="page">
+  <div class="page" on.keydown={keys.press(event)}>
     <header id="top" class="masthead">
       <h1>"Names for Old Photographs"</h1>
       <tabs.Tabs
@@ -38,6 +39,7 @@ view Page() {
         }
       </tabs.Panel>
     </main>
+    <keys.KeysDialog/>
     <dialog.ConfirmDialog/>
     <toasts.ToastList/>
     <tooltips.Tooltips/>

@@ -43,6 +43,14 @@ pub fn open_figure(id: FigureId) {
   @chosen_figure = id
 }
 
+// Goes on to the next figure in the caption, or back to the one before, and wraps round.
+pub fn step_figure(step: Int) {
+  ids = (@survey else return).entries().map(it => it.boxed.id)
+  if ids.is_empty() { return }
+  from = ids.find_where(id => id == @chosen_figure) else (if step > 0 { -1 } else { 0 })
+  open_figure(ids[(from + step).floor_mod(ids.size)])
+}
+
 pub fn close_figure() { @chosen_figure = none }
 
 pub fn set_boxing(is_on: Bool) { @is_boxing = is_on }

@@ -63,13 +63,32 @@ view Heading(survey: Survey, entry: Entry) {
       </h3>
       <p>{whereabouts(survey, id)}</p>
     </div>
+  </header>
+}
+
+// This stays in place from one figure to the next, so its buttons keep the focus.
+pub view Stepper() {
+  <div class="row stepper">
+    <button class="ghost small" on.click={desk.close_figure()}>
+      <Icon name={icons.arrow_left}/>"Disputes"
+    </button>
+    <button
+      class="ghost icon small end"
+      aria-label="Previous figure"
+      data-tip="Previous figure"
+      data-tip-keys="P"
+      on.click={desk.step_figure(-1)}
+    >
+      <Icon name={icons.chevron_left}/>
+    </button>
     <button
       class="ghost icon small"
-      aria-label="Close"
-      data-tip="Back to the disputes"
-      on.click={desk.close_figure()}
+      aria-label="Next figure"
+      data-tip="Next figure"
+      data-tip-keys="N"
+      on.click={desk.step_figure(1)}
     >
-      <Icon name={icons.x}/>
+      <Icon name={icons.chevron_right}/>
     </button>
-  </header>
+  </div>
 }

@@ -50,7 +50,7 @@ test "linking two unconfirmed figures can turn up a new dispute" {
   compare(tab, 3, "No. 5 in The Pryce wedding")
   tab.click("Link them")
   expect tab.is_disabled("Confirm Tom Hale") and captioned(tab, 3) == "unknown"
-  tab.click("Close")
+  tab.click("Disputes")
   expect tab.texts(css(".dispute h4")).last()
     == "No. 3 can't be Tom Hale if its links are right. Tom Hale died in 1917, before “The Pryce wedding” was taken (1926)."
 }

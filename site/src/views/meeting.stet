@@ -1,12 +1,12 @@
 // The sheets to hand round at the next meeting: each picture, its caption and its questions.
 import icons { Icon }
-import widgets/toasts
 import ../rules/agenda { agenda_text, on_agenda, rejected_lines }
 import ../rules/questions { questions }
 import ../rules/survey { Survey }
 import ../state/archive
 import ./board { Board }
 import ./caption { Caption }
+import ./copying
 
 pub view Meeting() {
   live surveys = on_agenda(archive.surveys)
@@ -23,7 +23,7 @@ pub view Meeting() {
       <button
         class="ghost"
         disabled={@surveys.is_empty()}
-        on.click={copy_text(agenda_text(archive.album, archive.surveys))}
+        on.click={copying.copy_text(agenda_text(archive.album, archive.surveys))}
       >
         <Icon name={icons.clipboard_copy}/>"Copy as text"
       </button>
@@ -36,16 +36,6 @@ pub view Meeting() {
     }
     for survey in @surveys { <Sheet survey={survey}/> }
   </div>
-}
-
-pub action copy_text(text: Text) {
-  restart if running
-
-  if await Clipboard.write(text) {
-    toasts.show("Copied.", kind: :success)
-  } else {
-    toasts.show("This browser wouldn't copy it.", kind: :error)
-  }
 }
 
 view Sheet(survey: Survey) {

@@ -24,6 +24,8 @@
   overflow-wrap: anywhere;
 }
 
+.words { display: grid; gap: 0.4rem; justify-items: start }
+
 .sample-note {
   margin: 0;
   padding-block-start: 0.8rem;

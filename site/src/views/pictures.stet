@@ -1,14 +1,16 @@
 // The main screen: the pictures, the open one with its caption, and what's known about it.
 import icons { Icon }
 import extra/zoomable { Zoomable }
+import ../rules/captions { caption_text }
 import ../rules/survey { Standing, Survey }
 import ../state/archive
 import ../state/desk
 import ./board { Board }
 import ./boxing_bar { BoxingButton, BoxingHint }
 import ./caption { Caption }
+import ./copying
 import ./disputes { Disputes }
-import ./figure_panel { FigurePanel }
+import ./figure_panel { FigurePanel, Stepper }
 import ./photo_dialogs { EditPhotoDialog, NewPhotoDialog }
 import ./shelf { Shelf }
 
@@ -21,6 +23,7 @@ pub view Pictures() {
       <OpenPicture key={survey.photo} survey={survey}/>
       <aside id="panel" class="panel" tabindex="-1">
         if desk.entry is some(entry) {
+          <Stepper/>
           <FigurePanel key={entry.boxed.id} survey={survey} entry={entry}/>
         } else {
           <Disputes survey={survey}/>
@@ -56,7 +59,17 @@ view OpenPicture(survey: Survey) {
     </div>
     if desk.is_boxing { <BoxingHint id={survey.photo} photo={photo}/> }
     <Legend survey={survey}/>
-    <Caption survey={survey}/>
+    <div class="words">
+      <Caption survey={survey}/>
+      if not survey.rows.is_empty() {
+        <button
+          class="ghost small"
+          on.click={copying.copy_text(caption_text(archive.album, survey))}
+        >
+          <Icon name={icons.clipboard_copy}/>"Copy caption"
+        </button>
+      }
+    </div>
     if @is_editing {
       <EditPhotoDialog id={survey.photo} photo={photo} on.close={@is_editing = false}/>
     }

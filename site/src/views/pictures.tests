@@ -31,3 +31,14 @@ test "the shelf has the pictures from the oldest, and opens them" {
   expect tab.texts(css(".picture h2")) == ["Harvest at Glebe Farm 1915–1923"]
   expect standings(tab) == ["1 confirmed", "1 suggested", "2 in dispute", "3 unknown"]
 }
+
+test "the caption is copied with its title and date" {
+  tab = open_tab("/")
+  tab.click("Open Harvest at Glebe Farm")
+  tab.click("Copy caption")
+  expect tab.copied() == """
+    Harvest at Glebe Farm, 1915–1923.
+    Back row, left to right: (1) unknown; (2) possibly Tom Hale; (3) possibly Martha Finch; (4) Walter Pryce.
+    Front row, left to right: (5) possibly Doris Tanner; (6) unknown; (7) unknown.
+    """
+}

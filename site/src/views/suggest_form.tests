@@ -24,7 +24,7 @@ test "a name that's typed in full is the person who is already in the album" {
   tab = open_tab("/")
   choose(tab, 8)
   suggest(tab, "tom hale", "Alan Reeve")
-  tab.click("Close")
+  tab.click("Disputes")
   expect tab.texts(css(".dispute h4"))[0] == "Tom Hale can be only one of no. 3, no. 5 and no. 8."
 }
 

@@ -2,6 +2,7 @@ import icons { Icon }
 import ../state/archive
 import ../state/desk
 import ./album_dialog { AlbumDialog }
+import ./keys
 
 pub view Toolbar() {
   <div class="row end tools">
@@ -22,6 +23,14 @@ pub view Toolbar() {
       on.click={archive.redo_change()}
     >
       <Icon name={icons.redo_2}/>
+    </button>
+    <button
+      class="ghost icon wide-only"
+      aria-label="Keys"
+      data-tip="Keys"
+      on.click={keys.show_keys()}
+    >
+      <Icon name={icons.keyboard}/>
     </button>
     <button class="ghost" aria-label="Your album" on.click={desk.set_album_dialog(true)}>
       <Icon name={icons.archive}/><span class="wide-only">"Your album"</span>

@@ -1,0 +1,35 @@
+import test_tabs { BrowserTab, css, open_tab }
+import ../steps { choose }
+
+with test_tabs
+
+fn chosen(tab: BrowserTab) -> List<Text> { tab.texts(css(".box[aria-pressed=true]")) }
+
+test "the figures are stepped through in the caption's order, and round again" {
+  tab = open_tab("/")
+  tab.press("p")
+  expect chosen(tab) == ["16"]
+  tab.press("n")
+  tab.click("Next figure")
+  expect chosen(tab) == ["2"] and tab.is_focused("Next figure")
+  tab.press("escape")
+  expect chosen(tab).is_empty()
+}
+
+test "a box is removed and brought back by the keys" {
+  tab = open_tab("/")
+  choose(tab, 8)
+  tab.press("delete")
+  expect tab.count(css(".box")) == 15
+  tab.press("ctrl+z")
+  expect tab.count(css(".box")) == 16
+  tab.press("?")
+  expect tab.is_visible("Start or stop boxing")
+}
+
+test "keys that are typed in a field stay there" {
+  tab = open_tab("/")
+  choose(tab, 8)
+  for key in ["b", "n", "delete", "escape", "escape"] { tab.press_in("Name", key) }
+  expect chosen(tab) == ["8"] and tab.value("Name") == "bn" and tab.is_visible("Box figures")
+}
