@@ -41,7 +41,7 @@ h2, h3 { font-family: var(--font-heading); letter-spacing: 0 }
 main [role="tabpanel"] { margin: 0; padding: 0 }
 
 .screen-header { display: flex; flex-wrap: wrap; align-items: center; gap: 0.5rem; margin-block-end: 1rem }
-.screen-header hgroup { margin-inline-end: auto }
+.screen-header hgroup { flex: 1 1 20rem }
 .screen-header h2 { margin: 0; font-size: 1.45rem }
 
 /* The card that a picture is pasted on. */

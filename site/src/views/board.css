@@ -20,7 +20,7 @@
   min-inline-size: 0;
   min-block-size: 0;
   padding: 0;
-  border: 2px solid var(--standing);
+  border: clamp(1px, 0.32cqi, 3px) solid var(--standing);
   border-radius: 4px;
   box-shadow: 0 0 0 1px #fff9;
   background: none;
@@ -35,8 +35,8 @@
   position: absolute;
   inset-block-start: 100%;
   inset-inline-start: 50%;
-  translate: -50% -25%;
-  font-size: clamp(0.55rem, 1.75cqi, 0.85rem);
+  translate: -50% -12%;
+  font-size: clamp(0.5rem, 1.75cqi, 0.85rem);
 }
 
 .threads { position: absolute; inset: 0; inline-size: 100%; block-size: 100%; pointer-events: none }

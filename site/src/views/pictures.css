@@ -53,6 +53,11 @@
   .pictures > :global(.shelf), .empty { grid-column: 1 / -1 }
 }
 
+/* On a phone the panel goes between the picture and its caption, where a tap on a box shows it. */
 @media (max-width: 760px) {
-  .pictures { grid-template-columns: minmax(0, 1fr) }
+  .pictures { grid-template-columns: minmax(0, 1fr); gap: 0.6rem }
+  .picture { display: contents }
+  .picture h2 { flex-basis: 100%; font-size: 1.2rem }
+  .legend { column-gap: 0.6rem; font-size: 0.72rem }
+  .words { order: 1 }
 }

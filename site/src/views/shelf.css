@@ -42,5 +42,8 @@
 
 @media (max-width: 1100px) {
   .shelf { flex-direction: row; overflow-x: auto; padding: 2px }
-  .thumbnail { flex: 0 0 9.5rem }
+  .thumbnail { flex: none; grid-template-columns: 4.2rem auto; gap: 0 0.5rem; padding: 0.35rem 0.6rem 0.35rem 0.35rem }
+  .thumbnail strong { align-self: end; max-inline-size: 12rem }
+  .miniature { grid-row: span 2; margin: 0; border-width: 2px }
+  .flag { inset: auto auto 0.1rem 0.1rem; font-size: 0.6rem }
 }
