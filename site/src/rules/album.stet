@@ -25,6 +25,7 @@ pub type Album {
       or fits(@photos, @figures, @people[said.person].life, @figures[said.figure].chain)
   }
   // A chain has at most one name, and two chains with the same name never meet in a picture.
+  // allow(slow-guard): it's tested only as an album is read, which is quick for 700 figures.
   claim every _, one in @suggestions {
     not one.is_confirmed() or every _, other in @suggestions {
       not other.is_confirmed()
@@ -36,6 +37,7 @@ pub type Album {
     }
   }
   // No chain passes through a picture twice.
+  // allow(slow-guard): it's tested only as an album is read, which is quick for 700 figures.
   claim every id, one in @figures {
     every other_id, other in @figures {
       id == other_id or one.chain != other.chain or one.photo != other.photo

@@ -17,7 +17,8 @@
   font: 2rem var(--font-heading);
 }
 
-.choices { display: grid; gap: 0.8rem; min-block-size: 0; overflow-y: auto }
+.choices { min-block-size: 0; overflow-y: auto }
+.choices section { padding-block-end: 0.8rem }
 .faces { --face-width: 3.6rem; display: grid; grid-template-columns: repeat(auto-fill, minmax(4.3rem, 1fr)) }
 
 .choice { display: grid; align-content: start; justify-items: center; gap: 0.25rem; padding: 0.3rem 0.1rem; border-radius: var(--radius) }

@@ -38,7 +38,7 @@ pub view LinkDialog(boxed: Boxed, on.close) {
     </div>
     <div class="choices">
       if @pictures.is_empty() { <p class="muted">"No other picture has any boxes yet."</p> }
-      for survey in @pictures {
+      for survey in @pictures row_height 180 {
         <Faces survey={survey} boxed={boxed} picked={@other} on.pick={@picked = value}/>
       }
     </div>

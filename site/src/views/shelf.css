@@ -2,10 +2,15 @@
   display: flex;
   flex-direction: column;
   gap: 0.25rem;
+  max-block-size: calc(100dvh - 5rem);
+  overflow: auto;
+  padding: 2px;
+  scrollbar-width: thin;
 }
 
 .thumbnail {
   position: relative;
+  flex: none;
   display: grid;
   align-content: start;
   gap: 0.1rem;
@@ -22,6 +27,7 @@
 
 .miniature {
   aspect-ratio: 3 / 2;
+  content-visibility: auto;
   margin-block-end: 0.3rem;
   border: 3px solid var(--mount);
   box-shadow: var(--lift);
@@ -41,8 +47,8 @@
 .add { flex: none; align-self: center }
 
 @media (max-width: 1100px) {
-  .shelf { flex-direction: row; overflow-x: auto; padding: 2px }
-  .thumbnail { flex: none; grid-template-columns: 4.2rem auto; gap: 0 0.5rem; padding: 0.35rem 0.6rem 0.35rem 0.35rem }
+  .shelf { flex-direction: row }
+  .thumbnail { grid-template-columns: 4.2rem auto; gap: 0 0.5rem; padding: 0.35rem 0.6rem 0.35rem 0.35rem }
   .thumbnail strong { align-self: end; max-inline-size: 12rem }
   .miniature { grid-row: span 2; margin: 0; border-width: 2px }
   .flag { inset: auto auto 0.1rem 0.1rem; font-size: 0.6rem }
