@@ -27,3 +27,11 @@ test "a saved album that breaks a rule isn't opened" {
   tab.reload()
   expect tab.is_visible("The album that's saved in this browser is damaged, so this is the sample.")
 }
+
+test "a change that can't be saved is reported" {
+  tab = open_tab("/")
+  tab.set_storage_full(true)
+  choose(tab, 14)
+  tab.click("Confirm Lily Marsh")
+  expect tab.has_text(css("body"), "couldn't be saved")
+}

@@ -24,7 +24,8 @@ pub view Sketch(scene: Scene, survey: Survey) {
   fn press(event: PointerEvent) {
     // Otherwise the frame round the picture would pan it.
     event.stop_propagation()
-    if event.button != 0 or @stroke is not none { return }
+    is_second_finger = @stroke is not none and event.id != @pointer
+    if event.button != 0 or is_second_finger { return }
     boxes = survey.entries().map(entry => entry.boxed)
     @stroke = Stroke.begin(point_of(event), boxes, desk.entry?.boxed.id)
     @pointer = event.id
