@@ -21,7 +21,9 @@ pub view Lifeline(timeline: Timeline, life: Lifetime, sightings: [Sighting]) {
     ></span>
     for sighting in sightings {
       photo = archive.album.photos.get(sighting.photo) else continue
-      taken = timeline.of_period(photo.taken)
+
+      // If the picture's date is loose, the dot goes in the part of it that the person lived through.
+      taken = timeline.of_period(life.within(photo.taken) else photo.taken)
       <span
         class="dot"
         data-standing={sighting.standing.name}

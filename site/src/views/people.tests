@@ -19,17 +19,23 @@ test "a person's row has their dates, and each figure that's said to be them" {
   expect tab.texts(css(".who p")) == ["Back row, 5th from the left"]
 }
 
-test "a lifeline has a dot past its end for a picture that was taken after a death" {
+test "a lifeline has a dot past its end only for a picture that was taken after the death" {
   tab = open_people()
   tab.type("Search people", "tom")
   (line, lived) = (tab.bounding_box(css(".lifeline")), tab.bounding_box(css(".lived")))
+  harvest = tab.bounding_box(css(".dot:nth-last-child(2)"))
   wedding = tab.bounding_box(css(".dot:last-child"))
 
   // The line runs for 150 years from 1860.
-  years =
-    [lived.x, lived.x + lived.width, wedding.x].map(x => 1860.0 + (x - line.x) * 150.0 / line.width)
+  years = [
+    lived.x,
+    lived.x + lived.width,
+    harvest.x + harvest.width / 2.0,
+    wedding.x + wedding.width / 2.0,
+  ].map(x => 1860.0 + (x - line.x) * 150.0 / line.width)
+
   expect years[0].round() == 1899.0 and years[1].round() == 1918.0
-  expect (years[2] + wedding.width * 75.0 / line.width).floor() == 1926.0
+  expect years[2].floor() == 1916.0 and years[3].floor() == 1926.0
 }
 
 test "correcting a date ends a dispute, but can't strand a confirmed name" {
