@@ -66,3 +66,11 @@ test "every figure that isn't confirmed is asked about, and every ruled-out name
     }
   }
 }
+
+test "a name that's ruled out is asked about as a dispute, and its birth isn't" {
+  var album = Album()
+  photo = add_photo(edit album, 1926)
+  suggest(edit album, add_figure(edit album, photo), add_person(edit album, "Tom", died: 1917))
+  expect asked(album, photo)
+    == ["Could no. 1 be a relative of Tom, or is a date wrong?", "Who is no. 1?"]
+}

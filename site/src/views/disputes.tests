@@ -32,3 +32,12 @@ test "a thread joins the two figures that are said to be one person" {
   expect (thread.x - (from.x + from.width / 2.0)).abs() < 5.0
   expect (thread.x + thread.width - (to.x + to.width / 2.0)).abs() < 5.0
 }
+
+test "a dispute stays after one side is confirmed, and says which" {
+  tab = open_tab("/")
+  tab.click("No. 5 as Tom Hale Peter Hale is certain")
+  tab.click("Confirm Tom Hale")
+  tab.click("Disputes")
+  expect tab.texts(css(".side small"))[..2]
+    == ["Joan Pryce is fairly sure", "Confirmed. Peter Hale is certain"]
+}

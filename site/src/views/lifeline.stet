@@ -22,7 +22,8 @@ pub view Lifeline(timeline: Timeline, life: Lifetime, sightings: [Sighting]) {
     for sighting in sightings {
       photo = archive.album.photos.get(sighting.photo) else continue
 
-      // If the picture's date is loose, the dot goes in the part of it that the person lived through.
+      // If the picture's date is loose, the dot goes in the part of it that the person lived
+      // through.
       taken = timeline.of_period(life.within(photo.taken) else photo.taken)
       <span
         class="dot"

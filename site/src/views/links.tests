@@ -54,3 +54,9 @@ test "linking two unconfirmed figures can turn up a new dispute" {
   expect tab.texts(css(".dispute h4")).last()
     == "No. 3 can't be Tom Hale if its links are right. Tom Hale died in 1917, before “The Pryce wedding” was taken (1926)."
 }
+
+test "figures that are already linked can't be linked again" {
+  tab = open_tab("/")
+  compare(tab, 4, "No. 9 in The Pryce wedding")
+  expect tab.is_visible("These two are already linked.") and tab.is_disabled("Link them")
+}

@@ -51,6 +51,9 @@ test "a box is moved by its middle and resized by its corner, each as one step" 
   expect chosen_box(tab) == [400, 200, 100, 120]
   drag(tab, (500.0, 320.0), (560.0, 400.0))
   expect chosen_box(tab) == [400, 200, 160, 200]
+  shown = tab.attribute(css(".panel .face svg"), "viewBox") else ""
+  expect shown.words().list().map(word => ((word.to_int() else -1) + 5) / 10 * 10)
+    == [400, 200, 160, 200]
   tab.click("Undo")
   expect chosen_box(tab) == [400, 200, 100, 120] and tab.count(css(".box")) == 1
 }
