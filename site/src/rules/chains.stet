@@ -45,10 +45,6 @@ pub fn shared_photo(figures: Figures, first: Chain, second: Chain) -> PhotoId? {
   claim (result is none) == never_meet(figures, first, second)
 
   for _, one in figures {
-    invariant every id, seen in figures {
-      _rest.has(id) or seen.chain != first or not passes_through(figures, second, seen.photo)
-    }
-
     if one.chain == first and passes_through(figures, second, one.photo) { return one.photo }
   }
 

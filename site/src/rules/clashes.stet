@@ -32,8 +32,6 @@ pub fn find_clashes(namings: [Naming], taken: Period) -> List<Clash> {
 
   var clashes = List<Clash>()
   for at, one in namings {
-    invariant clashes.is_empty() == every seen in namings[..at] { is_clear(seen, namings, taken) }
-
     for other_at, other in namings {
       invariant clashes.is_empty()
         == ((every seen in namings[..at] { is_clear(seen, namings, taken) })

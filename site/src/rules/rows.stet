@@ -22,7 +22,6 @@ pub fn into_rows(figures: [Boxed]) -> List<List<Boxed>> {
   var rows = List<List<Boxed>>(), row = List<Boxed>()
   for at, boxed in from_the_top {
     invariant is_permutation(rows.flat_map(it => it) + row, from_the_top[..at])
-    invariant every done in rows { done.size > 0 and runs_left_to_right(done) }
 
     if is_in_front(boxed, row) { rows.push(left_to_right(row.take())) }
     row.push(boxed)

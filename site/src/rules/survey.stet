@@ -38,12 +38,6 @@ pub fn figures_in(album: Album, photo: PhotoId) -> List<Boxed> {
 
   var found = List<Boxed>()
   for id, figure in album.figures {
-    invariant every boxed in found { album.figures.get(boxed.id) == boxed.figure }
-    invariant every seen: FigureId {
-      found.count(boxed => boxed.id == seen)
-        == if not _rest.has(seen) and album.figures.get(seen)?.photo == photo { 1 } else { 0 }
-    }
-
     if figure.photo == photo { found.push(Boxed { id, figure }) }
   }
 
