@@ -1,46 +1,129 @@
-// Compares the album with a slow model that knows only the brief's rules. The proofs show that the
-// album never breaks one, and this shows that it refuses nothing else.
+// Compares the album with a slow model that knows only README.md's rules. The proofs show that the
+// album never breaks one, and this shows that it refuses nothing else, and changes nothing else.
 import ./album { Album }
+import ./decisions { confirm_name, reject_name, rejections_for, reopen_name }
 import ./fixtures { add_figure, add_person, add_photo, name_of, suggest }
-import ./records { FigureId, Person, PersonId, Photo, PhotoId }
+import ./records { FigureId, Person, PersonId, Photo, PhotoId, SuggestionId, Verdict, Words }
+import ./survey { Candidate, Entry, Survey }
 import ./years { Lifetime, Period }
 
 // There are three people, and three pictures with two figures each, so that steps often collide.
+// Whatever is removed is replaced by a new one, so that a long run doesn't end up with nothing.
 type Three = Int where 0 <= it < 3
 type Six = Int where 0 <= it < 6
 
+// One of the names on offer, as it's seen from one of the figures that share it.
+data Pick { name: u8, seen_from: Three }
+
 type Step =
-  | confirm(figure: Six, person: Three)
+  | suggest(figure: Six, person: Three)
+  | confirm(Pick)
+  | confirm_latest
+  | take_back(Pick)
+  | reject(Pick)
+  | erase(at: u8)
   | link(one: Six, other: Six)
   | unlink(figure: Six)
   | set_life(person: Three, start: Three, length: Three)
   | set_date(photo: Three, start: Three, length: Three)
+  | remove_figure(figure: Six)
+  | remove_photo(photo: Three)
+  | remove_person(person: Three)
+
+data Said { figure: Int, person: Int, source: Text, verdict: Verdict = :open }
+
+fn Said.is_rejected(self) -> Bool { @verdict is :rejected(_) }
 
 data Model {
   lives: List<(Int, Int)> = List.filled(3, (1900, 1904)),
   dates: List<(Int, Int)> = [(1900, 1900), (1901, 1901), (1902, 1902)],
   groups: List<Int> = [0, 1, 2, 3, 4, 5],
-  confirmed: List<(Six, Three)> = [],
+  said: List<Said> = [],
+  turn: Int = 0,
 }
 
 fn span(start: Three, length: Three) -> (Int, Int) { (1900 + start, 1900 + start + length) }
 
-fn Model.after(self, step: Step) -> Model {
+// Each source and reason is different, so one that's moved to another suggestion is noticed.
+fn Model.words(self) -> Words { "Turn {@turn}" }
+
+fn Model.are_linked(self, one: Int, other: Int) -> Bool { @groups[one] == @groups[other] }
+
+// The figure and the person that a pick comes to.
+fn Model.picked(self, pick: Pick) -> (Int, Int)? {
+  standing = @said.filter(it => not it.is_rejected())
+  if standing.is_empty() { return none }
+  said = standing[pick.name % standing.size]
+  sharing = [0, 1, 2, 3, 4, 5].filter(figure => @are_linked(figure, said.figure))
+  (sharing[pick.seen_from % sharing.size], said.person)
+}
+
+// The positions of the unrejected suggestions of a person, for a figure or one that's linked to it.
+fn Model.backing(self, figure: Int, person: Int) -> List<Int> {
+  List.filled_by(@said.size, at => at).filter(at => {
+    said = @said[at]
+    not said.is_rejected() and said.person == person and @are_linked(said.figure, figure)
+  })
+}
+
+fn Model.confirming(self, figure: Int, person: Int) -> Model {
   var next = copy self
-  match step {
-    :confirm(figure, person) => next.confirmed.push((figure, person))
-    :link(one, other) =>
-      next.groups = @groups.map(it => if it == @groups[other] { @groups[one] } else { it })
-    :unlink(figure) => next.groups[figure] = (@groups.max() else 0) + 1
-    :set_life(person, start, length) => next.lives[person] = span(start, length)
-    :set_date(photo, start, length) => next.dates[photo] = span(start, length)
+  backing = @backing(figure, person)
+  own = backing.filter(at => @said[at].figure == figure)
+  for at in if own.is_empty() { backing[..1] } else { own[..] } {
+    next.said[at].verdict = :confirmed
   }
 
   next
 }
 
-fn Model.names(self, figure: Int) -> List<Three> {
-  @confirmed.filter(it => @groups[it.0] == @groups[figure]).map(it => it.1)
+fn Model.decide(edit self, pick: Pick, verdict: Verdict) {
+  (figure, person) = @picked(pick) else return
+  for at in @backing(figure, person) { @said[at].verdict = verdict }
+}
+
+fn Model.unlink(edit self, figure: Int) { @groups[figure] = (@groups.max() else 0) + 1 }
+
+fn Model.remove_figure(edit self, figure: Int) {
+  @said.retain(it => it.figure != figure)
+  @unlink(figure)
+}
+
+// What a step would lead to, or none if it has to be refused.
+fn Model.after(self, step: Step) -> Model? {
+  var next = copy self
+  match step {
+    :suggest(figure, person) => next.said.push(Said { figure, person, source: @words() })
+    :confirm(pick) => if @picked(pick) is some((figure, person)) {
+      next = @confirming(figure, person)
+    }
+    :confirm_latest => if not @said.is_empty() { next.said[@said.size - 1].verdict = :confirmed }
+    :take_back(pick) => next.decide(pick, :open)
+    :reject(pick) => next.decide(pick, :rejected(@words()))
+    :erase(at) => if not @said.is_empty() { next.said.remove(at % @said.size) }
+    :link(one, other) =>
+      next.groups = @groups.map(it => if it == @groups[other] { @groups[one] } else { it })
+    :unlink(figure) => next.unlink(figure)
+    :set_life(person, start, length) => next.lives[person] = span(start, length)
+    :set_date(photo, start, length) => next.dates[photo] = span(start, length)
+    :remove_figure(figure) => next.remove_figure(figure)
+    :remove_photo(photo) => {
+      for figure in [photo * 2, photo * 2 + 1] { next.remove_figure(figure) }
+      next.dates[photo] = (1901, 1901)
+    }
+    :remove_person(person) => {
+      if @said.any(it => it.person == person) { return none }
+      next.lives[person] = (1900, 1904)
+    }
+  }
+
+  keeps_rejections = @said.all(it => not it.is_rejected() or next.said.has(it))
+  if keeps_rejections and next.is_sound() { next } else { none }
+}
+
+fn Model.names(self, figure: Int) -> List<Int> {
+  confirmed = @said.filter(it => it.verdict is :confirmed and @are_linked(it.figure, figure))
+  confirmed.map(it => it.person)
 }
 
 fn Model.is_sound(self) -> Bool {
@@ -55,43 +138,157 @@ fn Model.is_sound(self) -> Bool {
   }
 }
 
-fn take_step(edit album: Album, step: Step) {
-  (people, photos, figures) = (album.people.keys(), album.photos.keys(), album.figures.keys())
+fn Model.offered(self, figure: Int) -> List<Int> {
+  [0, 1, 2].filter(person => not @backing(figure, person).is_empty())
+}
+
+// Whether all the names on offer in a picture could be right together.
+fn Model.agrees(self, photo: Int) -> Bool {
+  (left, right) = (@offered(photo * 2), @offered(photo * 2 + 1))
+  (first, last) = @dates[photo]
+  left.size <= 1
+    and right.size <= 1
+    and not left.any(it => right.has(it))
+    and any year in first..=last {
+      (left + right).all(person => @lives[person].0 <= year <= @lives[person].1)
+    }
+}
+
+// The real album, and the ids that the model's numbers stand for.
+data Rig {
+  album: Album = Album(),
+  people: List<PersonId> = [],
+  photos: List<PhotoId> = [],
+  figures: List<FigureId> = [],
+}
+
+fn Rig.new() -> Rig {
+  var rig = Rig {}
+  for year in 1900..=1902 {
+    rig.people.push(add_person(edit rig.album, "Ada", born: 1900, died: 1904))
+    photo = add_photo(edit rig.album, year)
+    rig.photos.push(photo)
+    for _ in 0..2 { rig.figures.push(add_figure(edit rig.album, photo)) }
+  }
+
+  rig
+}
+
+fn Rig.entry(self, figure: Int) -> Entry {
+  Survey.of(@album, @photos[figure / 2])
+      .entries()
+      .first_where(it => it.boxed.id == @figures[figure])
+    else panic("the figure isn't in its picture")
+}
+
+fn Rig.candidate(self, figure: Int, person: Int) -> Candidate {
+  @entry(figure).candidates.first_where(it => it.person == @people[person])
+    else panic("the name isn't on offer")
+}
+
+fn Rig.take_step(edit self, model: Model, step: Step) {
+  said: List<SuggestionId> = @album.suggestions.keys()
   match step {
-    :confirm(figure, person) => album.confirm(suggest(edit album, figures[figure], people[person]))
-    :link(one, other) => album.link(figures[one], figures[other])
-    :unlink(figure) => album.unlink(figures[figure])
+    :suggest(figure, person) =>
+      suggest(edit @album, @figures[figure], @people[person], source: model.words())
+    :confirm(pick) | :take_back(pick) | :reject(pick) => {
+      (figure, person) = model.picked(pick) else return
+      candidate = @candidate(figure, person)
+      match step {
+        :confirm(_) => confirm_name(edit @album, @figures[figure], candidate)
+        :take_back(_) => reopen_name(edit @album, candidate)
+        else => reject_name(edit @album, candidate, model.words())
+      }
+    }
+    :confirm_latest => @album.confirm(said.last() else return)
+    :erase(at) => if not said.is_empty() { @album.withdraw(said[at % said.size]) }
+    :link(one, other) => @album.link(@figures[one], @figures[other])
+    :unlink(figure) => @album.unlink(@figures[figure])
     :set_life(person, start, length) => {
       (born, died) = span(start, length)
-      album.change_person(people[person], Person { name: "Ada", life: Lifetime { born, died } })
+      @album.change_person(@people[person], Person { name: "Ada", life: Lifetime { born, died } })
     }
     :set_date(photo, start, length) => {
       (first, last) = span(start, length)
-      changed = Photo { ..album.photos[photos[photo]], taken: Period { first, last } }
-      album.change_photo(photos[photo], changed)
+      changed = Photo { ..@album.photos[@photos[photo]], taken: Period { first, last } }
+      @album.change_photo(@photos[photo], changed)
+    }
+    :remove_figure(figure) => {
+      @album.remove_figure(@figures[figure])
+      @figures[figure] = add_figure(edit @album, @photos[figure / 2])
+    }
+    :remove_photo(photo) => {
+      @album.remove_photo(@photos[photo])
+      @photos[photo] = add_photo(edit @album, 1901)
+      for side in 0..2 {
+        @figures[photo * 2 + side] = add_figure(edit @album, @photos[photo])
+      }
+    }
+    :remove_person(person) => {
+      @album.remove_person(@people[person])
+      @people[person] = add_person(edit @album, "Ada", born: 1900, died: 1904)
     }
   }
 }
 
-fn is_accepted(edit album: Album, step: Step) -> Bool {
-  take_step(edit album, step) catch _ { return false }
+fn Rig.accepts(edit self, model: Model, step: Step) -> Bool {
+  @take_step(model, step) catch _ { return false }
   true
 }
 
-test "the album accepts just the changes that keep the rules" (steps: List<Step>) {
-  var album = Album(), model = Model {}
-  for year in 1900..=1902 {
-    _ = add_person(edit album, "Ada", born: 1900, died: 1904)
-    photo = add_photo(edit album, year)
-    for _ in 0..2 { _ = add_figure(edit album, photo) }
+fn expect_same_records(rig: Rig, model: Model) {
+  album = rig.album
+  expect (album.people.size, album.photos.size, album.figures.size) == (3, 3, 6)
+  expect album.suggestions.map(
+    (_, it) => (it.figure, it.person, "{it.testimony.source}", it.verdict)
+  ) == model.said.map(it => (rig.figures[it.figure], rig.people[it.person], it.source, it.verdict))
+  for photo in 0..3 {
+    expect Survey.of(album, rig.photos[photo]).clashes.is_empty() == model.agrees(photo)
+  }
+}
+
+// These are what the figure's panel is drawn from, and what its buttons are disabled by.
+fn expect_same_figure(rig: Rig, model: Model, figure: Six) {
+  (album, id, entry) = (rig.album, rig.figures[figure], rig.entry(figure))
+  expect name_of(album, id) == model.names(figure).first().map(person => rig.people[person])
+  expect entry.candidates.size == model.offered(figure).size
+  for person in model.offered(figure) {
+    expect (rig.candidate(figure, person).outlook is :possible | :confirmed)
+      == model.confirming(figure, person).is_sound()
   }
 
+  expect rejections_for(album, id).map(it => "{it.said.testimony.source}")
+    == model.said
+      .filter(it => it.is_rejected() and model.are_linked(it.figure, figure))
+      .map(it => it.source)
+  for other in 0..6 {
+    (own, theirs) = (album.figures[id].chain, album.figures[rig.figures[other]].chain)
+    expect (own == theirs) == model.are_linked(figure, other)
+    expect (own == theirs or album.link_objection(own, theirs) is none)
+      == (model.after(:link(figure, other)) is not none)
+  }
+}
+
+fn compare(steps: [Step]) {
+  var rig = Rig(), model = Model {}
   for step in steps {
     next = model.after(step)
-    expect is_accepted(edit album, step) == next.is_sound()
-    if next.is_sound() { model = next }
-    for i, figure in album.figures.keys() {
-      expect name_of(album, figure) == model.names(i).first().map(name => album.people.key_at(name))
-    }
+    expect rig.accepts(model, step) == (next is not none)
+    if next is some(accepted) { model = copy accepted }
+    model.turn += 1
+    expect_same_records(rig, model)
+    for figure in 0..6 { expect_same_figure(rig, model, figure) }
   }
+}
+
+test "the album accepts just the changes that keep the rules" (steps: List<Step>) { compare(steps) }
+
+// Few steps are refused until some names have been confirmed, so each of these rounds tries one.
+test "it still does once the album has names and links" (
+  rounds: List<(Six, Three, Six, Step, Step)>,
+) {
+  set_time_limit(120s)
+  compare(rounds.flat_map(((figure, person, other, first, second)) => {
+    [Step.suggest(figure, person), :confirm_latest, first, :link(figure, other), second].list()
+  }))
 }
