@@ -3,8 +3,8 @@
 import ./album { Album }
 import ./captions { CaptionRow, caption }
 import ./records { FigureId, PhotoId }
-import ./rows { Boxed, into_rows }
-import ./survey { Survey, figures_in }
+import ./rows { Boxed }
+import ./survey { Survey, rows_in }
 import ./years { was_alive }
 
 pub proof fn nobody_is_confirmed_twice_in_a_picture(
@@ -44,7 +44,7 @@ pub proof fn a_caption_lists_every_figure_once(album: Album, photo: PhotoId, id:
   }
 
   mentions_follow_rows(album, photo)
-  counting_ids(into_rows(figures_in(album, photo)), id)
+  counting_ids(rows_in(album, photo), id)
 }
 
 pub proof fn a_caption_goes_left_to_right(album: Album, photo: PhotoId) {
@@ -60,7 +60,7 @@ pub proof fn a_caption_goes_left_to_right(album: Album, photo: PhotoId) {
   }
 
   mentions_follow_rows(album, photo)
-  spec sorted = into_rows(figures_in(album, photo))
+  spec sorted = rows_in(album, photo)
   prove every boxed in sorted.flat_map(row => row) { album.figures.get(boxed.id) == boxed.figure }
   prove every row in sorted {
     every boxed in row { album.figures.get(boxed.id) == boxed.figure }
@@ -70,7 +70,7 @@ pub proof fn a_caption_goes_left_to_right(album: Album, photo: PhotoId) {
 proof fn mentions_follow_rows(album: Album, photo: PhotoId) {
   require album.photos.has(photo)
   claim if Survey.of(album, photo) returns survey and caption(album, survey) returns rows {
-    mentioned(rows) == into_rows(figures_in(album, photo)).map(row => row.map(boxed => boxed.id))
+    mentioned(rows) == rows_in(album, photo).map(row => row.map(boxed => boxed.id))
   }
 }
 

@@ -14,7 +14,9 @@ pub spec fn runs_left_to_right(row: [Boxed]) -> Bool {
   }
 }
 
-pub fn into_rows(figures: [Boxed]) -> List<List<Boxed>> {
+// `reach` is how far below a row's average a head can be, and still be in that row. It doesn't come
+// from the boxes, since how wide they're drawn says nothing about how far apart the rows are.
+pub fn into_rows(figures: [Boxed], reach: Int) -> List<List<Boxed>> {
   claim is_permutation(result.flat_map(row => row), figures)
   claim every row in result { row.size > 0 and runs_left_to_right(row) }
 
@@ -23,7 +25,7 @@ pub fn into_rows(figures: [Boxed]) -> List<List<Boxed>> {
   for at, boxed in from_the_top {
     invariant is_permutation(rows.flat_map(it => it) + row, from_the_top[..at])
 
-    if is_in_front(boxed, row) { rows.push(left_to_right(row.take())) }
+    if is_in_front(boxed, row, reach) { rows.push(left_to_right(row.take())) }
     row.push(boxed)
   }
 
@@ -37,13 +39,13 @@ fn left_to_right(row: [Boxed]) -> List<Boxed> {
   row.sorted_by(boxed => boxed.x())
 }
 
-// Heads in one row differ in height by less than the width of a box. Comparing with the row's
-// average, and not its lowest head, stops one short figure from running two rows together.
-fn is_in_front(boxed: Boxed, row: [Boxed]) -> Bool {
+// Comparing with the row's average, and not its lowest head, stops one short figure from running
+// two rows together.
+fn is_in_front(boxed: Boxed, row: [Boxed], reach: Int) -> Bool {
   claim not (result and row.is_empty())
 
   drop = row.sum(other => boxed.level() - other.level())
-  not row.is_empty() and drop > row.sum(other => other.figure.frame.width())
+  not row.is_empty() and drop > reach * row.size
 }
 
 // What a caption calls a row, counting from the back. A lone row needs no name.

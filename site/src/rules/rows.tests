@@ -7,7 +7,7 @@ fn box_at(id: Int, left: Int, top: Int, width: Int = 70, height: Int = 90) -> Bo
 }
 
 fn ids(figures: [Boxed]) -> List<List<Int>> {
-  into_rows(figures).map(row => row.map(boxed => Int(boxed.id)))
+  into_rows(figures, 70).map(row => row.map(boxed => Int(boxed.id)))
 }
 
 test "rows run from the back, and each from the left, whatever order they were boxed in" {

@@ -100,9 +100,13 @@ pub fn Scene.poses(self) -> List<Pose> {
   poses
 }
 
+// The width of the usual box round a head. The heads of one row differ in height by less than
+// this, and those of two rows by more.
+pub fn Scene.head_width(self) -> Int { (88.0 * @scale()).to_int_clamped(40, 200) }
+
 // A box that suits the heads in this scene, with its middle at a point.
 pub fn Scene.head_box(self, middle: Point) -> Frame {
-  width = (88.0 * @scale()).to_int_clamped(40, 200)
+  width = @head_width()
   Frame { left: 0, top: 0, right: width, bottom: width * 6 / 5 }.centered_on(middle)
 }
 

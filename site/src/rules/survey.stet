@@ -22,11 +22,17 @@ pub data Survey { key photo: PhotoId, rows: List<List<Entry>>, clashes: List<Cla
 pub fn Survey.of(album: Album, photo: PhotoId) -> Survey {
   require album.photos.has(photo)
   claim result.photo == photo
-  claim result.rows.map(row => row.map(entry => entry.boxed)) == into_rows(figures_in(album, photo))
+  claim result.rows.map(row => row.map(entry => entry.boxed)) == rows_in(album, photo)
 
-  rows = into_rows(figures_in(album, photo)).map(row => row.map(boxed => entry_for(album, boxed)))
+  rows = rows_in(album, photo).map(row => row.map(boxed => entry_for(album, boxed)))
   namings = rows.flat_map(row => row.flat_map(entry => entry.namings(album)))
   Survey { photo, rows, clashes: find_clashes(namings, album.photos[photo].taken) }
+}
+
+pub fn rows_in(album: Album, photo: PhotoId) -> List<List<Boxed>> {
+  require album.photos.has(photo)
+
+  into_rows(figures_in(album, photo), album.photos[photo].scene.head_width())
 }
 
 pub fn figures_in(album: Album, photo: PhotoId) -> List<Boxed> {
