@@ -14,18 +14,44 @@ pub spec fn runs_left_to_right(row: [Boxed]) -> Bool {
   }
 }
 
+// So two figures at the same level are always in the same row.
+pub spec fn runs_back_to_front(rows: [List<Boxed>]) -> Bool {
+  every front in 0..rows.size {
+    every back in 0..front { is_behind(rows[back], rows[front]) }
+  }
+}
+
+spec fn is_behind(back: [Boxed], front: [Boxed]) -> Bool {
+  every one in back {
+    every other in front { one.level() < other.level() }
+  }
+}
+
 // `reach` is how far below a row's average a head can be, and still be in that row. It doesn't come
 // from the boxes, since how wide they're drawn says nothing about how far apart the rows are.
 pub fn into_rows(figures: [Boxed], reach: Int) -> List<List<Boxed>> {
   claim is_permutation(result.flat_map(row => row), figures)
   claim every row in result { row.size > 0 and runs_left_to_right(row) }
+  claim runs_back_to_front(result)
 
+  lines = dividers(figures, reach)
   from_the_top = figures.sorted_by(boxed => boxed.level())
   var rows = List<List<Boxed>>(), row = List<Boxed>()
   for at, boxed in from_the_top {
     invariant is_permutation(rows.flat_map(it => it) + row, from_the_top[..at])
+    invariant if at == 0 {
+      rows.is_empty() and row.is_empty()
+    } else {
+      row.last() == from_the_top[at - 1]
+    }
 
-    if is_in_front(boxed, row, reach) { rows.push(left_to_right(row.take())) }
+    invariant every seen in row { seen.level() <= from_the_top[at - 1].level() }
+    invariant runs_back_to_front(rows) and every done in rows { is_behind(done, row) }
+
+    if row.last() is some(last) and lines.any(line => last.level() < line <= boxed.level()) {
+      rows.push(left_to_right(row.take()))
+    }
+
     row.push(boxed)
   }
 
@@ -39,13 +65,22 @@ fn left_to_right(row: [Boxed]) -> List<Boxed> {
   row.sorted_by(boxed => boxed.x())
 }
 
-// Comparing with the row's average, and not its lowest head, stops one short figure from running
-// two rows together.
-fn is_in_front(boxed: Boxed, row: [Boxed], reach: Int) -> Bool {
-  claim not (result and row.is_empty())
+// The levels that divide the rows, each halfway across a gap. They go by the boxes alone, so
+// choosing a row for one figure can't move another.
+fn dividers(figures: [Boxed], reach: Int) -> List<Int> {
+  var found = List<Int>(), row = List<Int>()
+  for top in figures.map(boxed => boxed.figure.frame.top).sorted() {
+    // Comparing with the row's average, and not its lowest head, stops one short figure from
+    // running two rows together.
+    if row.last() is some(lowest) and row.sum(other => top - other) > reach * row.size {
+      found.push((lowest + top + 1) / 2)
+      row.clear()
+    }
 
-  drop = row.sum(other => boxed.level() - other.level())
-  not row.is_empty() and drop > reach * row.size
+    row.push(top)
+  }
+
+  found
 }
 
 // What a caption calls a row, counting from the back. A lone row needs no name.

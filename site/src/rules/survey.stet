@@ -31,6 +31,7 @@ pub fn Survey.of(album: Album, photo: PhotoId) -> Survey {
 
 pub fn rows_in(album: Album, photo: PhotoId) -> List<List<Boxed>> {
   require album.photos.has(photo)
+  claim is_permutation(result.flat_map(row => row), figures_in(album, photo))
 
   into_rows(figures_in(album, photo), album.photos[photo].scene.head_width())
 }
@@ -132,6 +133,8 @@ pub fn Survey.number_of(self, figure: FigureId) -> Int {
 
 // The level at which a figure is sorted into this row.
 pub fn Survey.level_of(self, index: Int) -> Level {
+  claim @rows[index].any(entry => entry.boxed.level() == result)
+
   levels = @rows[index].map(entry => entry.boxed.level()).sorted()
   levels[levels.size / 2]
 }
