@@ -4,6 +4,7 @@ import widgets/toasts
 import widgets/tooltips
 import ./state/archive
 import ./state/desk { Screen }
+import ./views/album_dialog { DamageWarning }
 import ./views/keys
 import ./views/meeting { Meeting }
 import ./views/people { People }
@@ -26,9 +27,7 @@ view Page() {
       <Toolbar/>
     </header>
     if archive.is_unreadable {
-      <p class="alert warning" role="alert">
-        "The album that's saved in this browser is damaged, so this is the sample."
-      </p>
+      <DamageWarning/>
     }
     <main>
       <tabs.Panel id="screens">

@@ -71,6 +71,7 @@ pub type Refusal =
   | linked_in_one_picture(photo: PhotoId)
   | holds_rejections
   | person_in_use
+  | saved_album_damaged
 
 pub fn Album.new() -> Album { Album {} }
 

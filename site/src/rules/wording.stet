@@ -50,6 +50,8 @@ pub fn explain(album: Album, refusal: Refusal) -> Text {
     :holds_rejections =>
       "It can't be removed, since its rejected suggestions have to stay on record."
     :person_in_use => "Someone whose name has been suggested can't be removed."
+    :saved_album_damaged =>
+      "That would overwrite the damaged album. Download it, and then replace it under “Your album”."
   }
 }
 

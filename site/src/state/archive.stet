@@ -1,4 +1,5 @@
 // The album that's open, which is saved in the browser at every change.
+import json
 import storage
 import extra/undo
 import widgets/toasts
@@ -8,21 +9,27 @@ import ../rules/survey { survey_all }
 import ../rules/typed { Mistake }
 import ../rules/wording { explain }
 
+const key = "album"
+
 var history = undo.History<Album>.new(max_steps: 100)
 
 // Undoing past another tab's change would erase that tab's work.
-live store = storage.slot("album", sample_album(), on.outside_change: @history.clear())
+live store = storage.slot(key, sample_album(), on.outside_change: @history.clear())
 
 pub live album = @store.value
 pub live surveys = survey_all(@album)
-pub live is_untouched_sample = @store.found is none
 pub live is_unreadable = @store.is_unreadable
-pub live can_undo = @history.can_undo()
-pub live can_redo = @history.can_redo()
+
+// If the saved album is damaged while the page is open, the last sound one stays on show.
+pub live is_stand_in = @store.found is none
+pub live is_untouched_sample = @is_stand_in and not @is_unreadable
+pub live can_undo = @history.can_undo() and not @is_unreadable
+pub live can_redo = @history.can_redo() and not @is_unreadable
 
 // Makes a change as one step that can be undone. If any of it is refused, none of it is made.
 pub fn change<R: Owned>(make_change: pure fn(edit Album) -> R fails Refusal) -> R fails Refusal {
   @store.read_again()
+  if @store.is_unreadable { fail Refusal.saved_album_damaged }
   before = copy @store.value
   outcome = @store.change(make_change)
   if @store.value != before { @history.record(before) }
@@ -55,14 +62,38 @@ pub fn show_refusal(refusal: Refusal) {
   toasts.show(explain(@album, refusal), kind: :error, duration: 8s)
 }
 
+// This is the only way to save over a damaged album, and Undo can't bring that one back.
+pub fn replace(other: Album) {
+  @store.read_again()
+  if @store.is_unreadable { return replace_damaged(other) }
+  if @store.value != other { @history.record(@store.value) }
+  @store.set(other)
+}
+
+// The slot wouldn't save an album that's the same as the one on show.
+fn replace_damaged(other: Album) {
+  if not Storage.set(:local, key, json.encode(other)) {
+    return toasts.show("That couldn't be saved, so the damaged album is still here.", kind: :error)
+  }
+
+  @history.clear()
+  @store.read_again()
+}
+
+// What's saved, if it can't be read as an album.
+pub fn damaged_text() -> Text? {
+  @store.read_again()
+  if @store.is_unreadable { Storage.get(:local, key) } else { none }
+}
+
 pub fn undo_change() {
   @store.read_again()
   var earlier = copy @store.value
-  if @history.undo(edit earlier) { @store.set(earlier) }
+  if @can_undo and @history.undo(edit earlier) { @store.set(earlier) }
 }
 
 pub fn redo_change() {
   @store.read_again()
   var later = copy @store.value
-  if @history.redo(edit later) { @store.set(later) }
+  if @can_redo and @history.redo(edit later) { @store.set(later) }
 }

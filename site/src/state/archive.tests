@@ -1,5 +1,5 @@
 import json
-import test_tabs { css, open_tab }
+import test_tabs { BrowserTab, css, open_tab }
 import ../steps { captioned, choose }
 
 with test_tabs
@@ -26,6 +26,104 @@ test "a saved album that breaks a rule isn't opened" {
   tab.store(:local, "album", saved.replace("1934", "1911"))
   tab.reload()
   expect tab.is_visible("The album that's saved in this browser is damaged, so this is the sample.")
+}
+
+// The schoolmaster is confirmed in a picture from after his death.
+fn damage(tab: BrowserTab) -> Text {
+  damaged = json.encode(sample_album()).replace("1934", "1911")
+  tab.store(:local, "album", damaged)
+  damaged
+}
+
+test "no change overwrites a damaged album, and the warning stays" {
+  tab = open_tab("/")
+  damaged = damage(tab)
+  tab.reload()
+  choose(tab, 14)
+  tab.click("Confirm Lily Marsh")
+  expect tab.is_visible(
+    "That would overwrite the damaged album. Download it, and then replace it under “Your album”."
+  )
+  expect captioned(tab, 14) == "possibly Lily Marsh"
+
+  tab.click("Title and date")
+  tab.type("Title", "Ashby")
+  tab.click("Save")
+  expect tab.has_text(css(".problem"), "That would overwrite the damaged album.")
+  expect tab.stored(:local, "album") == damaged and tab.count(css(".alert")) == 1
+}
+
+test "Undo and Redo don't overwrite an album that's damaged while the page is open" {
+  tab = open_tab("/")
+  for (number, name) in [(14, "Lily Marsh"), (5, "Tom Hale")] {
+    choose(tab, number)
+    tab.click("Confirm {name}")
+  }
+
+  tab.click("Undo")
+  damaged = damage(tab)
+  expect tab.is_disabled("Undo") and tab.is_disabled("Redo")
+  choose(tab, 1)
+  for keys in ["ctrl+z", "ctrl+shift+z"] { tab.press(keys) }
+  expect tab.stored(:local, "album") == damaged
+}
+
+test "the last sound album stays on show if that happens, and can be backed up" {
+  tab = open_tab("/")
+  choose(tab, 14)
+  tab.click("Confirm Lily Marsh")
+  sound = tab.stored(:local, "album") else panic("nothing was saved")
+  _ = damage(tab)
+  expect tab.is_visible(
+    "The album that's saved in this browser is damaged, so this is how it stood before."
+  )
+  tab.click("replace it")
+  tab.click("Download a backup")
+  expect tab.downloads()[0].body.contains(sound)
+}
+
+test "a damaged album can be downloaded, mended and opened again" {
+  tab = open_tab("/")
+  _ = damage(tab)
+  tab.click("download the damaged album")
+  tab.click("replace it")
+  tab.click("Download a backup")
+  [first, second] = tab.downloads() else panic("there should be two downloads")
+  expect first.body == second.body and first.body.contains("1911")
+
+  tab.add_file("mended.json", "application/json", first.body.replace("1911", "1935"))
+  tab.type(css("input[type=file]"), "mended.json")
+  tab.click("Replace")
+  choose(tab, 1)
+  expect tab.texts(css(".candidate h4")) == ["Josiah Wren 1861–1935, aged 51"]
+  expect tab.count(css(".alert")) == 0
+}
+
+test "replacing a damaged album says that it can't be undone, and waits for a yes" {
+  tab = open_tab("/")
+  damaged = damage(tab)
+  tab.click("replace it")
+  tab.click("Restore the sample")
+  expect tab.is_visible(
+    "It takes the place of the damaged album, which Undo can't bring back. Download that first."
+  )
+  tab.click("Cancel")
+  expect tab.stored(:local, "album") == damaged
+
+  tab.set_storage_full(true)
+  tab.click("Restore the sample")
+  tab.click("Replace")
+  expect tab.is_visible("That couldn't be saved, so the damaged album is still here.")
+  expect tab.stored(:local, "album") == damaged
+
+  tab.set_storage_full(false)
+  tab.click("replace it")
+  tab.click("Restore the sample")
+  tab.click("Replace")
+  expect tab.is_disabled("Undo") and tab.count(css(".alert")) == 0
+  choose(tab, 14)
+  tab.click("Confirm Lily Marsh")
+  expect captioned(tab, 14) == "Lily Marsh"
 }
 
 test "a change that can't be saved is reported" {

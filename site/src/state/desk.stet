@@ -68,7 +68,7 @@ pub fn reshape_box(id: FigureId, frame: Frame) {
 }
 
 pub fn replace_album(other: Album) {
-  archive.attempt(album => album = other)
+  archive.replace(other)
   @chosen_photo = none
   show(:pictures)
 }

@@ -15,7 +15,12 @@ pub view AlbumDialog(on.close) {
   action replace_with(album: Album, question: Text) {
     skip if running
 
-    detail = "It takes the place of every picture, name and rejection here. Undo can bring those back until you close the page."
+    detail = if archive.is_unreadable {
+      "It takes the place of the damaged album, which Undo can't bring back. Download that first."
+    } else {
+      "It takes the place of every picture, name and rejection here. Undo can bring those back until you close the page."
+    }
+
     if not await dialog.confirm(question, detail: detail, accept: "Replace", is_destructive: true) {
       return
     }
@@ -67,12 +72,35 @@ pub view AlbumDialog(on.close) {
   </Dialog>
 }
 
+pub view DamageWarning() {
+  shown = if archive.is_stand_in { "the sample" } else { "how it stood before" }
+
+  <div class="alert warning" role="alert">
+    <p>"The album that's saved in this browser is damaged, so this is {shown}."</p>
+    <p>
+      "Nothing can be changed until you "
+      <button class="link" on.click={desk.set_album_dialog(true)}>"replace it"</button>
+      ". First "
+      <button class="link" on.click={download_damaged()}>"download the damaged album"</button>
+      ", since it may be possible to mend it."
+    </p>
+  </div>
+}
+
 // The field is required, so that some other JSON file isn't taken for an empty album.
 data Backup { album: Album }
 Backup is Json { is_saved = true }
 
 fn download() {
+  // The sample that stands in for a damaged album mustn't pass for a backup of it.
+  if archive.is_unreadable and archive.is_stand_in { return download_damaged() }
   Files.download(
     File([json.encode(Backup { album: archive.album })], "names-for-old-photographs.json")
   )
+}
+
+// It's given just as it's saved, in the form of a backup, so it can be opened once it's mended.
+fn download_damaged() {
+  text = archive.damaged_text() else return
+  Files.download(File(["\{\"album\":{text}}"], "damaged-album.json"))
 }
