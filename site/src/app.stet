@@ -2,6 +2,7 @@ import widgets/dialog
 import widgets/tabs
 import widgets/toasts
 import widgets/tooltips
+import ./rules/album { keeps_rejections }
 import ./state/archive
 import ./state/desk { Screen }
 import ./views/album_dialog { DamageWarning }
@@ -9,7 +10,23 @@ import ./views/keys
 import ./views/meeting { Meeting }
 import ./views/people { People }
 import ./views/pictures { Pictures }
-import ./views/toolbar { Toolbar }
+import ./views/toolbar { Toolbar, UndoButtons }
+
+// Whatever a handler passes to `archive.change`, what's saved still has every rejection.
+claim before archive.about_to_save(was, now) { keeps_rejections(was, now) }
+
+// The only other ways to save are a Replace that the volunteer has agreed to, and Undo and Redo.
+claim before archive.replace(_) { dialog.confirm returned true }
+
+claim never uses Storage.set except [
+  archive.change,
+  archive.replace,
+  archive.undo_change,
+  archive.redo_change,
+]
+
+claim never uses archive.undo_change except [UndoButtons, keys.press]
+claim never uses archive.redo_change except [UndoButtons, keys.press]
 
 view Page() {
   <div class="page" on.keydown={keys.press(event)}>

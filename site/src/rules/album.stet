@@ -54,7 +54,7 @@ pub type Album {
 pub Album is Json
 
 // A rejected suggestion is never changed or removed, so it keeps its source and its reason.
-spec fn keeps_rejections(before: Album, after: Album) -> Bool {
+pub spec fn keeps_rejections(before: Album, after: Album) -> Bool {
   every id, said in before.suggestions {
     not said.is_rejected() or after.suggestions.get(id) == said
   }

@@ -31,7 +31,7 @@ pub fn change<R: Owned>(make_change: pure fn(edit Album) -> R fails Refusal) -> 
   @store.read_again()
   if @store.is_unreadable { fail Refusal.saved_album_damaged }
   before = copy @store.value
-  outcome = @store.change(make_change)
+  outcome = @store.change(album => apply(edit album, make_change))
   if @store.value != before { @history.record(before) }
   outcome
 }
@@ -45,6 +45,17 @@ pub fn attempt(make_change: pure fn(edit Album) fails Refusal) -> ignorable Bool
 
   true
 }
+
+fn apply<R: Owned>(edit album: Album, make_change: pure fn(edit Album) -> R fails Refusal) -> R
+    fails Refusal {
+  spec was = album
+  outcome = make_change(edit album)
+  about_to_save(proof_only(was), album)
+  outcome
+}
+
+// This does nothing. It marks the moment that the claim in app.stet is about.
+fn about_to_save(_: ProofOnly<Album>, _: Album) {}
 
 // Does a form's work, and returns what went wrong in words, or "" if nothing did.
 pub fn problem_with(work: fn() fails Mistake | Refusal) -> Text {

@@ -7,7 +7,9 @@ import ./box_settings { remove_box }
 
 type Action = next | previous | close | boxing | remove | undo | redo | help
 
-const on_a_picture: List<Command<Action>> = [
+// These two never change. They're vars since app.stet's claims can't be proved of a constant's
+// keys.
+var on_a_picture: List<Command<Action>> = [
   Command { id: :next, label: "Next figure", keys: "n" },
   Command { id: :previous, label: "Previous figure", keys: "p" },
   Command { id: :close, label: "Back to the disputes", keys: "escape" },
@@ -15,7 +17,7 @@ const on_a_picture: List<Command<Action>> = [
   Command { id: :remove, label: "Remove the chosen box", keys: "delete" },
 ]
 
-const anywhere: List<Command<Action>> = [
+var anywhere: List<Command<Action>> = [
   Command { id: :undo, label: "Undo", keys: "mod+z" },
   Command { id: :redo, label: "Redo", keys: "mod+shift+z" },
   Command { id: :help, label: "Show these keys", keys: "?" },
@@ -24,7 +26,7 @@ const anywhere: List<Command<Action>> = [
 var listener = shortcuts.Listener()
 var shows_keys = false
 
-live commands = if desk.screen == :pictures { on_a_picture + anywhere } else { anywhere }
+live commands = if desk.screen == :pictures { @on_a_picture + @anywhere } else { @anywhere }
 
 pub fn press(event: KeyEvent) {
   // Escape in a field would otherwise throw away a form that's half filled.

@@ -6,24 +6,7 @@ import ./keys
 
 pub view Toolbar() {
   <div class="row end tools">
-    <button
-      class="ghost icon"
-      aria-label="Undo"
-      data-tip="Undo"
-      disabled={not archive.can_undo}
-      on.click={archive.undo_change()}
-    >
-      <Icon name={icons.undo_2}/>
-    </button>
-    <button
-      class="ghost icon"
-      aria-label="Redo"
-      data-tip="Redo"
-      disabled={not archive.can_redo}
-      on.click={archive.redo_change()}
-    >
-      <Icon name={icons.redo_2}/>
-    </button>
+    <UndoButtons/>
     <button
       class="ghost icon wide-only"
       aria-label="Keys"
@@ -37,4 +20,25 @@ pub view Toolbar() {
     </button>
     if desk.shows_album_dialog { <AlbumDialog on.close={desk.set_album_dialog(false)}/> }
   </div>
+}
+
+pub view UndoButtons() {
+  <button
+    class="ghost icon"
+    aria-label="Undo"
+    data-tip="Undo"
+    disabled={not archive.can_undo}
+    on.click={archive.undo_change()}
+  >
+    <Icon name={icons.undo_2}/>
+  </button>
+  <button
+    class="ghost icon"
+    aria-label="Redo"
+    data-tip="Redo"
+    disabled={not archive.can_redo}
+    on.click={archive.redo_change()}
+  >
+    <Icon name={icons.redo_2}/>
+  </button>
 }
