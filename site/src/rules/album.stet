@@ -211,7 +211,7 @@ pub fn Album.confirm(edit self, id: SuggestionId) {
 }
 
 // Whether the rules leave room for this person to be the figures of a chain.
-spec fn Album.has_room(self, person: PersonId, chain: Chain) -> Bool {
+pub spec fn Album.has_room(self, person: PersonId, chain: Chain) -> Bool {
   fits_dates = fits(@photos, @figures, @people[person].life, chain)
 
   fits_others = every _, other in @suggestions {

@@ -1,27 +1,111 @@
 // The volunteer decides about a name, and that decides each of the suggestions for it.
 import ./album { Album, keeps_rejections }
-import ./records { FigureId, Suggestion, SuggestionId, Words }
-import ./survey { Candidate }
+import ./records { Chain, FigureId, Suggestion, SuggestionId, Verdict, Words }
+import ./survey { Candidate, offers }
 
 // The confirmation rests on the figure's own suggestions if it has any, so it's this figure that
 // keeps the name if a link is cut.
 pub fn confirm_name(edit album: Album, figure: FigureId, candidate: Candidate) {
+  claim if (old album).figures.get(figure)?.chain is some(chain)
+      and candidate.is_true_to(old album, chain) {
+    succeeds == (old album).has_room(candidate.person, chain)
+      and if succeeds {
+        album.confirmed_for(chain) == candidate.person
+      } else {
+        identical(album, old album)
+      }
+  }
+
   claim keeps_rejections(old album, album)
 
   own = candidate.suggestions.filter(id => album.suggestions.get(id)?.figure == figure)
-  for id in if own.is_empty() { candidate.suggestions[..1] } else { own[..] } { album.confirm(id) }
+  chosen = if own.is_empty() { candidate.suggestions[..1] } else { own[..] }
+  spec own_chain = album.figures.get(figure)?.chain else Chain(0)
+  spec is_current = album.figures.has(figure) and candidate.is_true_to(album, own_chain)
+  prove if is_current {
+    every id in chosen {
+      album.suggestions.get(id) is some(said) and offers(album, said, candidate.person, own_chain)
+    }
+  }
+
+  for at, id in chosen {
+    invariant has_decided(old album, album, chosen[..at], :confirmed)
+    invariant at > 0 or identical(album, old album)
+    invariant if is_current and at > 0 { (old album).has_room(candidate.person, own_chain) }
+
+    prove if is_current {
+      (old album).suggestions.get(id) is some(said)
+        and offers(old album, said, candidate.person, own_chain)
+    }
+
+    prove if is_current and at > 0 {
+      album.suggestions.get(chosen[0]) is some(said)
+        and said.is_confirmed()
+        and offers(album, said, candidate.person, own_chain)
+    }
+
+    album.confirm(id)
+  }
+
+  prove if is_current {
+    album.suggestions.get(chosen[0]) is some(said)
+      and said.is_confirmed()
+      and offers(album, said, candidate.person, own_chain)
+  }
 }
 
 pub fn reopen_name(edit album: Album, candidate: Candidate) {
+  claim every chain: Chain {
+    if candidate.is_true_to(old album, chain) {
+      succeeds and album.confirmed_for(chain) != candidate.person
+    }
+  }
+
   claim keeps_rejections(old album, album)
 
-  for id in candidate.suggestions { album.reopen(id) }
+  for at, id in candidate.suggestions {
+    invariant has_decided(old album, album, candidate.suggestions[..at], :open)
+
+    album.reopen(id)
+  }
 }
 
 pub fn reject_name(edit album: Album, candidate: Candidate, reason: Words) {
+  claim every chain: Chain {
+    if candidate.is_true_to(old album, chain) {
+      succeeds and every id, said in (old album).suggestions {
+        album.suggestions.get(id)
+          == if offers(old album, said, candidate.person, chain) {
+            Suggestion { ..said, verdict: :rejected(reason) }
+          } else {
+            said
+          }
+      }
+    }
+  }
+
   claim keeps_rejections(old album, album)
 
-  for id in candidate.suggestions { album.reject(id, reason) }
+  for at, id in candidate.suggestions {
+    invariant has_decided(old album, album, candidate.suggestions[..at], :rejected(reason))
+
+    album.reject(id, reason)
+  }
+}
+
+// Whether these suggestions have been given a verdict, and nothing else has changed.
+spec fn has_decided(before: Album, after: Album, ids: [SuggestionId], verdict: Verdict) -> Bool {
+  identical(after.people, before.people)
+    and identical(after.photos, before.photos)
+    and identical(after.figures, before.figures)
+    and every id: SuggestionId {
+      after.suggestions.get(id)
+        == if ids.has(id) and before.suggestions.get(id) is some(said) {
+          some(Suggestion { ..said, verdict })
+        } else {
+          before.suggestions.get(id)
+        }
+    }
 }
 
 pub data Rejection { key id: SuggestionId, said: Suggestion, reason: Text }

@@ -2,7 +2,7 @@
 // `confirmed_for`, which is where the page gets every name that it shows as confirmed.
 import ./album { Album }
 import ./captions { CaptionRow, caption }
-import ./records { FigureId, PhotoId }
+import ./records { Chain, FigureId, PersonId, PhotoId }
 import ./rows { Boxed }
 import ./survey { Survey, rows_in }
 import ./years { was_alive }
@@ -28,6 +28,54 @@ pub proof fn nobody_is_confirmed_outside_their_lifetime(album: Album, id: Figure
   spec taken = album.photos[figure.photo].taken
   claim if taken.first <= year <= taken.last and album.confirmed_for(figure.chain) is some(person) {
     was_alive(album.people[person].life, year)
+  }
+}
+
+// Whether confirming a person for some linked figures would give them a second name, put the person
+// outside their lifetime, or put them twice in a picture.
+spec fn would_break_a_rule(album: Album, person: PersonId, chain: Chain) -> Bool {
+  (album.confirmed_for(chain) is some(named) and named != person)
+    or any _, figure in album.figures {
+      figure.chain == chain
+        and (may_be_outside(album, person, figure.photo) or any _, other in album.figures {
+          other.photo == figure.photo
+            and other.chain != chain
+            and album.confirmed_for(other.chain) == person
+        })
+    }
+}
+
+spec fn may_be_outside(album: Album, person: PersonId, photo: PhotoId) -> Bool {
+  taken = album.photos[photo].taken
+  any year in taken.first..=taken.last { not was_alive(album.people[person].life, year) }
+}
+
+// `Album.confirm` and `confirm_name` each claim to succeed just when there's room.
+pub proof fn there_is_room_unless_a_rule_would_break(album: Album, person: PersonId, chain: Chain) {
+  require album.people.has(person)
+  claim album.has_room(person, chain) == not would_break_a_rule(album, person, chain)
+}
+
+pub proof fn confirm_is_disabled_only_if_it_has_to_be(album: Album, photo: PhotoId) {
+  require album.photos.has(photo)
+  claim if Survey.of(album, photo) returns survey {
+    every row in survey.rows {
+      every entry in row {
+        every candidate in entry.candidates {
+          candidate.can_confirm()
+            == (entry.confirmed != candidate.person
+              and not would_break_a_rule(album, candidate.person, entry.boxed.figure.chain))
+        }
+      }
+    }
+  }
+
+  prove every person, _ in album.people {
+    every chain: Chain {
+      album.has_room(person, chain) == not would_break_a_rule(album, person, chain)
+    }
+  } by {
+    there_is_room_unless_a_rule_would_break(album, person, chain)
   }
 }
 

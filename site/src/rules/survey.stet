@@ -1,7 +1,7 @@
 // What an album says about one picture: who stands where, who they may be, and what can't be right.
 import ./album { Album, Refusal }
 import ./clashes { Clash, Naming, find_clashes }
-import ./records { Chain, FigureId, Level, PersonId, PhotoId, SuggestionId }
+import ./records { Chain, FigureId, Level, PersonId, PhotoId, Suggestion, SuggestionId }
 import ./rows { Boxed, into_rows }
 
 // How a suggested name stands against the dates and the confirmed names, in every linked picture.
@@ -19,10 +19,52 @@ pub data Entry { boxed: Boxed, confirmed: PersonId?, candidates: List<Candidate>
 
 pub data Survey { key photo: PhotoId, rows: List<List<Entry>>, clashes: List<Clash> }
 
+// Whether a suggestion still offers this person as the figures of a chain.
+pub spec fn offers(album: Album, said: Suggestion, person: PersonId, chain: Chain) -> Bool {
+  not said.is_rejected()
+    and said.person == person
+    and album.figures.get(said.figure)?.chain == chain
+}
+
+// Whether these are all the suggestions that offer a name, each once, and there's at least one.
+pub spec fn is_backing(album: Album, ids: [SuggestionId], person: PersonId, chain: Chain) -> Bool {
+  not ids.is_empty() and every id: SuggestionId {
+    is_offer = album.suggestions.get(id) is some(said) and offers(album, said, person, chain)
+    ids.count(other => other == id) == if is_offer { 1 } else { 0 }
+  }
+}
+
+pub spec fn Candidate.is_true_to(self, album: Album, chain: Chain) -> Bool {
+  is_backing(album, @suggestions, @person, chain)
+    and album.people.has(@person)
+    and @outlook.is_true_to(album, @person, chain)
+}
+
+pub spec fn Outlook.is_true_to(self, album: Album, person: PersonId, chain: Chain) -> Bool {
+  (self is :confirmed) == (album.confirmed_for(chain) == person)
+    and (self is :confirmed | :possible) == album.has_room(person, chain)
+}
+
+// Whether these are just the names on offer for a chain, as they stand in the album.
+pub spec fn are_candidates(album: Album, candidates: [Candidate], chain: Chain) -> Bool {
+  (every candidate in candidates { candidate.is_true_to(album, chain) })
+    and every _, said in album.suggestions {
+      not offers(album, said, said.person, chain) or candidates.any(it => it.person == said.person)
+    }
+}
+
+pub spec fn Entry.is_true_to(self, album: Album) -> Bool {
+  chain = @boxed.figure.chain
+  @confirmed == album.confirmed_for(chain) and are_candidates(album, @candidates, chain)
+}
+
 pub fn Survey.of(album: Album, photo: PhotoId) -> Survey {
   require album.photos.has(photo)
   claim result.photo == photo
   claim result.rows.map(row => row.map(entry => entry.boxed)) == rows_in(album, photo)
+  claim every row in result.rows {
+    every entry in row { entry.is_true_to(album) }
+  }
 
   rows = rows_in(album, photo).map(row => row.map(boxed => entry_for(album, boxed)))
   namings = rows.flat_map(row => row.flat_map(entry => entry.namings(album)))
@@ -52,7 +94,7 @@ pub fn figures_in(album: Album, photo: PhotoId) -> List<Boxed> {
 }
 
 fn entry_for(album: Album, boxed: Boxed) -> Entry {
-  claim result.boxed == boxed
+  claim result.boxed == boxed and result.is_true_to(album)
 
   chain = boxed.figure.chain
   Entry { boxed, confirmed: album.confirmed_for(chain), candidates: candidates_for(album, chain) }
@@ -60,14 +102,9 @@ fn entry_for(album: Album, boxed: Boxed) -> Entry {
 
 // The confirmed name comes first, and then the others by how many people are how sure of them.
 fn candidates_for(album: Album, chain: Chain) -> List<Candidate> {
-  var by_person = Map<PersonId, List<SuggestionId>>()
-  for id, said in album.suggestions {
-    if not said.is_rejected() and album.chain_of(said) == chain {
-      by_person.get_or_insert(said.person, []).push(id)
-    }
-  }
+  claim are_candidates(album, result, chain)
 
-  by_person
+  suggestions_by_person(album, chain)
     .map((person, suggestions) => Candidate {
       person,
       suggestions,
@@ -76,7 +113,40 @@ fn candidates_for(album: Album, chain: Chain) -> List<Candidate> {
     .sorted_by(it => (it.outlook is not :confirmed, it.is_ruled_out(), -it.support(album)))
 }
 
+fn suggestions_by_person(album: Album, chain: Chain) -> Map<PersonId, List<SuggestionId>> {
+  claim every person, ids in result {
+    album.people.has(person) and is_backing(album, ids, person, chain)
+  }
+
+  claim every _, said in album.suggestions {
+    not offers(album, said, said.person, chain) or result.has(said.person)
+  }
+
+  var by_person = Map<PersonId, List<SuggestionId>>()
+  for id, said in album.suggestions {
+    invariant every person, ids in by_person {
+      album.people.has(person) and not ids.is_empty() and every key: SuggestionId {
+        is_offer = album.suggestions.get(key) is some(seen) and offers(album, seen, person, chain)
+        ids.count(other => other == key) == if is_offer and not _rest.has(key) { 1 } else { 0 }
+      }
+    }
+
+    invariant every key, seen in album.suggestions {
+      _rest.has(key) or not offers(album, seen, seen.person, chain) or by_person.has(seen.person)
+    }
+
+    if not said.is_rejected() and album.chain_of(said) == chain {
+      by_person.get_or_insert(said.person, []).push(id)
+    }
+  }
+
+  by_person
+}
+
 fn outlook(album: Album, person: PersonId, chain: Chain) -> Outlook {
+  require album.people.has(person)
+  claim result.is_true_to(album, person, chain)
+
   life = album.people[person].life
   for _, figure in album.figures {
     if figure.chain == chain and life.within(album.photos[figure.photo].taken) is none {
@@ -91,6 +161,7 @@ fn outlook(album: Album, person: PersonId, chain: Chain) -> Outlook {
   }
 }
 
+pub fn Candidate.can_confirm(self) -> Bool { @outlook is :possible }
 pub fn Candidate.is_ruled_out(self) -> Bool { @outlook is :ruled_out(_) }
 
 // Someone who gives the same name twice, or for two linked figures, is counted once.

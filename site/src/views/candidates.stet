@@ -50,7 +50,7 @@ view ConfirmButton(name: Str, figure: FigureId, candidate: Candidate) {
     <button
       class="small"
       aria-label="Confirm {name}"
-      disabled={candidate.outlook is not :possible}
+      disabled={not candidate.can_confirm()}
       on.click={archive.attempt(album => confirm_name(edit album, figure, candidate))}
     >
       <Icon name={icons.check}/>"Confirm"
