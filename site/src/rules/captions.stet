@@ -1,6 +1,6 @@
 // The caption for a picture, which names every boxed figure in turn.
 import ./album { Album }
-import ./records { FigureId }
+import ./records { FigureId, PersonId }
 import ./rows { row_name }
 import ./survey { Entry, Survey }
 import ./wording { name_of }
@@ -9,8 +9,10 @@ pub data Mention { key figure: FigureId, number: Int, name: Text, is_confirmed: 
 pub data CaptionRow { heading: Text, mentions: List<Mention> }
 
 pub fn caption(album: Album, survey: Survey) -> List<CaptionRow> {
-  claim result.map(row => row.mentions.map(mention => mention.figure))
-    == survey.rows.map(row => row.map(entry => entry.boxed.id))
+  claim result.map(row => row.mentions.map(mention => mention.figure)) == survey.ids()
+  claim every i, row in result {
+    every j, mention in row.mentions { mention.is_of(album, survey, survey.rows[i][j]) }
+  }
 
   List.filled_by(survey.rows.size, index => CaptionRow {
     heading: heading(index, survey.rows.size),
@@ -23,12 +25,34 @@ pub fn caption(album: Album, survey: Survey) -> List<CaptionRow> {
   })
 }
 
+pub spec fn Mention.is_of(self, album: Album, survey: Survey, entry: Entry) -> Bool {
+  @figure == entry.boxed.id
+    and survey.ids().flat_map(row => row).get(@number - 1) == @figure
+    and @is_confirmed == (entry.confirmed is not none)
+    and is_fair_name(album, entry.confirmed, @name)
+}
+
+// A confirmed name is given just as it is, and nothing else could be taken for one.
+pub spec fn is_fair_name(album: Album, confirmed: PersonId?, words: Str) -> Bool {
+  if confirmed is some(id) {
+    person = album.people[id]
+    words == person.name or words == "{person.name} ({person.life.label()})"
+  } else {
+    words == "unknown" or words.starts_with("possibly ")
+  }
+}
+
 fn heading(index: Int, count: Int) -> Text {
   if row_name(index, count) is some(name) { "{name}, left to right" } else { "Left to right" }
 }
 
 // Only a confirmed name is given plainly, and one that's ruled out isn't given at all.
 pub fn name_in_caption(album: Album, entry: Entry) -> Text {
+  claim is_fair_name(album, entry.confirmed, result)
+  claim if entry.confirmed is none {
+    (result == "unknown") == entry.candidates.all(it => it.is_ruled_out())
+  }
+
   if entry.confirmed is some(person) { return name_of(album, person) }
   names = entry.candidates.filter(it => not it.is_ruled_out()).map(it => name_of(album, it.person))
   if names.is_empty() { "unknown" } else { "possibly {names.join(" or ")}" }

@@ -1,7 +1,7 @@
 // The brief's rules about names, in its own terms. Each is proved for every album, and is about
 // `confirmed_for`, which is where the page gets every name that it shows as confirmed.
 import ./album { Album }
-import ./captions { CaptionRow, caption }
+import ./captions { CaptionRow, caption, is_fair_name }
 import ./records { Chain, FigureId, PersonId, PhotoId }
 import ./rows { Boxed }
 import ./survey { Survey, rows_in }
@@ -108,6 +108,68 @@ pub proof fn a_caption_goes_left_to_right(album: Album, photo: PhotoId) {
   }
 
   mentions_follow_rows(album, photo)
+  entries_are_figures(album, photo)
+}
+
+pub proof fn a_caption_gives_a_name_plainly_just_if_it_is_confirmed(album: Album, photo: PhotoId) {
+  require album.photos.has(photo)
+  claim if Survey.of(album, photo) returns survey and caption(album, survey) returns rows {
+    every row in rows {
+      every mention in row.mentions {
+        album.figures.get(mention.figure) is some(figure)
+          and mention.is_confirmed == (album.confirmed_for(figure.chain) is not none)
+          and is_fair_name(album, album.confirmed_for(figure.chain), mention.name)
+      }
+    }
+  }
+
+  entries_are_figures(album, photo)
+}
+
+pub proof fn a_caption_is_numbered_from_1_without_a_gap(album: Album, photo: PhotoId) {
+  require album.photos.has(photo)
+  claim if Survey.of(album, photo) returns survey and caption(album, survey) returns rows {
+    every at, mention in rows.flat_map(row => row.mentions) { mention.number == at + 1 }
+  }
+
+  if Survey.of(album, photo) returns survey and caption(album, survey) returns rows {
+    spec ids = mentioned(rows).flat_map(row => row)
+    spec mentions = rows.flat_map(row => row.mentions)
+    mentions_in_order(rows)
+    prove mentioned(rows) == survey.ids()
+    prove every row in rows {
+      every mention in row.mentions { ids.get(mention.number - 1) == mention.figure }
+    }
+
+    prove every mention in mentions { ids.get(mention.number - 1) == mention.figure }
+    prove every at, mention in mentions { mention.number == at + 1 } by {
+      a_caption_lists_every_figure_once(album, photo, mention.figure)
+      only_place(ids, at, mention.number - 1)
+    }
+  }
+}
+
+proof fn mentions_in_order(rows: [CaptionRow]) {
+  claim mentioned(rows).flat_map(row => row)
+    == rows.flat_map(row => row.mentions).map(it => it.figure)
+
+  if rows.size > 0 { mentions_in_order(rows[..rows.size - 1]) }
+}
+
+proof fn only_place(ids: [FigureId], one: Int, other: Int) {
+  require 0 <= one < ids.size and ids.get(other) == ids[one]
+  require ids.count(id => id == ids[one]) <= 1
+  claim one == other
+}
+
+proof fn entries_are_figures(album: Album, photo: PhotoId) {
+  require album.photos.has(photo)
+  claim if Survey.of(album, photo) returns survey {
+    every row in survey.rows {
+      every entry in row { album.figures.get(entry.boxed.id) == entry.boxed.figure }
+    }
+  }
+
   spec sorted = rows_in(album, photo)
   prove every boxed in sorted.flat_map(row => row) { album.figures.get(boxed.id) == boxed.figure }
   prove every row in sorted {

@@ -4,6 +4,8 @@ import ./clashes { Clash, Naming, find_clashes }
 import ./records { Chain, FigureId, Level, PersonId, PhotoId, Suggestion, SuggestionId }
 import ./rows { Boxed, into_rows }
 
+part proofs/survey
+
 // How a suggested name stands against the dates and the confirmed names, in every linked picture.
 pub type Outlook =
   | confirmed
@@ -189,6 +191,8 @@ pub fn Survey.entries(self) -> List<Entry> { @rows.flat_map(row => row) }
 
 // Which row a figure is in, counting from the back, and its place in that row from the left.
 pub fn Survey.place_of(self, figure: FigureId) -> (Int, Int) {
+  claim @rows.get(result.0)?.get(result.1)?.boxed.id == figure
+
   for index, row in @rows {
     if row.find_where(entry => entry.boxed.id == figure) is some(place) { return (index, place) }
   }
@@ -198,9 +202,15 @@ pub fn Survey.place_of(self, figure: FigureId) -> (Int, Int) {
 
 // The figures are numbered from 1, in the order of the caption.
 pub fn Survey.number_of(self, figure: FigureId) -> Int {
+  claim @ids().flat_map(row => row).get(result - 1) == figure
+
   (index, place) = @place_of(figure)
+  proof place_among_all(@ids(), index, place)
+  proof same_sizes(@rows, @ids(), index)
   @rows[..index].sum(row => row.size) + place + 1
 }
+
+pub spec fn Survey.ids(self) -> [[FigureId]] { @rows.map(row => row.map(entry => entry.boxed.id)) }
 
 // The level at which a figure is sorted into this row.
 pub fn Survey.level_of(self, index: Int) -> Level {

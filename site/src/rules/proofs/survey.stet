@@ -1,0 +1,28 @@
+// How a figure's row and place give its position in the whole caption.
+part of survey
+
+proof fn place_among_all(rows: [[FigureId]], index: Int, place: Int) {
+  require 0 <= index < rows.size and 0 <= place < rows[index].size
+  claim rows.flat_map(row => row).get(rows[..index].sum(row => row.size) + place)
+    == rows[index][place]
+
+  if index < rows.size - 1 {
+    place_among_all(rows[..rows.size - 1], index, place)
+  } else {
+    size_of_all(rows[..index])
+  }
+}
+
+proof fn size_of_all(rows: [[FigureId]]) {
+  claim rows.flat_map(row => row).size == rows.sum(row => row.size)
+
+  if rows.size > 0 { size_of_all(rows[..rows.size - 1]) }
+}
+
+proof fn same_sizes(rows: [List<Entry>], ids: [[FigureId]], count: Int) {
+  require 0 <= count <= rows.size and ids.size == rows.size
+  require every i in 0..rows.size { rows[i].size == ids[i].size }
+  claim rows[..count].sum(row => row.size) == ids[..count].sum(row => row.size)
+
+  if count > 0 { same_sizes(rows, ids, count - 1) }
+}
