@@ -1,6 +1,6 @@
 // The caption for a picture, which names every boxed figure in turn.
 import ./album { Album }
-import ./records { FigureId, PersonId }
+import ./records { FigureId, PersonId, Photo }
 import ./rows { row_name }
 import ./survey { Entry, Survey }
 import ./wording { name_of }
@@ -58,11 +58,14 @@ pub fn name_in_caption(album: Album, entry: Entry) -> Text {
   if names.is_empty() { "unknown" } else { "possibly {names.join(" or ")}" }
 }
 
-pub fn caption_text(album: Album, survey: Survey) -> Text {
-  photo = album.photos[survey.photo]
-  lines = caption(album, survey).map(row => {
+// Such as "The Pryce wedding, 1926".
+pub fn dated_title(photo: Photo) -> Text { "{photo.title}, {photo.taken.label()}" }
+
+// This takes the rows that are on the screen, so that the copy can't name anyone differently.
+pub fn caption_text(photo: Photo, rows: [CaptionRow]) -> Text {
+  lines = rows.map(row => {
     "{row.heading}: {row.mentions.map(it => "({it.number}) {it.name}").join("; ")}."
   })
 
-  (["{photo.title}, {photo.taken.label()}."] + lines).join("\n")
+  (["{dated_title(photo)}."] + lines).join("\n")
 }

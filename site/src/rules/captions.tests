@@ -2,7 +2,9 @@ import ./fixtures { add_figure, add_person, add_photo, confirm_as, suggest }
 import ./records { PhotoId }
 
 fn lines(album: Album, photo: PhotoId) -> List<Text> {
-  caption_text(album, Survey.of(album, photo)).lines().map(line => "{line}")
+  caption_text(album.photos[photo], caption(album, Survey.of(album, photo)))
+    .lines()
+    .map(line => "{line}")
 }
 
 test "a caption goes row by row and left to right, and leaves nobody out" {

@@ -1,11 +1,9 @@
-import ../rules/captions { caption }
-import ../rules/survey { Survey }
-import ../state/archive
+import ../rules/captions { CaptionRow }
 import ../state/desk
 
-pub view Caption(survey: Survey) {
+pub view Caption(rows: [CaptionRow]) {
   <div class="caption">
-    for row in caption(archive.album, survey) key row.heading {
+    for row in rows key row.heading {
       <p>
         <em>"{row.heading}: "</em>
         for place, mention in row.mentions key mention.figure {

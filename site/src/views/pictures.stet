@@ -45,6 +45,7 @@ view OpenPicture(survey: Survey) {
   var is_editing = false
 
   photo = archive.album.photos.get(survey.photo) else return
+  rows = captions.caption(archive.album, survey)
 
   <article class="picture">
     <header>
@@ -60,12 +61,9 @@ view OpenPicture(survey: Survey) {
     if desk.is_boxing { <BoxingHint id={survey.photo} photo={photo}/> }
     <Legend survey={survey}/>
     <div class="words">
-      <Caption survey={survey}/>
-      if not survey.rows.is_empty() {
-        <button
-          class="ghost small"
-          on.click={copying.copy_text(caption_text(archive.album, survey))}
-        >
+      <Caption rows={rows}/>
+      if not rows.is_empty() {
+        <button class="ghost small" on.click={copying.copy_text(caption_text(photo, rows))}>
           <Icon name={icons.clipboard_copy}/>"Copy caption"
         </button>
       }

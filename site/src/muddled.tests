@@ -1,0 +1,94 @@
+// Reads the page back, for albums that are far more muddled than the sample.
+import json
+import random
+import test_tabs { BrowserTab, css, open_tab }
+import ./rules/album { Album }
+import ./rules/fixtures { add_figure, add_person, suggest }
+import ./rules/records { FigureId, PersonId, Sureness }
+import ./rules/sample { sample_album }
+import ./steps { caption_rows }
+
+with test_tabs
+
+// The sample, after some 100 changes at random. It has a namesake, and boxes in odd places.
+fn muddled_album(seed: Int) -> Album {
+  var album = sample_album(), dice = random.new(seed)
+  _ = add_person(edit album, "Tom Hale", born: 1870)
+  for turn in 0..100 {
+    (figures, people) = (album.figures.keys(), album.people.keys())
+    (figure, other) = (figures[dice.below(figures.size)], figures[dice.below(figures.size)])
+    person = people[dice.below(people.size)]
+    sureness = Sureness.all[dice.below(3)]
+    said = suggest(edit album, figure, person, source: "Villager {turn}", sureness: sureness)
+    (photo, left, top) = (album.figures[figure].photo, dice.below(1100), dice.below(700))
+
+    // A change that's refused changes nothing, and the rest go on.
+    match dice.below(8) {
+      0 | 1 => album.confirm(said) catch _ {}
+      2 | 3 => album.reject(said, "Not at turn {turn}")
+      4 => album.link(figure, other) catch _ {}
+      5 => _ = add_figure(edit album, photo, left: left, top: top)
+      else => {}
+    }
+  }
+
+  album
+}
+
+fn open_with(album: Album) -> BrowserTab {
+  tab = open_tab("/")
+  tab.store(:local, "album", json.encode(album))
+  tab
+}
+
+fn copied(tab: BrowserTab, button: Str) -> Text {
+  tab.click(button)
+  tab.copied() else panic("nothing was copied")
+}
+
+// A picture's sheet, as someone would type it out from the screen.
+fn typed_out(tab: BrowserTab, place: Int) -> Text {
+  sheet = ".sheet:nth-of-type({place})"
+  var lines = ["{tab.texts(css("{sheet} h3"))[0]}."].list()
+  lines.extend(tab.texts(css("{sheet} .caption p")))
+  lines.push("\nQuestions")
+  for at, question in tab.texts(css("{sheet} .questions strong")) {
+    lines.push("{at + 1}. {question}")
+    notes = tab.texts(css("{sheet} .questions li:nth-child({at + 1}) small"))
+    lines.extend(notes.map(note => "   {note}"))
+  }
+
+  lines.push("\nAlready rejected")
+  lines.extend(tab.texts(css("{sheet} .rejected li")))
+  lines.join("\n")
+}
+
+test "the copied meeting sheet says just what the one on screen does" {
+  set_time_limit(120s)
+  tab = open_with(muddled_album(each(1..=3)))
+  tab.click("Meeting sheet")
+  expect tab.count(css(".sheet")) == 3
+  expect copied(tab, "Copy as text") == [1, 2, 3].map(it => typed_out(tab, it)).join("\n\n\n")
+}
+
+test "the copied caption, the one on screen and the boxes agree on each number and name" {
+  set_time_limit(120s)
+  album = muddled_album(each(1..=3))
+  tab = open_with(album)
+  for id, photo in album.photos {
+    figures = album.figures.filter_map((key, figure) => if figure.photo == id { key } else { none })
+    if figures.is_empty() { continue }
+    tab.click("Open {photo.title}")
+    expect copied(tab, "Copy caption").cut('\n').1 == caption_rows(tab).join("\n")
+
+    mentions = tab.texts(css(".caption span"))
+    expect mentions.size == figures.size
+    for figure in figures {
+      box = css("#box-{Int(figure)}")
+      number = tab.texts(box)[0].to_int() else panic("a box has no number")
+      name =
+        tab.attribute(box, "aria-label")?.strip_prefix("No. {number}, ").map(it => "{it}") else ""
+      expect mentions[number - 1] == "({number}) {name}"
+    }
+  }
+}
