@@ -4,8 +4,9 @@ import random
 import test_tabs { BrowserTab, css, open_tab }
 import ./rules/album { Album }
 import ./rules/fixtures { add_figure, add_person, suggest }
-import ./rules/records { FigureId, PersonId, Sureness }
+import ./rules/records { FigureId, SuggestionId, Sureness }
 import ./rules/sample { sample_album }
+import ./rules/wording { name_of }
 import ./steps { caption_rows }
 
 with test_tabs
@@ -91,4 +92,57 @@ test "the copied caption, the one on screen and the boxes agree on each number a
       expect mentions[number - 1] == "({number}) {name}"
     }
   }
+}
+
+fn open_figure(tab: BrowserTab, album: Album, figure: FigureId) {
+  tab.click("Open {album.photos[album.figures[figure].photo].title}")
+
+  // The boxes overlap, so a click might land on another.
+  tab.press_in(css("#box-{Int(figure)}"), "enter")
+}
+
+test "every rejection is shown with its source and reason, by its figure and on the sheet" {
+  set_time_limit(120s)
+  album = muddled_album(each(1..=2))
+  tab = open_with(album)
+  tab.click("Meeting sheet")
+  on_sheet = tab.texts(css(".rejected li"))
+  tab.click("Pictures")
+  for _, said in album.suggestions {
+    :rejected(reason) = said.verdict else continue
+    (name, source) = (name_of(album, said.person), said.testimony.source)
+    open_figure(tab, album, said.figure)
+    expect tab.texts(css(".rejections li")).any(line => {
+      line.starts_with("{name}, from {source} (") and line.ends_with("Reason: {reason}")
+    })
+
+    number = tab.texts(css(".who .tag"))[0]
+    expect on_sheet.has("No. {number} as {name}, from {source}. Reason: {reason}")
+  }
+}
+
+fn would_confirm(take album: Album, id: SuggestionId) -> Bool {
+  album.confirm(id) catch _ { return false }
+  true
+}
+
+test "Confirm is disabled just when the album would refuse, and otherwise confirms the name" {
+  set_time_limit(240s)
+  album = muddled_album(1)
+  tab = open_with(album)
+  var outcomes = Set<Bool>()
+  for id, said in album.suggestions {
+    if not said.is_open() or album.confirmed_for(album.chain_of(said)) == said.person { continue }
+    (name, is_allowed) = (name_of(album, said.person), would_confirm(album, id))
+    outcomes.add(is_allowed)
+    open_figure(tab, album, said.figure)
+    expect tab.is_disabled("Confirm {name}") == not is_allowed
+    if is_allowed {
+      tab.click("Confirm {name}")
+      expect tab.texts(css(".who h3"))[0].cut(' ').1 == name
+      tab.click("Undo")
+    }
+  }
+
+  expect outcomes.size == 2
 }

@@ -3,7 +3,7 @@ import ./album { Album }
 import ./captions { CaptionRow, caption, caption_text }
 import ./decisions { Rejection, rejections_for }
 import ./questions { Question, questions }
-import ./records { Photo, PhotoId }
+import ./records { FigureId, Photo, PhotoId, Suggestion }
 import ./survey { Survey }
 import ./wording { name_of }
 
@@ -17,10 +17,18 @@ pub data Sheet {
 
 // A picture with no boxes has nothing to show or ask.
 pub fn sheets(album: Album, surveys: [Survey]) -> List<Sheet> {
+  claim every survey in surveys {
+    survey.rows.is_empty() or any sheet in result {
+      sheet.id == survey.photo and lists_rejections(album, survey, sheet.rejected)
+    }
+  }
+
   surveys.filter(survey => not survey.rows.is_empty()).map(survey => Sheet.of(album, survey))
 }
 
 fn Sheet.of(album: Album, survey: Survey) -> Sheet {
+  claim result.id == survey.photo and lists_rejections(album, survey, result.rejected)
+
   Sheet {
     id: survey.photo,
     photo: album.photos[survey.photo],
@@ -45,14 +53,53 @@ fn sheet_text(sheet: Sheet) -> Text {
   text
 }
 
+// Whether a line ends with who offered a name, and why it was rejected.
+pub spec fn tells_of(line: Str, said: Suggestion) -> Bool {
+  said.verdict is :rejected(reason)
+    and line.ends_with(", from {said.testimony.source}. Reason: {reason}")
+}
+
+pub spec fn tells_all_about(album: Album, figure: FigureId, lines: [Text]) -> Bool {
+  every _, said in album.suggestions {
+    not said.is_rejected() or said.figure != figure or lines.any(line => tells_of(line, said))
+  }
+}
+
+pub spec fn lists_rejections(album: Album, survey: Survey, lines: [Text]) -> Bool {
+  every row in survey.rows {
+    every entry in row { tells_all_about(album, entry.boxed.id, lines) }
+  }
+}
+
 fn rejected_lines(album: Album, survey: Survey) -> List<Text> {
-  survey.entries().flat_map(entry => {
-    number = survey.number_of(entry.boxed.id)
-    rejections_for(album, entry.boxed.id).map(rejection => rejected_line(album, number, rejection))
-  })
+  claim lists_rejections(album, survey, result)
+
+  entries = survey.entries()
+  var lines = List<Text>()
+  for at, entry in entries {
+    invariant every seen in entries[..at] { tells_all_about(album, seen.boxed.id, lines) }
+
+    lines.append(lines_about(album, entry.boxed.id, survey.number_of(entry.boxed.id)))
+  }
+
+  prove every row in survey.rows {
+    every entry in row { entries.has(entry) }
+  }
+
+  lines
+}
+
+fn lines_about(album: Album, figure: FigureId, number: Int) -> List<Text> {
+  claim tells_all_about(album, figure, result)
+
+  rejections_for(album, figure).map(rejection => rejected_line(album, number, rejection))
 }
 
 fn rejected_line(album: Album, number: Int, rejection: Rejection) -> Text {
+  claim if rejection.said.verdict is :rejected(reason) and reason == rejection.reason {
+    tells_of(result, rejection.said)
+  }
+
   (name, source) = (name_of(album, rejection.said.person), rejection.said.testimony.source)
   "No. {number} as {name}, from {source}. Reason: {rejection.reason}"
 }

@@ -112,6 +112,20 @@ pub data Rejection { key id: SuggestionId, said: Suggestion, reason: Text }
 
 // What has been rejected for a figure, or for one that's linked to it.
 pub fn rejections_for(album: Album, figure: FigureId) -> List<Rejection> {
+  require album.figures.has(figure)
+  claim every rejection in result {
+    album.suggestions.get(rejection.id) == rejection.said
+      and rejection.said.verdict is :rejected(reason)
+      and reason == rejection.reason
+      and album.chain_of(rejection.said) == album.figures[figure].chain
+  }
+
+  claim every id, said in album.suggestions {
+    not said.is_rejected()
+      or album.chain_of(said) != album.figures[figure].chain
+      or result.any(rejection => rejection.id == id)
+  }
+
   album.suggestions.filter_map((id, said) => {
     :rejected(reason) = said.verdict else return none
     if album.chain_of(said) == album.figures[figure].chain {

@@ -1,10 +1,11 @@
 // The brief's rules about names, in its own terms. Each is proved for every album, and is about
 // `confirmed_for`, which is where the page gets every name that it shows as confirmed.
+import ./agenda { sheets, tells_of }
 import ./album { Album }
 import ./captions { CaptionRow, caption, is_fair_name }
-import ./records { Chain, FigureId, PersonId, PhotoId }
+import ./records { Chain, FigureId, PersonId, PhotoId, SuggestionId }
 import ./rows { Boxed }
-import ./survey { Survey, rows_in }
+import ./survey { Survey, rows_in, survey_all }
 import ./years { was_alive }
 
 pub proof fn nobody_is_confirmed_twice_in_a_picture(
@@ -76,6 +77,19 @@ pub proof fn confirm_is_disabled_only_if_it_has_to_be(album: Album, photo: Photo
     }
   } by {
     there_is_room_unless_a_rule_would_break(album, person, chain)
+  }
+}
+
+// `rejections_for` makes the same claim of a figure's panel.
+pub proof fn every_rejection_is_on_the_meeting_sheet(album: Album, id: SuggestionId) {
+  require album.suggestions.has(id) and album.suggestions[id].is_rejected()
+
+  spec said = album.suggestions[id]
+  claim if survey_all(album) returns surveys and sheets(album, surveys) returns all {
+    any sheet in all {
+      sheet.id == album.figures[said.figure].photo
+        and sheet.rejected.any(line => tells_of(line, said))
+    }
   }
 }
 

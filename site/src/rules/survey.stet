@@ -60,9 +60,15 @@ pub spec fn Entry.is_true_to(self, album: Album) -> Bool {
   @confirmed == album.confirmed_for(chain) and are_candidates(album, @candidates, chain)
 }
 
+pub spec fn Survey.has_every_figure(self, album: Album) -> Bool {
+  every id, figure in album.figures {
+    figure.photo != @photo or @rows.any(row => row.any(entry => entry.boxed.id == id))
+  }
+}
+
 pub fn Survey.of(album: Album, photo: PhotoId) -> Survey {
   require album.photos.has(photo)
-  claim result.photo == photo
+  claim result.photo == photo and result.has_every_figure(album)
   claim result.rows.map(row => row.map(entry => entry.boxed)) == rows_in(album, photo)
   claim every row in result.rows {
     every entry in row { entry.is_true_to(album) }
@@ -76,8 +82,19 @@ pub fn Survey.of(album: Album, photo: PhotoId) -> Survey {
 pub fn rows_in(album: Album, photo: PhotoId) -> List<List<Boxed>> {
   require album.photos.has(photo)
   claim is_permutation(result.flat_map(row => row), figures_in(album, photo))
+  claim every id, figure in album.figures {
+    figure.photo != photo or result.any(row => row.any(boxed => boxed.id == id))
+  }
 
-  into_rows(figures_in(album, photo), album.photos[photo].scene.head_width())
+  figures = figures_in(album, photo)
+  rows = into_rows(figures, album.photos[photo].scene.head_width())
+  prove every id, figure in album.figures {
+    figure.photo != photo or rows.any(row => row.any(boxed => boxed.id == id))
+  } by {
+    in_some_row(rows, id)
+  }
+
+  rows
 }
 
 pub fn figures_in(album: Album, photo: PhotoId) -> List<Boxed> {
@@ -245,6 +262,9 @@ pub fn Survey.is_disputed(self, entry: Entry, candidate: Candidate) -> Bool {
 
 // Every picture, from the oldest.
 pub fn survey_all(album: Album) -> List<Survey> {
+  claim every id, _ in album.photos { result.any(survey => survey.photo == id) }
+  claim every survey in result { survey.has_every_figure(album) }
+
   oldest_first = album.photos.keys().sorted_by(id => album.photos[id].taken.first)
   oldest_first.map(id => Survey.of(album, id))
 }

@@ -1,4 +1,4 @@
-// How a figure's row and place give its position in the whole caption.
+// Lemmas that relate a picture's rows to the one list of all its figures.
 part of survey
 
 proof fn place_among_all(rows: [[FigureId]], index: Int, place: Int) {
@@ -25,4 +25,11 @@ proof fn same_sizes(rows: [List<Entry>], ids: [[FigureId]], count: Int) {
   claim rows[..count].sum(row => row.size) == ids[..count].sum(row => row.size)
 
   if count > 0 { same_sizes(rows, ids, count - 1) }
+}
+
+proof fn in_some_row(rows: [List<Boxed>], id: FigureId) {
+  claim rows.flat_map(row => row).count(boxed => boxed.id == id) == 0
+    or rows.any(row => row.any(boxed => boxed.id == id))
+
+  if rows.size > 0 { in_some_row(rows[..rows.size - 1], id) }
 }
