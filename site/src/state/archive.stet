@@ -14,7 +14,8 @@ const key = "album"
 var history = undo.History<Album>.new(max_steps: 100)
 
 // Undoing past another tab's change would erase that tab's work.
-live store = storage.slot(key, sample_album(), on.outside_change: @history.clear())
+live store =
+  storage.slot(key, sample_album(), from_text: read_album, on.outside_change: @history.clear())
 
 pub live album = @store.value
 pub live surveys = survey_all(@album)
@@ -25,6 +26,11 @@ pub live is_stand_in = @store.found is none
 pub live is_untouched_sample = @is_stand_in and not @is_unreadable
 pub live can_undo = @history.can_undo() and not @is_unreadable
 pub live can_redo = @history.can_redo() and not @is_unreadable
+
+// A damaged field's name would otherwise be skipped, and take its rejections with it.
+fn read_album(text: Str) -> Album? {
+  json.decode_strict<Album>(text) catch _ { none }
+}
 
 // Makes a change as one step that can be undone. If any of it is refused, none of it is made.
 pub fn change<R: Owned>(make_change: pure fn(edit Album) -> R fails Refusal) -> R fails Refusal {

@@ -28,6 +28,14 @@ test "a saved album that breaks a rule isn't opened" {
   expect tab.is_visible("The album that's saved in this browser is damaged, so this is the sample.")
 }
 
+test "nor is one with a damaged field's name, which would lose its rejections" {
+  tab = open_tab("/")
+  field = each("suggestions", "verdict")
+  tab.store(:local, "album", json.encode(sample_album()).replace(field, "{field}x"))
+  tab.reload()
+  expect tab.is_visible("The album that's saved in this browser is damaged, so this is the sample.")
+}
+
 // The schoolmaster is confirmed in a picture from after his death.
 fn damage(tab: BrowserTab) -> Text {
   damaged = json.encode(sample_album()).replace("1934", "1911")

@@ -33,7 +33,7 @@ pub view AlbumDialog(on.close) {
     restart if running
 
     @problem = ""
-    if await Files.read_text(file) is some(text) and json.try_decode<Backup>(text) is some(backup) {
+    if await Files.read_text(file) is some(text) and read_backup(text) is some(backup) {
       replace_with(backup.album, "Open “{Files.name(file)}”?")
     } else {
       @problem = "That file isn't a backup of an album, or it breaks an album's rules."
@@ -90,6 +90,11 @@ pub view DamageWarning() {
 // The field is required, so that some other JSON file isn't taken for an empty album.
 data Backup { album: Album }
 Backup is Json { is_saved = true }
+
+// It's strict for the same reason as the reading of a saved album.
+fn read_backup(text: Str) -> Backup? {
+  json.decode_strict<Backup>(text) catch _ { none }
+}
 
 fn download() {
   // The sample that stands in for a damaged album mustn't pass for a backup of it.
