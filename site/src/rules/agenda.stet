@@ -82,10 +82,6 @@ fn rejected_lines(album: Album, survey: Survey) -> List<Text> {
     lines.append(lines_about(album, entry.boxed.id, survey.number_of(entry.boxed.id)))
   }
 
-  prove every row in survey.rows {
-    every entry in row { entries.has(entry) }
-  }
-
   lines
 }
 

@@ -150,15 +150,14 @@ pub proof fn a_caption_is_numbered_from_1_without_a_gap(album: Album, photo: Pho
     spec ids = mentioned(rows).flat_map(row => row)
     spec mentions = rows.flat_map(row => row.mentions)
     mentions_in_order(rows)
-    prove mentioned(rows) == survey.ids()
     prove every row in rows {
       every mention in row.mentions { ids.get(mention.number - 1) == mention.figure }
     }
 
+    // A mention's number leads to its own figure, and that figure is in only one place.
     prove every mention in mentions { ids.get(mention.number - 1) == mention.figure }
     prove every at, mention in mentions { mention.number == at + 1 } by {
       a_caption_lists_every_figure_once(album, photo, mention.figure)
-      only_place(ids, at, mention.number - 1)
     }
   }
 }
@@ -170,12 +169,6 @@ proof fn mentions_in_order(rows: [CaptionRow]) {
   if rows.size > 0 { mentions_in_order(rows[..rows.size - 1]) }
 }
 
-proof fn only_place(ids: [FigureId], one: Int, other: Int) {
-  require 0 <= one < ids.size and ids.get(other) == ids[one]
-  require ids.count(id => id == ids[one]) <= 1
-  claim one == other
-}
-
 proof fn entries_are_figures(album: Album, photo: PhotoId) {
   require album.photos.has(photo)
   claim if Survey.of(album, photo) returns survey {
@@ -185,7 +178,6 @@ proof fn entries_are_figures(album: Album, photo: PhotoId) {
   }
 
   spec sorted = rows_in(album, photo)
-  prove every boxed in sorted.flat_map(row => row) { album.figures.get(boxed.id) == boxed.figure }
   prove every row in sorted {
     every boxed in row { album.figures.get(boxed.id) == boxed.figure }
   }

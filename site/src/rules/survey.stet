@@ -223,7 +223,6 @@ pub fn Survey.number_of(self, figure: FigureId) -> Int {
 
   (index, place) = @place_of(figure)
   proof place_among_all(@ids(), index, place)
-  proof same_sizes(@rows, @ids(), index)
   @rows[..index].sum(row => row.size) + place + 1
 }
 

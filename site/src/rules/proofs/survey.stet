@@ -19,14 +19,6 @@ proof fn size_of_all(rows: [[FigureId]]) {
   if rows.size > 0 { size_of_all(rows[..rows.size - 1]) }
 }
 
-proof fn same_sizes(rows: [List<Entry>], ids: [[FigureId]], count: Int) {
-  require 0 <= count <= rows.size and ids.size == rows.size
-  require every i in 0..rows.size { rows[i].size == ids[i].size }
-  claim rows[..count].sum(row => row.size) == ids[..count].sum(row => row.size)
-
-  if count > 0 { same_sizes(rows, ids, count - 1) }
-}
-
 proof fn in_some_row(rows: [List<Boxed>], id: FigureId) {
   claim rows.flat_map(row => row).count(boxed => boxed.id == id) == 0
     or rows.any(row => row.any(boxed => boxed.id == id))
