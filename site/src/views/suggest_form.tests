@@ -64,3 +64,14 @@ test "a second source joins the first under one name" {
   expect tab.count(css(".candidate")) == 1
   expect tab.texts(css(".voice")) == ["Mary Cobb is only guessing", "Joan Pryce is fairly sure"]
 }
+
+test "a phone's curly apostrophe doesn't let one person be confirmed twice" {
+  tab = open_tab("/")
+  choose(tab, 8)
+  suggest(tab, "Pat O'Hara", "Alan Reeve")
+  tab.click("Confirm Pat O'Hara")
+  choose(tab, 15)
+  suggest(tab, "Pat O’Hara", "Joan Pryce")
+  expect tab.texts(css(".doubt"))
+    == ["Pat O'Hara is already confirmed as another figure in “Ashby village school”."]
+}
