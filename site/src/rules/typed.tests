@@ -1,4 +1,5 @@
-import ./fixtures { add_person }
+import ./fixtures { add_figure, add_person, add_photo, suggest }
+import ./wording { name_of }
 
 test "a lifetime may have either year, both or neither" {
   expect read_lifetime("", " ") == Lifetime {}
@@ -36,4 +37,37 @@ test "a picture needs a year, and may have a later one" {
 test "rows are counted with commas or spaces, within what can be drawn" {
   expect read_row_sizes("7, 6 5,")?.size == 3
   for text in ["", "0", "13", "1 1 1 1 1", "six"] { expect read_row_sizes(text) is none }
+}
+
+// The parts of one name, each in the ways that a keyboard, a phone or a paste may give it.
+const spellings: List<List<Text>> = [
+  ["", " ", "\u{feff}", "\u{200e} "],
+  ["Zoë", "Zoe\u{308}", "ZOË"],
+  [" ", "  ", "\t", "\u{a0}", "\u{202f}", " \u{200b} "],
+  ["O", "o"],
+  ["'", "’", "‘", "ʼ", "´", "`"],
+  ["Hara", "Ha\u{ad}ra"],
+  ["-", "\u{2010}", "\u{2011}", "–"],
+  ["Finch", "finch\u{a0}", "Finch\u{200b}"],
+]
+
+fn spelled(choices: [u8; 8]) -> Text {
+  List.filled_by(8, at => spellings[at][choices[at] % spellings[at].size]).join("")
+}
+
+test "a name that reads the same is the same person or source, however it's typed" (
+  first: [u8; 8],
+  second: [u8; 8],
+) {
+  var album = Album()
+  (name, typed) = (tidy(spelled(first)), spelled(second))
+  mother = add_person(edit album, name, born: 1870)
+  _ = add_person(edit album, "Zoë O'Hare-Finch")
+  suggest(edit album, add_figure(edit album, add_photo(edit album, 1912)), mother, source: name)
+  expect people_named(album, typed) == [mother]
+  expect read_source(album, typed) == name and name_of(album, mother) == name
+
+  daughter = add_person(edit album, tidy(typed), born: 1900)
+  expect people_like(album, typed).sorted_by(id => Int(id)) == [mother, daughter]
+  expect name_of(album, mother) == "{name} (born 1870)"
 }
