@@ -2,6 +2,7 @@
 import text_search
 import unicode
 import ./album { Album }
+import ./names { is_same_name, name_key }
 import ./records { PersonId, Words }
 import ./scenes { RowSize, most_rows }
 import ./years { Lifetime, Period, Year, is_in_order }
@@ -9,7 +10,7 @@ import ./years { Lifetime, Period, Year, is_in_order }
 pub data Mistake { message: Text }
 
 // Without the stray spaces that would make one name look like two.
-pub fn tidy(text: Str) -> Text { unicode.trim(text).words().list().join(" ") }
+pub fn tidy(text: Str) -> Text { unicode.words(text).join(" ") }
 
 pub fn read_words(text: Str, if_blank: Str) -> Words {
   Words.of(tidy(text)) else fail Mistake { message: if_blank }
@@ -53,15 +54,15 @@ pub fn read_row_sizes(text: Str) -> List<RowSize>? {
 }
 
 pub fn people_named(album: Album, name: Str) -> List<PersonId> {
-  wanted = unicode.name_key(tidy(name))
-  album.people.keys().filter(id => unicode.name_key(album.people[id].name) == wanted)
+  album.people.keys().filter(id => is_same_name(album.people[id].name, name))
 }
 
 // The people to offer while a name is being typed, unless it can only be the one that's typed.
 pub fn people_like(album: Album, typed: Str) -> List<PersonId> {
-  words = typed.words().list()
+  wanted = name_key(typed)
+  words = wanted.words().list()
   found = album.people.keys()
-    .filter(id => words.all(word => text_search.contains(album.people[id].name, word)))
+    .filter(id => words.all(word => text_search.contains(name_key(album.people[id].name), word)))
   if found.size == 1 and found == people_named(album, typed) { return [] }
   found.sorted_by(id => text_search.fold(album.people[id].name))
 }
@@ -70,14 +71,15 @@ pub fn people_like(album: Album, typed: Str) -> List<PersonId> {
 // the rest of the form.
 pub fn sources_like(album: Album, typed: Str) -> List<Text> {
   if typed.is_blank() { return [] }
+  wanted = name_key(typed)
   var found = List<Text>()
   for _, said in album.suggestions {
-    if text_search.contains(said.testimony.source, tidy(typed)) {
+    if text_search.contains(name_key(said.testimony.source), wanted) {
       found.push_unique(said.testimony.source)
     }
   }
 
-  if found is [only] and unicode.name_key(only) == unicode.name_key(tidy(typed)) { return [] }
+  if found is [only] and is_same_name(only, typed) { return [] }
   found.sorted_by(source => text_search.fold(source))
 }
 
@@ -85,9 +87,7 @@ pub fn sources_like(album: Album, typed: Str) -> List<Text> {
 pub fn read_source(album: Album, text: Str) -> Words {
   typed = read_words(text, "Say who offered the name, or where it's written.")
   for _, said in album.suggestions {
-    if unicode.name_key(said.testimony.source) == unicode.name_key(typed) {
-      return said.testimony.source
-    }
+    if is_same_name(said.testimony.source, typed) { return said.testimony.source }
   }
 
   typed
