@@ -84,3 +84,16 @@ test "someone who was added by mistake can be removed" {
   tab.click("Remove person")
   expect tab.count(css("tbody strong")) == 0
 }
+
+test "correcting a misspelled name doesn't put one person in a picture twice" {
+  tab = open_tab("/")
+  choose(tab, 8)
+  suggest(tab, "Sydney Cobb", "Alan Reeve")
+  tab.click("Confirm Sydney Cobb")
+  tab.click("People")
+  tab.click("Change Sydney Cobb")
+  tab.type("Name", "Sidney Cobb")
+  tab.click("Save")
+  expect tab.texts(css("tbody strong")).count(name => name == "Sidney Cobb") == 1
+  expect tab.has_text(css(".problem"), "Sidney Cobb (1902–1968) is already in the album")
+}
