@@ -49,6 +49,7 @@ pub type Album {
   claim every id, figure in @figures { Int(id) < @next_id and Int(figure.chain) < @next_id }
   claim every id, _ in @suggestions { Int(id) < @next_id }
   claim every method { keeps_rejections(old self, self) }
+  claim every method { enters_nobody_twice(old self, self) }
 
 // An album that breaks a claim can't be read.
 pub Album is Json
@@ -57,6 +58,15 @@ pub Album is Json
 pub spec fn keeps_rejections(before: Album, after: Album) -> Bool {
   every id, said in before.suggestions {
     not said.is_rejected() or after.suggestions.get(id) == said
+  }
+}
+
+// The other rules go by a person's id, so a second record of someone would get round them. An album
+// that already has such a pair can still be read, and mended.
+pub spec fn enters_nobody_twice(before: Album, after: Album) -> Bool {
+  every id, person in after.people {
+    before.people.get(id) == person
+      or every other_id, other in after.people { other_id == id or not person.could_be(other) }
   }
 }
 

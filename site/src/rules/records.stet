@@ -1,5 +1,6 @@
 // The things that an album holds. album.stet has the rules that tie them together.
 import ./frames { Frame, picture_height }
+import ./names { is_same_name }
 import ./scenes { Scene }
 import ./years { Lifetime, Period }
 
@@ -14,6 +15,11 @@ pub type Chain = distinct Int
 pub type Words = Text where not it.is_blank(), "can't be blank"
 
 pub data Person { name: Words, life: Lifetime = Lifetime {} }
+
+// Whether nothing that's recorded tells two people apart.
+pub fn Person.could_be(self, other: Person) -> Bool {
+  is_same_name(@name, other.name) and not @life.differs_from(other.life)
+}
 
 pub data Photo { title: Words, taken: Period, scene: Scene }
 

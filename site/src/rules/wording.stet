@@ -14,7 +14,8 @@ pub fn listed(items: [Text], conjunction: Str) -> Text {
 // Namesakes, such as a father and his son, are told apart by their dates.
 pub fn name_of(album: Album, id: PersonId) -> Text {
   person = album.people[id]
-  has_namesake = album.people.any((other_id, other) => other_id != id and is_same_name(other.name, person.name))
+  has_namesake =
+    album.people.any((other_id, other) => other_id != id and is_same_name(other.name, person.name))
   if has_namesake { "{person.name} ({person.life.label()})" } else { person.name }
 }
 

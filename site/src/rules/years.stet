@@ -38,6 +38,33 @@ pub fn Lifetime.covers(self, period: Period) -> Bool {
 // Whether this person died before the other was born.
 pub fn Lifetime.ends_before(self, other: Lifetime) -> Bool { not is_in_order(other.born, @died) }
 
+// Whether what's recorded is true of someone who lived between these years.
+pub spec fn Lifetime.describes(self, born: Int, died: Int) -> Bool {
+  born <= died and (@born else born) == born and (@died else died) == died
+}
+
+// Whether these have to be the dates of two people.
+pub fn Lifetime.differs_from(self, other: Lifetime) -> Bool {
+  claim result == not any born: Int {
+    any died: Int { @describes(born, died) and other.describes(born, died) }
+  }
+
+  are_two = are_two_years(@born, other.born)
+    or are_two_years(@died, other.died)
+    or @ends_before(other)
+    or other.ends_before(self)
+
+  // Otherwise each fills in what the other lacks, and that's a life that fits both.
+  spec birth = @born else other.born else 0
+  spec death = @died else other.died else 9999
+  prove are_two or (@describes(birth, death) and other.describes(birth, death))
+  are_two
+}
+
+fn are_two_years(one: Year?, other: Year?) -> Bool {
+  one is not none and other is not none and one != other
+}
+
 pub fn Period.label(self) -> Text { span_label(@first, @last) }
 
 pub fn Lifetime.label(self) -> Text {
