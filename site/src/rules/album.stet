@@ -81,11 +81,15 @@ pub type Refusal =
   | linked_in_one_picture(photo: PhotoId)
   | holds_rejections
   | person_in_use
+  | entered_already(person: PersonId)
   | saved_album_damaged
 
 pub fn Album.new() -> Album { Album {} }
 
 pub fn Album.add_person(edit self, person: Person) -> PersonId {
+  claim fails == (old @people).any((_, other) => person.could_be(other))
+
+  if @double_of(person, none) is some(other) { fail Refusal.entered_already(other) }
   id = PersonId(@next_id)
   @next_id += 1
   @people[id] = person
@@ -97,6 +101,7 @@ pub fn Album.change_person(edit self, id: PersonId, person: Person) {
   claim if succeeds { @people.get(id) == person } else { identical(self, old self) }
 
   if not @people.has(id) { fail Refusal.missing }
+  if @double_of(person, id) is some(other) { fail Refusal.entered_already(other) }
   for _, said in @suggestions {
     invariant every key, seen in @suggestions {
       _rest.has(key)
@@ -112,6 +117,18 @@ pub fn Album.change_person(edit self, id: PersonId, person: Person) {
   }
 
   @people[id] = person
+}
+
+// Someone else in the album whom nothing tells apart from this person.
+fn Album.double_of(self, person: Person, own_id: PersonId?) -> PersonId? {
+  claim (result is none)
+    == every id, other in @people { id == own_id or not person.could_be(other) }
+
+  for id, other in @people {
+    if id != own_id and person.could_be(other) { return id }
+  }
+
+  none
 }
 
 pub fn Album.remove_person(edit self, id: PersonId) {

@@ -119,6 +119,16 @@ test "dates can't be changed so as to put a confirmed person outside their lifet
   album.change_person(ada, died_young)
 }
 
+test "an older album that has someone twice can still be read, and mended" {
+  var album = Album()
+  (father, son) = (add_person(edit album, "Tom"), add_person(edit album, "Young Tom"))
+  var older = json.decode<Album>(json.encode(album).replace("Young Tom", "Tom"))
+  dated = Person { name: "Tom", life: Lifetime { born: 1899 } }
+  expect older.change_person(son, dated) fails :entered_already(_)
+  older.change_person(father, Person { name: "Old Tom" })
+  older.change_person(son, dated)
+}
+
 test "nothing that a rejected suggestion rests on can be removed" {
   var album = Album()
   photo = add_photo(edit album, 1912)

@@ -12,6 +12,8 @@ import ./years { Lifetime, Period }
 type Three = Int where 0 <= it < 3
 type Six = Int where 0 <= it < 6
 
+const villagers: List<Words> = ["Ada", "Edith", "Rose"]
+
 // One of the names on offer, as it's seen from one of the figures that share it.
 data Pick { name: u8, seen_from: Three }
 
@@ -165,7 +167,7 @@ data Rig {
 fn Rig.new() -> Rig {
   var rig = Rig {}
   for year in 1900..=1902 {
-    rig.people.push(add_person(edit rig.album, "Ada", born: 1900, died: 1904))
+    rig.people.push(add_person(edit rig.album, villagers[year - 1900], born: 1900, died: 1904))
     photo = add_photo(edit rig.album, year)
     rig.photos.push(photo)
     for _ in 0..2 { rig.figures.push(add_figure(edit rig.album, photo)) }
@@ -206,7 +208,10 @@ fn Rig.take_step(edit self, model: Model, step: Step) {
     :unlink(figure) => @album.unlink(@figures[figure])
     :set_life(person, start, length) => {
       (born, died) = span(start, length)
-      @album.change_person(@people[person], Person { name: "Ada", life: Lifetime { born, died } })
+      @album.change_person(@people[person], Person {
+        name: villagers[person],
+        life: Lifetime { born, died },
+      })
     }
     :set_date(photo, start, length) => {
       (first, last) = span(start, length)
@@ -226,7 +231,7 @@ fn Rig.take_step(edit self, model: Model, step: Step) {
     }
     :remove_person(person) => {
       @album.remove_person(@people[person])
-      @people[person] = add_person(edit @album, "Ada", born: 1900, died: 1904)
+      @people[person] = add_person(edit @album, villagers[person], born: 1900, died: 1904)
     }
   }
 }

@@ -19,9 +19,9 @@ test "a year that can't be read is refused, and isn't taken as unknown" {
 
 test "a name is found whatever its capitals and spaces, and so is its namesake" {
   var album = Album()
-  father = add_person(edit album, "Tom Hale")
+  father = add_person(edit album, "Tom Hale", born: 1870)
   _ = add_person(edit album, "Tom Hales")
-  son = add_person(edit album, "Tom Hale")
+  son = add_person(edit album, "Tom Hale", born: 1899)
   expect people_named(album, " tom   HALE\u{a0}") == [father, son]
   expect people_like(album, "hales t").size == 1
 }

@@ -52,6 +52,10 @@ pub fn explain(album: Album, refusal: Refusal) -> Text {
     :holds_rejections =>
       "It can't be removed, since its rejected suggestions have to stay on record."
     :person_in_use => "Someone whose name has been suggested can't be removed."
+    :entered_already(id) => {
+      person = album.people[id]
+      "{person.name} ({person.life.label()}) is already in the album. If that's who this is, suggest that name instead. If not, give a year or a fuller name that tells them apart."
+    }
     :saved_album_damaged =>
       "That would overwrite the damaged album. Download it, and then replace it under “Your album”."
   }
