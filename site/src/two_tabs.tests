@@ -1,5 +1,5 @@
 // A tab mustn't save over work that it hasn't shown.
-import test_tabs { css, open_tab }
+import test_tabs { BrowserTab, css, open_tab }
 import ./steps { captioned, choose, suggest }
 
 with test_tabs
@@ -33,4 +33,65 @@ test "a tab that was asleep doesn't remove a box that has been named meanwhile" 
   tab.store(:local, "album", others_work(), is_heard: false)
   tab.click("Remove box")
   expect captioned(tab, 8) == "possibly Bertie Lamb"
+}
+
+const refusal =
+  "Another tab has changed the album, so this wasn't saved. Open it again, and check it first."
+
+fn expect_refused(tab: BrowserTab, button: Str) {
+  saved = tab.stored(:local, "album")
+  tab.click(button)
+  expect tab.stored(:local, "album") == saved
+  expect tab.is_visible(refusal)
+}
+
+test "no dialog saves or removes a record whose field was changed after it opened" {
+  set_time_limit(180s)
+  (screen, opener, remover, field, text) = each(
+    ("People", "Change Tom Hale", "Remove person", "Name", "Thomas Hale"),
+    ("People", "Change Tom Hale", "Remove person", "Born", "1898"),
+    ("People", "Change Tom Hale", "Remove person", "Died", ""),
+    ("Open The infants' class", "Title and date", "Remove picture", "Title", "Infants"),
+    ("Open The infants' class", "Title and date", "Remove picture", "Year taken", "1934"),
+    ("Open The infants' class", "Title and date", "Remove picture", "Or as late as", ""),
+  )
+
+  (first, second) = (open_tab("/"), open_tab("/"))
+  for tab in [first, second] {
+    tab.click(screen)
+    tab.click(opener)
+  }
+
+  second.type(field, text)
+  second.click("Save")
+  for button in ["Save", remover] { expect_refused(first, button) }
+}
+
+test "a dialog still saves if the other tab's change was to something else" {
+  tab = open_tab("/")
+  tab.click("Title and date")
+  tab.type("Title", "Ashby")
+  tab.store(:local, "album", others_work())
+  tab.click("Save")
+  expect tab.texts(css(".picture h2")) == ["Ashby 1912"]
+  expect captioned(tab, 8) == "possibly Bertie Lamb"
+}
+
+test "no button acts on an album that the tab hasn't shown, and each works once it has" {
+  set_time_limit(180s)
+  (number, button) = each(
+    (14, "Confirm Lily Marsh"),
+    (14, "Erase Mary Cobb's suggestion of Lily Marsh"),
+    (9, "Take back"),
+    (9, "Unlink this figure"),
+    (15, "Remove box"),
+  )
+
+  tab = open_tab("/")
+  choose(tab, number)
+  unseen = others_work()
+  tab.store(:local, "album", unseen, is_heard: false)
+  expect_refused(tab, button)
+  tab.press_in(button, "enter")
+  expect tab.stored(:local, "album") != unseen and captioned(tab, 8) == "possibly Bertie Lamb"
 }
