@@ -83,6 +83,7 @@ pub type Refusal =
   | person_in_use
   | entered_already(person: PersonId)
   | saved_album_damaged
+  | changed_elsewhere
 
 pub fn Album.new() -> Album { Album {} }
 

@@ -34,9 +34,12 @@ fn read_album(text: Str) -> Album? {
 
 // Makes a change as one step that can be undone. If any of it is refused, none of it is made.
 pub fn change<R: Owned>(make_change: pure fn(edit Album) -> R fails Refusal) -> R fails Refusal {
+  before = copy @store.value
   @store.read_again()
   if @store.is_unreadable { fail Refusal.saved_album_damaged }
-  before = copy @store.value
+
+  // A tab that was asleep may have missed a write, and the change was meant for what it showed.
+  if @store.value != before { fail Refusal.changed_elsewhere }
   outcome = @store.change(album => apply(edit album, make_change))
   if @store.value != before { @history.record(before) }
   outcome

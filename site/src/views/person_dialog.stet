@@ -1,5 +1,6 @@
 // Adds a person, or corrects or removes one.
 import widgets/dialog { AlertDialog }
+import ../rules/album { Refusal }
 import ../rules/records { Person, PersonId }
 import ../rules/typed { read_lifetime, read_words }
 import ../state/archive
@@ -7,15 +8,23 @@ import ./life_fields { LifeFields }
 
 // The id is none for someone new.
 pub view PersonDialog(id: PersonId?, on.close) {
-  live saved = if id is some(known) { archive.album.people.get(known) } else { none }
   live title = if id is none { "Add a person" } else { "Name and dates" }
 
-  var name = "{@saved?.name else ""}"
-  var born = @saved?.life.born.map(year => "{year}") else ""
-  var died = @saved?.life.died.map(year => "{year}") else ""
+  var as_opened: Person? = if id is some(known) { archive.album.people.get(known) } else { none }
+  var name = "{@as_opened?.name else ""}"
+  var born = @as_opened?.life.born.map(year => "{year}") else ""
+  var died = @as_opened?.life.died.map(year => "{year}") else ""
   var problem = ""
 
+  // The fields don't follow the album, so they may be out of date.
+  fn check_unchanged() {
+    if id is some(known) and archive.album.people.get(known) != @as_opened {
+      fail Refusal.changed_elsewhere
+    }
+  }
+
   fn save() {
+    check_unchanged()
     person = Person {
       name: read_words(@name, "Give the person's name."),
       life: read_lifetime(@born, @died),
@@ -30,6 +39,7 @@ pub view PersonDialog(id: PersonId?, on.close) {
   }
 
   fn remove(known: PersonId) {
+    check_unchanged()
     archive.change(album => album.remove_person(known))
     on.close()
   }

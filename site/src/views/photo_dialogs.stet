@@ -92,14 +92,26 @@ pub view NewPhotoDialog(on.close) {
 fn fresh_seed() -> u32 { u32(Random.below(1_000_000)) }
 
 pub view EditPhotoDialog(id: PhotoId, photo: Photo, on.close) {
+  var as_opened = photo
   var details = Details.of(photo)
   var problem = ""
 
+  // The fields don't follow the album, so they may be out of date.
+  fn check_unchanged() {
+    if photo != @as_opened { fail Refusal.changed_elsewhere }
+  }
+
   fn save() {
+    check_unchanged()
     (target, changed) = (id, @details.read(photo.scene))
     archive.change(album => album.change_photo(target, changed))
     desk.open_photo(target)
     on.close()
+  }
+
+  fn remove() {
+    check_unchanged()
+    remove_photo(id)
   }
 
   <AlertDialog aria-label="Title and date" on.close={on.close()}>
@@ -111,7 +123,7 @@ pub view EditPhotoDialog(id: PhotoId, photo: Photo, on.close) {
         <button
           type="button"
           class="ghost remove"
-          on.click={@problem = archive.problem_with(() => remove_photo(id))}
+          on.click={@problem = archive.problem_with(() => remove())}
         >
           "Remove picture"
         </button>
