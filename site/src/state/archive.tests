@@ -36,6 +36,15 @@ test "nor is one with a damaged field's name, which would lose its rejections" {
   expect tab.is_visible("The album that's saved in this browser is damaged, so this is the sample.")
 }
 
+test "nor is one that has lost its suggestions" {
+  tab = open_tab("/")
+  var saved = json.parse(json.encode(sample_album())).root().tree()
+  _ = saved.remove("suggestions")
+  tab.store(:local, "album", saved.json())
+  tab.reload()
+  expect tab.is_visible("The album that's saved in this browser is damaged, so this is the sample.")
+}
+
 // The schoolmaster is confirmed in a picture from after his death.
 fn damage(tab: BrowserTab) -> Text {
   damaged = json.encode(sample_album()).replace("1934", "1911")

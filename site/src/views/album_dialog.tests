@@ -29,7 +29,7 @@ test "a file that isn't a sound album is turned away" {
   tab.click("Your album")
   all_confirmed = json.encode(Backup { album: sample_album() }).replace(`"open"`, `"confirmed"`)
   misspelled = json.encode(Backup { album: sample_album() }).replace("verdict", "verdicz")
-  for contents in ["Dear Joan", "\{}", all_confirmed[..], misspelled[..]] {
+  for contents in ["Dear Joan", "\{}", `{"album":{}}`, all_confirmed[..], misspelled[..]] {
     open_backup(tab, contents.bytes)
     expect tab.texts(css(".problem"))
       == ["That file isn't a backup of an album, or it breaks an album's rules."]
