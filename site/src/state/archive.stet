@@ -1,5 +1,5 @@
 // The album that's open, which is saved in the browser at every change.
-import json
+import json { Json, RawJson }
 import storage
 import extra/undo
 import widgets/toasts
@@ -27,8 +27,22 @@ pub live is_untouched_sample = @is_stand_in and not @is_unreadable
 pub live can_undo = @history.can_undo() and not @is_unreadable
 pub live can_redo = @history.can_redo() and not @is_unreadable
 
-// A damaged field's name would otherwise be skipped, and take its rejections with it.
-fn read_album(text: Str) -> Album? {
+// These fields are always saved, but have defaults that would hide their loss. A field that's added
+// later doesn't belong here, since older albums lack it.
+data WholeAlbum is Json {
+  people: List<(Int, WholePerson)>,
+  photos: RawJson,
+  figures: RawJson,
+  suggestions: List<(Int, WholeSuggestion)>,
+}
+
+data WholePerson { life: RawJson }
+data WholeSuggestion { testimony: WholeTestimony, verdict: RawJson }
+data WholeTestimony { remark: RawJson }
+
+// A field that's missing or misspelled would otherwise be skipped, and take its rejections with it.
+pub fn read_album(text: Str) -> Album? {
+  _ = try json.try_decode<WholeAlbum>(text)
   json.decode_strict<Album>(text) catch _ { none }
 }
 

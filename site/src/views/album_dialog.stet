@@ -33,8 +33,8 @@ pub view AlbumDialog(on.close) {
     restart if running
 
     @problem = ""
-    if await Files.read_text(file) is some(text) and read_backup(text) is some(backup) {
-      replace_with(backup.album, "Open “{Files.name(file)}”?")
+    if await Files.read_text(file) is some(text) and read_backup(text) is some(album) {
+      replace_with(album, "Open “{Files.name(file)}”?")
     } else {
       @problem = "That file isn't a backup of an album, or it breaks an album's rules."
     }
@@ -91,9 +91,10 @@ pub view DamageWarning() {
 data Backup { album: Album }
 Backup is Json { is_saved = true }
 
-// It's strict for the same reason as the reading of a saved album.
-fn read_backup(text: Str) -> Backup? {
-  json.decode_strict<Backup>(text) catch _ { none }
+// Its album has to pass the same checks as one that's saved in the browser.
+fn read_backup(text: Str) -> Album? {
+  _ = json.decode_strict<Backup>(text) catch _ { return none }
+  archive.read_album(json.parse(text).at("album").json()) catch _ { none }
 }
 
 fn download() {
