@@ -187,3 +187,14 @@ test "a change that can't be saved is reported" {
   tab.click("Confirm Lily Marsh")
   expect tab.has_text(css("body"), "couldn't be saved")
 }
+
+test "so is the next one, even if every notice has been dismissed" {
+  tab = open_tab("/")
+  tab.set_storage_full(true)
+  for (number, name) in [(14, "Lily Marsh"), (5, "Tom Hale")] {
+    if tab.is_visible("Dismiss") { tab.click("Dismiss") }
+    choose(tab, number)
+    tab.click("Confirm {name}")
+    expect tab.has_text(css("body"), "couldn't be saved")
+  }
+}
