@@ -198,3 +198,30 @@ test "so is the next one, even if every notice has been dismissed" {
     expect tab.has_text(css("body"), "couldn't be saved")
   }
 }
+
+fn is_warned(tab: BrowserTab) -> Bool {
+  if tab.is_visible("Dismiss") { tab.click("Dismiss") }
+  tab.has_text(css("body"), "couldn't be saved")
+}
+
+test "whichever way of saving fails, there's a warning until one works" {
+  set_time_limit(120s)
+  buttons = each("Confirm Lily Marsh", "Undo", "Redo", "Your album|Start empty|Replace")
+  tab = open_tab("/")
+  for (number, name) in [(12, "George Reeve"), (14, "Lily Marsh")] {
+    choose(tab, number)
+    tab.click("Confirm {name}")
+  }
+
+  tab.press("ctrl+z")
+  expect not is_warned(tab)
+  tab.set_storage_full(true)
+  for button in buttons.split('|') { tab.click(button) }
+  expect is_warned(tab)
+
+  tab.click("Download a backup")
+  expect not tab.downloads()[0].body.contains(tab.stored(:local, "album") else "")
+  tab.set_storage_full(false)
+  tab.click(if buttons == "Undo" { "Redo" } else { "Undo" })
+  expect not is_warned(tab)
+}
