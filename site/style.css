@@ -49,6 +49,7 @@ main [role="tabpanel"] { margin: 0; padding: 0 }
 
 .tools { --gap: 0.15rem; margin-inline-start: auto }
 .page > .alert { margin-block-end: 1rem }
+.page > .unsaved { position: sticky; inset-block-start: 0; z-index: 5 }
 .pair { display: grid; grid-template-columns: repeat(2, minmax(0, 1fr)); gap: 0.6rem }
 .problem { margin: 0; color: var(--alarm); font-size: 0.85rem }
 
@@ -86,5 +87,5 @@ dialog footer .remove { margin-inline-end: auto; color: var(--alarm) }
 
 @media print {
   .page { padding: 0; print-color-adjust: exact }
-  .masthead, .screen-header { display: none }
+  .masthead, .screen-header, .page > .unsaved { display: none }
 }

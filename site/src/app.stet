@@ -5,7 +5,7 @@ import widgets/tooltips
 import ./rules/album { keeps_rejections }
 import ./state/archive
 import ./state/desk { Screen }
-import ./views/album_dialog { DamageWarning }
+import ./views/album_dialog { DamageWarning, UnsavedWarning }
 import ./views/keys
 import ./views/meeting { Meeting }
 import ./views/people { People }
@@ -46,6 +46,7 @@ view Page() {
     if archive.is_unreadable {
       <DamageWarning/>
     }
+    if archive.is_unsaved { <UnsavedWarning/> }
     <main>
       <tabs.Panel id="screens">
         match desk.screen {

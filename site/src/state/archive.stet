@@ -14,12 +14,18 @@ const key = "album"
 var history = undo.History<Album>.new(max_steps: 100)
 
 // Undoing past another tab's change would erase that tab's work.
-live store =
-  storage.slot(key, sample_album(), from_text: read_album, on.outside_change: @history.clear())
+live store = storage.slot(
+  key,
+  sample_album(),
+  from_text: read_album,
+  shows_notice: false,
+  on.outside_change: @history.clear(),
+)
 
 pub live album = @store.value
 pub live surveys = survey_all(@album)
 pub live is_unreadable = @store.is_unreadable
+pub live is_unsaved = @store.has_failed
 
 // If the saved album is damaged while the page is open, the last sound one stays on show.
 pub live is_stand_in = @store.found is none

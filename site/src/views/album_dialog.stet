@@ -87,6 +87,17 @@ pub view DamageWarning() {
   </div>
 }
 
+// Unlike the slot's own notice, this can't be dismissed while there's still work to lose.
+pub view UnsavedWarning() {
+  <div class="alert warning unsaved" role="alert">
+    <p>
+      "Your changes couldn't be saved in this browser, and will be lost when you leave the page. "
+      <button class="link" on.click={download()}>"Download a backup"</button>
+      " to keep them."
+    </p>
+  </div>
+}
+
 // The field is required, so that some other JSON file isn't taken for an empty album.
 data Backup { album: Album }
 Backup is Json { is_saved = true }
