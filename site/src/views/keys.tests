@@ -33,3 +33,12 @@ test "keys that are typed in a field stay there" {
   for key in ["b", "n", "delete", "escape", "escape"] { tab.press_in("Name", key) }
   expect chosen(tab) == ["8"] and tab.value("Name") == "bn" and tab.is_visible("Box figures")
 }
+
+test "Escape on a form's button doesn't throw away what was typed" {
+  tab = open_tab("/")
+  choose(tab, 8)
+  tab.type("Name", "Bertie Lamb")
+  tab.click("Certain")
+  tab.press("escape")
+  expect chosen(tab) == ["8"] and tab.value("Name") == "Bertie Lamb"
+}
