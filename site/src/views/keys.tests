@@ -42,3 +42,27 @@ test "Escape on a form's button doesn't throw away what was typed" {
   tab.press("escape")
   expect chosen(tab) == ["8"] and tab.value("Name") == "Bertie Lamb"
 }
+
+test "no shortcut runs from any button of a form" {
+  set_time_limit(120s)
+  tab = open_tab("/")
+  choose(tab, 14)
+
+  // This leaves something to undo, and something to redo.
+  tab.click("Confirm Lily Marsh")
+  tab.type("Row", "Middle row")
+  tab.click("Undo")
+
+  tab.click(each("Suggest a name", "Reject Lily Marsh"))
+  before = (tab.stored(:local, "album"), tab.texts(css("h2, .hint, .who, form")))
+  for label in tab.texts(css("form button")) {
+    for keys in ["n", "p", "b", "delete", "ctrl+z", "ctrl+shift+z", "?"] {
+      tab.press_in(css("form button", text: label), keys)
+      expect (tab.stored(:local, "album"), tab.texts(css("h2, .hint, .who, form"))) == before
+    }
+  }
+
+  tab.click("Cancel")
+  tab.press("n")
+  expect chosen(tab) == ["15"]
+}
