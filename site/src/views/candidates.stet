@@ -93,9 +93,10 @@ view RejectForm(name: Str, on.reject: Words, on.close) {
 
   <form
     on.submit={reject()}
-    on.keydown.escape={
+    on.keydown={
+      // The page's shortcuts would throw away what has been typed.
       event.stop_propagation()
-      on.close()
+      if event.key == "Escape" { on.close() }
     }
   >
     <label>"Why isn't it {name}?" <input autofocus value={edit @reason}/></label>

@@ -29,7 +29,7 @@ var shows_keys = false
 live commands = if desk.screen == :pictures { @on_a_picture + @anywhere } else { @anywhere }
 
 pub fn press(event: KeyEvent) {
-  // Escape in a field would otherwise throw away a form that's half filled.
+  // A field keeps its keys, and so does the whole of a form.
   if event.in_text_field { return }
   command = @listener.press(event, @commands) else return
   match command {

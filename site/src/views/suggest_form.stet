@@ -56,7 +56,8 @@ pub view SuggestForm(figure: FigureId, photo: PhotoId, on.close) {
     }
   }
 
-  <form on.submit={submit()} on.input={@problem = ""}>
+  // The page's shortcuts would throw away what has been typed.
+  <form on.submit={submit()} on.input={@problem = ""} on.keydown={event.stop_propagation()}>
     <label>
       "Name"
       <Combobox
