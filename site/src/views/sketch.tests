@@ -88,6 +88,20 @@ test "a box can be added, moved and resized by the keys" {
   expect chosen_box(tab) == [left + 20, top - 10, width, height + 10]
 }
 
+test "placing a box by the keys doesn't push earlier work out of Undo's reach" {
+  set_time_limit(180s)
+  tab = open_tab("/")
+  choose(tab, 14)
+  for key in ["delete", "b"] { tab.press(key) }
+  tab.click("add a box")
+  for press in 0..100 {
+    tab.press(if press < 40 { "left" } else { "right" })
+  }
+
+  while not tab.is_disabled("Undo") { tab.press("ctrl+z") }
+  expect captioned(tab, 14) == "possibly Lily Marsh"
+}
+
 test "a figure can be put in another row, and back" {
   tab = open_tab("/")
   choose(tab, 14)
