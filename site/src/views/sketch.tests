@@ -102,6 +102,35 @@ test "placing a box by the keys doesn't push earlier work out of Undo's reach" {
   expect captioned(tab, 14) == "possibly Lily Marsh"
 }
 
+test "a run of arrow presses on one box is one step, whatever comes before or after it" {
+  set_time_limit(180s)
+  tab = open_tab("/")
+  tab.click("Box figures")
+  tab.click("add a box")
+  var stages = [tab.stored(:local, "album")].list()
+  for step in ["10", each("12", "add a box", "replace", "undo"), "10"] {
+    match step {
+      "add a box" => tab.click(step)
+      "undo" => {
+        tab.click("Undo")
+        _ = stages.pop()
+        continue
+      }
+      "replace" => for button in ["Your album", "Restore the sample", "Replace", "Box figures"] {
+        tab.click(button)
+      }
+      else => for key in ["left", "shift+down", "up"] { tab.press_in(css(".box", text: step), key) }
+    }
+
+    stages.push(tab.stored(:local, "album"))
+  }
+
+  for stage in reverse stages[..stages.size - 1] {
+    tab.press("ctrl+z")
+    expect tab.stored(:local, "album") == stage
+  }
+}
+
 test "a figure can be put in another row, and back" {
   tab = open_tab("/")
   choose(tab, 14)
