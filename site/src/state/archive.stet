@@ -4,6 +4,7 @@ import storage
 import extra/undo
 import widgets/toasts
 import ../rules/album { Album, Refusal }
+import ../rules/records { FigureId }
 import ../rules/sample { sample_album }
 import ../rules/survey { survey_all }
 import ../rules/typed { Mistake }
@@ -12,6 +13,9 @@ import ../rules/wording { explain }
 const key = "album"
 
 var history = undo.History<Album>.new(max_steps: 100)
+
+// The box that the latest step moved by an arrow key.
+var last_nudged: FigureId? = none
 
 // Undoing past another tab's change would erase that tab's work.
 live store = storage.slot(
@@ -53,7 +57,7 @@ pub fn read_album(text: Str) -> Album? {
 }
 
 // Makes a change as one step that can be undone. If any of it is refused, none of it is made.
-pub fn change<R: Owned>(make_change: pure fn(edit Album) -> R fails Refusal) -> R fails Refusal {
+pub fn change<R: Owned>(make_change: pure fn(edit Album) -> R fails Refusal, nudged: FigureId? = none) -> R fails Refusal {
   before = copy @store.value
   @store.read_again()
   if @store.is_unreadable { fail Refusal.saved_album_damaged }
@@ -61,13 +65,20 @@ pub fn change<R: Owned>(make_change: pure fn(edit Album) -> R fails Refusal) -> 
   // A tab that was asleep may have missed a write, and the change was meant for what it showed.
   if @store.value != before { fail Refusal.changed_elsewhere }
   outcome = @store.change(album => apply(edit album, make_change))
-  if @store.value != before { @history.record(before) }
+  if @store.value != before { record_step(before, nudged) }
   outcome
 }
 
+// A run of arrow presses on one box is one step, as a drag is.
+fn record_step(before: Album, nudged: FigureId?) {
+  is_same_run = nudged is not none and nudged == @last_nudged and @can_undo and not @can_redo
+  if not is_same_run { @history.record(before) }
+  @last_nudged = nudged
+}
+
 // The same, but a refusal is shown in a toast. Returns whether the change was made.
-pub fn attempt(make_change: pure fn(edit Album) fails Refusal) -> ignorable Bool {
-  change(make_change) catch refusal {
+pub fn attempt(make_change: pure fn(edit Album) fails Refusal, nudged: FigureId? = none) -> ignorable Bool {
+  change(make_change, nudged: nudged) catch refusal {
     show_refusal(refusal)
     return false
   }
@@ -106,7 +117,7 @@ pub fn show_refusal(refusal: Refusal) {
 pub fn replace(other: Album) {
   @store.read_again()
   if @store.is_unreadable { return replace_damaged(other) }
-  if @store.value != other { @history.record(@store.value) }
+  if @store.value != other { record_step(copy @store.value, none) }
   @store.set(other)
 }
 

@@ -67,6 +67,10 @@ pub fn reshape_box(id: FigureId, frame: Frame) {
   if archive.attempt(album => album.move_figure(id, frame)) { open_figure(id) }
 }
 
+pub fn nudge_box(id: FigureId, frame: Frame) {
+  if archive.attempt(album => album.move_figure(id, frame), nudged: id) { open_figure(id) }
+}
+
 pub fn replace_album(other: Album) {
   archive.replace(other)
   @chosen_photo = none

@@ -69,7 +69,7 @@ fn nudge(boxed: Boxed, event: KeyEvent) {
   (dx, dy) = arrow(event.key) else return
   event.prevent_default()
   frame = boxed.figure.frame
-  desk.reshape_box(
+  desk.nudge_box(
     boxed.id,
     if event.shift { frame.stretched(dx, dy) } else { frame.moved(dx, dy) },
   )
