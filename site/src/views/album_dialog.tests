@@ -53,3 +53,16 @@ test "starting empty asks first, leaves each screen with a hint, and can be undo
   tab.click("Undo")
   expect tab.count(css(".sheet")) == 3
 }
+
+test "the question before a Replace names each thing that ends its Undo" {
+  tab = open_tab("/")
+  tab.click("Your album")
+  tab.click("Start empty")
+  question = tab.texts(css("dialog")).join(" ")
+  tab.click("Replace")
+  tab.reload()
+  expect tab.is_disabled("Undo")
+  for words in ["reload", "another tab", "100 more changes", "backup first"] {
+    expect question.contains(words)
+  }
+}
