@@ -11,8 +11,9 @@ import ../rules/typed { Mistake }
 import ../rules/wording { explain }
 
 const key = "album"
+pub const most_undo_steps = 100
 
-var history = undo.History<Album>.new(max_steps: 100)
+var history = undo.History<Album>.new(max_steps: most_undo_steps)
 
 // The box that the latest step moved by an arrow key.
 var last_nudged: FigureId? = none

@@ -18,7 +18,7 @@ pub view AlbumDialog(on.close) {
     detail = if archive.is_unreadable {
       "It takes the place of the damaged album, which Undo can't bring back. Download that first."
     } else {
-      "It takes the place of every picture, name and rejection here. Undo can bring those back until you close the page."
+      "It takes the place of every picture, name and rejection here, so download a backup first. Undo brings them back only until you close or reload the page, change the album in another tab, or make {archive.most_undo_steps} more changes."
     }
 
     if not await dialog.confirm(question, detail: detail, accept: "Replace", is_destructive: true) {
