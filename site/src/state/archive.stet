@@ -58,7 +58,10 @@ pub fn read_album(text: Str) -> Album? {
 }
 
 // Makes a change as one step that can be undone. If any of it is refused, none of it is made.
-pub fn change<R: Owned>(make_change: pure fn(edit Album) -> R fails Refusal, nudged: FigureId? = none) -> R fails Refusal {
+pub fn change<R: Owned>(
+  make_change: pure fn(edit Album) -> R fails Refusal,
+  nudged: FigureId? = none,
+) -> R fails Refusal {
   before = copy @store.value
   @store.read_again()
   if @store.is_unreadable { fail Refusal.saved_album_damaged }
@@ -78,7 +81,10 @@ fn record_step(before: Album, nudged: FigureId?) {
 }
 
 // The same, but a refusal is shown in a toast. Returns whether the change was made.
-pub fn attempt(make_change: pure fn(edit Album) fails Refusal, nudged: FigureId? = none) -> ignorable Bool {
+pub fn attempt(
+  make_change: pure fn(edit Album) fails Refusal,
+  nudged: FigureId? = none,
+) -> ignorable Bool {
   change(make_change, nudged: nudged) catch refusal {
     show_refusal(refusal)
     return false

@@ -69,10 +69,7 @@ fn nudge(boxed: Boxed, event: KeyEvent) {
   (dx, dy) = arrow(event.key) else return
   event.prevent_default()
   frame = boxed.figure.frame
-  desk.nudge_box(
-    boxed.id,
-    if event.shift { frame.stretched(dx, dy) } else { frame.moved(dx, dy) },
-  )
+  desk.nudge_box(boxed.id, if event.shift { frame.stretched(dx, dy) } else { frame.moved(dx, dy) })
 
   // A box that passes another changes places with it, which would lose the focus.
   Window.focus("box-{Int(boxed.id)}")
