@@ -17,7 +17,13 @@ pub const whole_picture = Frame { left: 0, top: 0, right: picture_width, bottom:
 pub fn Frame.width(self) -> Int { @right - @left }
 pub fn Frame.height(self) -> Int { @bottom - @top }
 
-pub fn Frame.middle(self) -> Point { Point { x: (@left + @right) / 2, y: (@top + @bottom) / 2 } }
+// The claims about "left to right" rest on this, and so does the sorting that they judge.
+pub fn Frame.middle(self) -> Point {
+  claim 0 <= (@right - result.x) - (result.x - @left) <= 1
+  claim 0 <= (@bottom - result.y) - (result.y - @top) <= 1
+
+  Point { x: (@left + @right) / 2, y: (@top + @bottom) / 2 }
+}
 
 // The box between two opposite corners, cut off at the picture's edges. It's none if it's too
 // small.
