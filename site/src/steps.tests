@@ -27,3 +27,8 @@ pub fn suggest(tab: BrowserTab, name: Str, source: Str) {
   tab.type("Who says so?", source)
   tab.click("Record suggestion")
 }
+
+// The items in the question that's waiting for a yes or a no. There are none if nothing is asked.
+pub fn listed_in_question(tab: BrowserTab) -> List<Text> {
+  tab.texts(css(".confirm p")).flat_map(text => text.split_text(" • ").list()[1..].map(it => "{it}"))
+}

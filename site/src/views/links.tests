@@ -1,5 +1,5 @@
 import test_tabs { BrowserTab, css, open_tab }
-import ../steps { captioned, choose }
+import ../steps { captioned, choose, listed_in_question }
 
 with test_tabs
 
@@ -59,4 +59,62 @@ test "figures that are already linked can't be linked again" {
   tab = open_tab("/")
   compare(tab, 4, "No. 9 in The Pryce wedding")
   expect tab.is_visible("These two are already linked.") and tab.is_disabled("Link them")
+}
+
+// What the captions call the groom, the school's no. 7 and the harvest's no. 4.
+fn walters(tab: BrowserTab) -> List<Text> {
+  [("The Pryce wedding", 8), ("Ashby village school", 7), ("Harvest at Glebe Farm", 4)].map(
+    ((picture, number)) => {
+      tab.click("Open {picture}")
+      captioned(tab, number)
+    }
+  )
+}
+
+fn choose_groom(tab: BrowserTab) {
+  tab.click("Open The Pryce wedding")
+  choose(tab, 8)
+}
+
+const walters_lost: List<Text> = [
+  "No. 7 in “Ashby village school” as Walter Pryce",
+  "No. 4 in “Harvest at Glebe Farm” as Walter Pryce",
+]
+
+test "unlinking the groom asks first, since two other pictures would lose his name" {
+  tab = open_tab("/")
+  choose_groom(tab)
+  tab.click("Unlink this figure")
+  expect listed_in_question(tab) == walters_lost
+  tab.click("No")
+  expect walters(tab) == ["Walter Pryce", "Walter Pryce", "Walter Pryce"]
+  expect tab.is_disabled("Undo")
+
+  choose_groom(tab)
+  tab.click("Unlink this figure")
+  tab.click("Yes, unlink")
+  expect walters(tab) == ["Walter Pryce", "unknown", "unknown"]
+}
+
+test "so does removing his box, by its button or by the key" {
+  tab = open_tab("/")
+  choose_groom(tab)
+  tab.click("Remove box")
+  expect listed_in_question(tab) == walters_lost
+  tab.click("No")
+  expect tab.texts(css(".who h3")) == ["8 Walter Pryce"] and tab.is_disabled("Undo")
+
+  tab.press("delete")
+  expect listed_in_question(tab) == walters_lost
+  tab.click("Yes, remove")
+  expect tab.is_visible("The box went with 1 suggestion. Undo brings it all back.")
+  expect walters(tab) == ["Ada Finch", "unknown", "unknown"]
+}
+
+test "unlinking a figure that only borrows its name asks nothing" {
+  tab = open_tab("/")
+  choose(tab, 7)
+  tab.click("Unlink this figure")
+  expect tab.count(css("dialog")) == 0
+  expect walters(tab) == ["Walter Pryce", "unknown", "Walter Pryce"]
 }

@@ -1,5 +1,5 @@
 import test_tabs { css, open_tab }
-import ../steps { captioned, choose }
+import ../steps { captioned, choose, listed_in_question }
 
 with test_tabs
 
@@ -70,4 +70,24 @@ test "the first picture stays open when a new date moves it along the shelf" {
   tab.click("Save")
   expect tab.texts(css(".picture h2")) == ["Ashby village school 1916"]
   expect tab.texts(css(".thumbnail strong"))[1] == "Ashby village school"
+}
+
+test "removing a picture first lists the names that other pictures would lose" {
+  tab = open_tab("/")
+  for button in ["Open The Pryce wedding", "Title and date", "Remove picture"] { tab.click(button) }
+  expect listed_in_question(tab) == [
+    "No. 4 in “Ashby village school” as Ada Finch",
+    "No. 7 in “Ashby village school” as Walter Pryce",
+    "No. 4 in “Harvest at Glebe Farm” as Walter Pryce",
+  ]
+
+  tab.click("No")
+  expect tab.count(css(".thumbnail")) == 4 and tab.stored(:local, "album") is none
+
+  tab.click("Remove picture")
+  tab.click("Yes, remove")
+  expect [2, 4, 7, 9].map(number => captioned(tab, number))
+    == ["Edith Finch", "unknown", "unknown", "Sidney Cobb"]
+  tab.click("Open Harvest at Glebe Farm")
+  expect captioned(tab, 4) == "unknown"
 }
