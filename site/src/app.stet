@@ -3,6 +3,7 @@ import widgets/tabs
 import widgets/toasts
 import widgets/tooltips
 import ./rules/album { keeps_rejections }
+import ./rules/warnings { strands_nobody }
 import ./state/archive
 import ./state/desk { Screen }
 import ./views/album_dialog { DamageWarning, UnsavedWarning }
@@ -14,6 +15,11 @@ import ./views/toolbar { Toolbar, UndoButtons }
 
 // Whatever a handler passes to `archive.change`, what's saved still has every rejection.
 claim before archive.about_to_save(was, now) { keeps_rejections(was, now) }
+
+// Nor does unlinking or removing take a name from another picture, unless she has said yes.
+claim before archive.about_to_save(was, now) {
+  strands_nobody(was, now) or dialog.confirm returned true
+}
 
 // The only other ways to save are a Replace that the volunteer has agreed to, and Undo and Redo.
 claim before archive.replace(_) { dialog.confirm returned true }

@@ -30,5 +30,6 @@ pub fn suggest(tab: BrowserTab, name: Str, source: Str) {
 
 // The items in the question that's waiting for a yes or a no. There are none if nothing is asked.
 pub fn listed_in_question(tab: BrowserTab) -> List<Text> {
-  tab.texts(css(".confirm p")).flat_map(text => text.split_text(" • ").list()[1..].map(it => "{it}"))
+  tab.texts(css(".confirm p"))
+    .flat_map(text => text.split_text(" • ").list()[1..].map(it => "{it}"))
 }
