@@ -83,6 +83,7 @@ main [role="tabpanel"] { margin: 0; padding: 0 }
 .tag::after { content: var(--standing-sign) / "" }
 
 dialog h2 { margin: 0; font-size: 1.35rem }
+dialog.confirm p { white-space: pre-line }
 dialog footer .remove { margin-inline-end: auto; color: var(--alarm) }
 
 @media print {

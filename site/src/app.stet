@@ -13,19 +13,21 @@ import ./views/people { People }
 import ./views/pictures { Pictures }
 import ./views/toolbar { Toolbar, UndoButtons }
 
-// Whatever a handler passes to `archive.change`, what's saved still has every rejection.
+// Whatever a handler changes, what's saved still has every rejection.
 claim before archive.about_to_save(was, now) { keeps_rejections(was, now) }
 
-// Nor does unlinking or removing take a name from another picture, unless she has said yes.
+// Unlinking or removing takes a name from another picture only after a yes to the warning about
+// these very two albums.
 claim before archive.about_to_save(was, now) {
-  strands_nobody(was, now) or dialog.confirm returned true
+  strands_nobody(was, now)
+    or any archive.agrees(_, from, to) returned true { from == was and to == now }
 }
 
 // The only other ways to save are a Replace that the volunteer has agreed to, and Undo and Redo.
 claim before archive.replace(_) { dialog.confirm returned true }
 
 claim never uses Storage.set except [
-  archive.change,
+  archive.save,
   archive.replace,
   archive.undo_change,
   archive.redo_change,

@@ -93,5 +93,36 @@ test "no button acts on an album that the tab hasn't shown, and each works once 
   tab.store(:local, "album", unseen, is_heard: false)
   expect_refused(tab, button)
   tab.press_in(button, "enter")
+  if button == "Unlink this figure" { tab.click("Yes, unlink") }
   expect tab.stored(:local, "album") != unseen and captioned(tab, 8) == "possibly Bertie Lamb"
+}
+
+test "a yes does nothing if another tab has saved since the question was asked" {
+  set_time_limit(180s)
+  (buttons, yes) = each(
+    ("Unlink this figure", "Yes, unlink"),
+    ("Remove box", "Yes, remove"),
+    ("Title and date|Remove picture", "Yes, remove"),
+  )
+
+  tab = open_tab("/")
+  tab.click("Open The Pryce wedding")
+  choose(tab, 8)
+  for button in buttons.split('|') { tab.click(button) }
+  tab.store(:local, "album", others_work(), is_heard: each(true, false))
+  expect_refused(tab, yes)
+}
+
+test "a yes doesn't take a name that another tab has linked since the question was asked" {
+  (first, second) = (open_tab("/"), open_tab("/"))
+  choose(first, 9)
+  first.click("Unlink this figure")
+  choose(second, 9)
+  for button in ["Find in another picture", "No. 1 in Harvest at Glebe Farm", "Link them"] {
+    second.click(button)
+  }
+
+  expect_refused(first, "Yes, unlink")
+  second.click("Open Harvest at Glebe Farm")
+  expect captioned(second, 1) == "Sidney Cobb"
 }

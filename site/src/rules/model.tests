@@ -5,6 +5,7 @@ import ./decisions { confirm_name, reject_name, rejections_for, reopen_name }
 import ./fixtures { add_figure, add_person, add_photo, name_of, suggest }
 import ./records { FigureId, Person, PersonId, Photo, PhotoId, SuggestionId, Verdict, Words }
 import ./survey { Candidate, Entry, Survey }
+import ./warnings { stranded }
 import ./years { Lifetime, Period }
 
 // There are three people, and three pictures with two figures each, so that steps often collide.
@@ -126,6 +127,19 @@ fn Model.after(self, step: Step) -> Model? {
 fn Model.names(self, figure: Int) -> List<Int> {
   confirmed = @said.filter(it => it.verdict is :confirmed and @are_linked(it.figure, figure))
   confirmed.map(it => it.person)
+}
+
+// The figures in other pictures from which unlinking or removing would take a confirmed name.
+fn Model.losers(self, step: Step, next: Model) -> List<Int> {
+  photo = match step {
+    :unlink(figure) | :remove_figure(figure) => figure / 2
+    :remove_photo(removed) => removed
+    else => return []
+  }
+
+  [0, 1, 2, 3, 4, 5].filter(it => {
+    it / 2 != photo and not @names(it).is_empty() and next.names(it).is_empty()
+  })
 }
 
 fn Model.is_sound(self) -> Bool {
@@ -274,12 +288,21 @@ fn expect_same_figure(rig: Rig, model: Model, figure: Six) {
   }
 }
 
+fn expect_same_warnings(before: Album, rig: Rig, model: Model, step: Step, next: Model) {
+  expect stranded(before, rig.album).map(id => rig.figures.find(id) else -1).sorted()
+    == model.losers(step, next)
+}
+
 fn compare(steps: [Step]) {
   var rig = Rig(), model = Model {}
   for step in steps {
-    next = model.after(step)
+    (next, before) = (model.after(step), copy rig.album)
     expect rig.accepts(model, step) == (next is not none)
-    if next is some(accepted) { model = copy accepted }
+    if next is some(accepted) {
+      expect_same_warnings(before, rig, model, step, accepted)
+      model = copy accepted
+    }
+
     model.turn += 1
     expect_same_records(rig, model)
     for figure in 0..6 { expect_same_figure(rig, model, figure) }

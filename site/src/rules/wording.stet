@@ -21,6 +21,13 @@ pub fn name_of(album: Album, id: PersonId) -> Text {
 
 pub fn title_of(album: Album, photo: PhotoId) -> Text { "“{album.photos[photo].title}”" }
 
+// Such as "No. 7 in “Ashby village school”". The surveys have to be this album's.
+pub fn which_figure(album: Album, surveys: [Survey], figure: FigureId) -> Text {
+  photo = album.figures[figure].photo
+  survey = surveys.first_where(it => it.photo == photo) else panic("every picture has a survey")
+  "No. {survey.number_of(figure)} in {title_of(album, photo)}"
+}
+
 // Such as "Back row, 2nd from the left".
 pub fn whereabouts(survey: Survey, figure: FigureId) -> Text {
   (index, place) = survey.place_of(figure)

@@ -2,12 +2,14 @@
 import json { Json, RawJson }
 import storage
 import extra/undo
+import widgets/dialog
 import widgets/toasts
 import ../rules/album { Album, Refusal }
 import ../rules/records { FigureId }
 import ../rules/sample { sample_album }
 import ../rules/survey { survey_all }
 import ../rules/typed { Mistake }
+import ../rules/warnings { strands_nobody, warning }
 import ../rules/wording { explain }
 
 const key = "album"
@@ -62,12 +64,62 @@ pub fn change<R: Owned>(
   make_change: pure fn(edit Album) -> R fails Refusal,
   nudged: FigureId? = none,
 ) -> R fails Refusal {
-  before = copy @store.value
+  save(album_to_change(), nudged, album => {
+    was = copy album
+    outcome = make_change(edit album)
+    if warning(was, album) is not none { panic("this change needs `change_if_agreed`") }
+    outcome
+  })
+}
+
+// A question's heading, and the label of the button that says yes to it.
+pub data Asking { question: Text, yes: Text }
+
+// The same, for a change that may call for a warning. It's tried on a copy first, so one that would
+// be refused isn't asked about. Returns false after a no.
+pub fn change_if_agreed(asking: Asking, make_change: pure fn(edit Album) fails Refusal) -> Bool
+    fails Refusal {
+  was = album_to_change()
+  var now = copy was
+  make_change(edit now)
+  if not await agrees(asking, was, now) { return false }
+  save(album_to_change(), none, album => {
+    // The yes was to these two albums, and another tab may have saved while she read the question.
+    if album != was { fail Refusal.changed_elsewhere }
+    album = copy now
+  })
+
+  true
+}
+
+fn agrees(asking: Asking, was: Album, now: Album) -> Bool {
+  claim not result or strands_nobody(was, now) or dialog.confirm returned true
+
+  detail = warning(was, now) else return true
+  await dialog.confirm(
+    asking.question,
+    detail: detail,
+    accept: asking.yes,
+    decline: "No",
+    is_destructive: true,
+  )
+}
+
+fn album_to_change() -> Album fails Refusal {
+  shown = copy @store.value
   @store.read_again()
   if @store.is_unreadable { fail Refusal.saved_album_damaged }
 
   // A tab that was asleep may have missed a write, and the change was meant for what it showed.
-  if @store.value != before { fail Refusal.changed_elsewhere }
+  if @store.value != shown { fail Refusal.changed_elsewhere }
+  shown
+}
+
+fn save<R: Owned>(
+  before: Album,
+  nudged: FigureId?,
+  make_change: pure fn(edit Album) -> R fails Refusal,
+) -> R fails Refusal {
   outcome = @store.change(album => apply(edit album, make_change))
   if @store.value != before { record_step(before, nudged) }
   outcome
@@ -80,7 +132,8 @@ fn record_step(before: Album, nudged: FigureId?) {
   @last_nudged = nudged
 }
 
-// The same, but a refusal is shown in a toast. Returns whether the change was made.
+// These are like the two above, but show a refusal in a toast. Each returns whether it made the
+// change.
 pub fn attempt(
   make_change: pure fn(edit Album) fails Refusal,
   nudged: FigureId? = none,
@@ -91,6 +144,16 @@ pub fn attempt(
   }
 
   true
+}
+
+pub fn attempt_if_agreed(
+  asking: Asking,
+  make_change: pure fn(edit Album) fails Refusal,
+) -> ignorable Bool {
+  await change_if_agreed(asking, make_change) catch refusal {
+    show_refusal(refusal)
+    false
+  }
 }
 
 fn apply<R: Owned>(edit album: Album, make_change: pure fn(edit Album) -> R fails Refusal) -> R

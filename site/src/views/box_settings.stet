@@ -4,7 +4,7 @@ import widgets/toasts
 import ../rules/records { FigureId, Level }
 import ../rules/rows { row_name }
 import ../rules/survey { Entry, Survey }
-import ../state/archive
+import ../state/archive { Asking }
 import ../state/desk
 
 pub view BoxSettings(survey: Survey, entry: Entry) {
@@ -30,9 +30,12 @@ pub view BoxSettings(survey: Survey, entry: Entry) {
 
 fn set_level(id: FigureId, level: Level?) { archive.attempt(album => album.set_level(id, level)) }
 
-pub fn remove_box(id: FigureId) {
+pub action remove_box(id: FigureId) {
+  skip if running
+
   lost = archive.album.suggestions.count((_, said) => said.figure == id)
-  if not archive.attempt(album => album.remove_figure(id)) { return }
+  asking = Asking { question: "Remove this box?", yes: "Yes, remove" }
+  if not await archive.attempt_if_agreed(asking, album => album.remove_figure(id)) { return }
   desk.close_figure()
   if lost > 0 {
     toasts.show(

@@ -3,7 +3,7 @@ import widgets/dialog { Dialog }
 import widgets/shortcuts { Command }
 import ../state/archive
 import ../state/desk
-import ./box_settings { remove_box }
+import ./box_settings
 
 type Action = next | previous | close | boxing | remove | undo | redo | help
 
@@ -37,7 +37,7 @@ pub fn press(event: KeyEvent) {
     :previous => desk.step_figure(-1)
     :close => desk.close_figure()
     :boxing => desk.set_boxing(not desk.is_boxing)
-    :remove => if desk.entry is some(entry) { remove_box(entry.boxed.id) }
+    :remove => if desk.entry is some(entry) { box_settings.remove_box(entry.boxed.id) }
     :undo => archive.undo_change()
     :redo => archive.redo_change()
     :help => show_keys()

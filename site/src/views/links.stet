@@ -1,7 +1,8 @@
 // The figures in other pictures that are the same person as the chosen one.
 import icons { Icon }
+import ../rules/records { FigureId }
 import ../rules/rows { Boxed }
-import ../state/archive
+import ../state/archive { Asking }
 import ../state/desk
 import ./face { Face }
 import ./link_dialog { LinkDialog }
@@ -25,15 +26,18 @@ pub view Links(boxed: Boxed) {
         <Icon name={icons.link}/>"Find in another picture"
       </button>
       if not @others.is_empty() {
-        <button class="small ghost" on.click={archive.attempt(album => album.unlink(boxed.id))}>
-          "Unlink this figure"
-        </button>
+        <button class="small ghost" on.click={await unlink(boxed.id)}>"Unlink this figure"</button>
       }
     </div>
     if @is_linking {
       <LinkDialog boxed={boxed} on.close={@is_linking = false}/>
     }
   </section>
+}
+
+fn unlink(id: FigureId) {
+  asking = Asking { question: "Unlink this figure?", yes: "Yes, unlink" }
+  await archive.attempt_if_agreed(asking, album => album.unlink(id))
 }
 
 view Appearance(boxed: Boxed) {

@@ -1,5 +1,5 @@
 import test_tabs { BrowserTab, css, open_tab }
-import ../steps { captioned, choose, listed_in_question }
+import ../steps { captioned, choose, listed_in_question, reject, suggest }
 
 with test_tabs
 
@@ -117,4 +117,17 @@ test "unlinking a figure that only borrows its name asks nothing" {
   tab.click("Unlink this figure")
   expect tab.count(css("dialog")) == 0
   expect walters(tab) == ["Walter Pryce", "unknown", "Walter Pryce"]
+}
+
+test "a removal that would be refused isn't asked about" {
+  tab = open_tab("/")
+  choose_groom(tab)
+  tab.click("Suggest a name")
+  suggest(tab, "Harold Finch", "Alan Reeve")
+  reject(tab, "Harold Finch", "He was an usher")
+  for button in each("Remove box", "Title and date|Remove picture").split('|') { tab.click(button) }
+  expect tab.count(css(".confirm")) == 0
+  expect tab.is_visible(
+    "It can't be removed, since its rejected suggestions have to stay on record."
+  )
 }

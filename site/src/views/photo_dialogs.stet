@@ -7,7 +7,8 @@ import ../rules/album { Refusal }
 import ../rules/records { Photo, PhotoId }
 import ../rules/scenes { Scene, Setting, most_in_a_row, most_rows }
 import ../rules/typed { Mistake, read_period, read_row_sizes, read_words }
-import ../state/archive
+import ../rules/wording { explain }
+import ../state/archive { Asking }
 import ../state/desk
 
 data Details { title: Text = "", first: Text = "", last: Text = "" }
@@ -110,8 +111,12 @@ pub view EditPhotoDialog(id: PhotoId, photo: Photo, on.close) {
   }
 
   fn remove() {
-    check_unchanged()
-    remove_photo(id)
+    {
+      check_unchanged()
+      await remove_photo(id)
+    } catch refusal {
+      @problem = explain(archive.album, refusal)
+    }
   }
 
   <AlertDialog aria-label="Title and date" on.close={on.close()}>
@@ -120,11 +125,7 @@ pub view EditPhotoDialog(id: PhotoId, photo: Photo, on.close) {
       <DetailFields details={edit @details}/>
       if not @problem.is_empty() { <p class="problem" role="alert">{@problem}</p> }
       <footer>
-        <button
-          type="button"
-          class="ghost remove"
-          on.click={@problem = archive.problem_with(() => remove())}
-        >
+        <button type="button" class="ghost remove" on.click={await remove()}>
           "Remove picture"
         </button>
         <button type="button" class="ghost" on.click={on.close()}>"Cancel"</button>
@@ -135,6 +136,7 @@ pub view EditPhotoDialog(id: PhotoId, photo: Photo, on.close) {
 }
 
 fn remove_photo(id: PhotoId) {
-  archive.change(album => album.remove_photo(id))
+  asking = Asking { question: "Remove this picture?", yes: "Yes, remove" }
+  if not await archive.change_if_agreed(asking, album => album.remove_photo(id)) { return }
   toasts.show("The picture went with its boxes and suggestions. Undo brings it all back.")
 }

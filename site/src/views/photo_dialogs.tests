@@ -56,6 +56,7 @@ test "a picture can be removed and brought back, unless it holds a rejection" {
   tab.click("Open The Pryce wedding")
   tab.click("Title and date")
   tab.click("Remove picture")
+  tab.click("Yes, remove")
   expect tab.count(css("dialog")) == 0 and tab.count(css(".thumbnail")) == 3
   expect captioned(tab, 7) == "unknown"
   tab.click("Undo")
