@@ -1,4 +1,4 @@
-import test_tabs { css, open_tab }
+import test_tabs { BrowserTab, css, open_tab }
 import ../steps { captioned, choose, reject, standings }
 
 with test_tabs
@@ -100,4 +100,34 @@ test "a suggestion that's erased leaves no trace, and Undo brings it back" {
   expect captioned(tab, 6) == "possibly Nellie Cobb or Rose Tanner"
   tab.click("Redo")
   expect captioned(tab, 6) == "possibly Nellie Cobb"
+}
+
+fn link_tom_hales(tab: BrowserTab) {
+  tab.click("Open The Pryce wedding")
+  choose(tab, 5)
+  for button in ["Find in another picture", "No. 5 in Ashby village school", "Link them"] {
+    tab.click(button)
+  }
+}
+
+test "a name can be rejected for a wrongly linked figure, and stay on offer for the other" {
+  tab = open_tab("/")
+  link_tom_hales(tab)
+  linked = tab.stored(:local, "album")
+  tab.click("Reject Tom Hale")
+  expect tab.texts(css(".elsewhere li")) == ["No. 5 in “Ashby village school”, from Peter Hale"]
+  tab.click("Unlink and reject only here")
+  expect tab.is_visible("Give a reason, so that the name isn't argued over again.")
+  expect tab.stored(:local, "album") == linked
+
+  tab.type("Why isn't it Tom Hale?", "He died in 1917")
+  tab.click("Unlink and reject only here")
+  expect tab.texts(css(".rejections li"))
+    == ["Tom Hale, from Joan Pryce (a guess). Reason: He died in 1917"]
+  tab.click("Open Ashby village school")
+  choose(tab, 5)
+  expect captioned(tab, 5) == "possibly Tom Hale" and tab.count(css(".rejections li")) == 0
+
+  tab.click("Undo")
+  expect tab.stored(:local, "album") == linked and tab.count(css(".voice")) == 2
 }
