@@ -4,8 +4,9 @@ import random
 import test_tabs { BrowserTab, css, open_tab }
 import ./rules/album { Album }
 import ./rules/fixtures { add_figure, add_person, suggest }
-import ./rules/records { FigureId, SuggestionId, Sureness }
+import ./rules/records { FigureId, PersonId, SuggestionId, Sureness }
 import ./rules/sample { sample_album }
+import ./rules/survey { Survey }
 import ./rules/wording { name_of }
 import ./steps { caption_rows }
 
@@ -145,4 +146,65 @@ test "Confirm is disabled just when the album would refuse, and otherwise confir
   }
 
   expect outcomes.size == 2
+}
+
+fn saved_album(tab: BrowserTab) -> Album {
+  json.decode<Album>(tab.stored(:local, "album") else panic("nothing was saved"))
+}
+
+// Such as "No. 3 in “The Pryce wedding”".
+fn placed(album: Album, figure: FigureId) -> Text {
+  photo = album.figures[figure].photo
+  "No. {Survey.of(album, photo).number_of(figure)} in “{album.photos[photo].title}”"
+}
+
+// Each name that's on offer for a linked figure.
+fn linked_names(album: Album) -> List<(FigureId, PersonId)> {
+  var found = List<(FigureId, PersonId)>()
+  for id, figure in album.figures {
+    if album.figures.count((_, other) => other.chain == figure.chain) == 1 { continue }
+    for _, said in album.suggestions {
+      if not said.is_rejected() and album.chain_of(said) == figure.chain {
+        found.push_unique((id, said.person))
+      }
+    }
+  }
+
+  found
+}
+
+test "the Reject form lists just what it goes on to reject in other pictures" {
+  set_time_limit(300s)
+  album = muddled_album(1)
+  tab = open_with(album)
+
+  // A name may be the figure's own, its links' or both, and two of each kind are tried.
+  var tried = List<(Bool, Bool)>()
+  for (figure, person) in linked_names(album) {
+    offers = album.suggestions.values().filter(said => {
+      not said.is_rejected()
+        and said.person == person
+        and album.chain_of(said) == album.figures[figure].chain
+    })
+
+    kind = (offers.any(it => it.figure == figure), offers.any(it => it.figure != figure))
+    if tried.count(it => it == kind) == 2 { continue }
+    tried.push(kind)
+    name = name_of(album, person)
+    open_figure(tab, album, figure)
+    tab.click("Reject {name}")
+    listed = tab.texts(css(".elsewhere li"))
+    has_choice = tab.is_visible("Unlink and reject only here")
+    tab.type("Why isn't it {name}?", "Too tall")
+    tab.press("enter")
+
+    spoiled = saved_album(tab).suggestions
+      .values()
+      .filter(said => said.verdict == :rejected("Too tall") and said.figure != figure)
+    expect listed == spoiled.map(it => "{placed(album, it.figure)}, from {it.testimony.source}")
+    expect has_choice == (kind == (true, true))
+    tab.click("Undo")
+  }
+
+  expect tried.size == 6
 }
