@@ -93,6 +93,49 @@ pub fn reject_name(edit album: Album, candidate: Candidate, reason: Words) {
   }
 }
 
+// What rejecting a name for this figure also rejects, in the pictures that it's linked to.
+pub fn offered_elsewhere(album: Album, figure: FigureId, candidate: Candidate) -> List<SuggestionId> {
+  claim if album.figures.get(figure)?.chain is some(chain) and candidate.is_true_to(album, chain) {
+    every id, said in album.suggestions {
+      result.has(id) == (offers(album, said, candidate.person, chain) and said.figure != figure)
+    }
+  }
+
+  candidate.suggestions.filter(id => album.suggestions.get(id)?.figure != figure)
+}
+
+// This is for when the link was the mistake, and the name may still be right in the other pictures.
+pub fn unlink_and_reject(edit album: Album, figure: FigureId, candidate: Candidate, reason: Words) {
+  claim if succeeds
+      and (old album).figures.get(figure)?.chain is some(chain)
+      and candidate.is_true_to(old album, chain) {
+    every id, said in (old album).suggestions {
+      album.suggestions.get(id)
+        == if offers(old album, said, candidate.person, chain) and said.figure == figure {
+          Suggestion { ..said, verdict: :rejected(reason) }
+        } else {
+          said
+        }
+    }
+  }
+
+  claim if succeeds {
+    every id, other in album.figures { (id == figure) == (other.chain == album.figures[figure].chain) }
+  }
+
+  claim keeps_rejections(old album, album)
+
+  own = candidate.suggestions.filter(id => album.suggestions.get(id)?.figure == figure)
+  album.unlink(figure)
+  spec unlinked = album
+  for at, id in own {
+    invariant has_decided(unlinked, album, own[..at], :rejected(reason))
+    invariant keeps_rejections(old album, album)
+
+    album.reject(id, reason)
+  }
+}
+
 // Whether these suggestions have been given a verdict, and nothing else has changed.
 spec fn has_decided(before: Album, after: Album, ids: [SuggestionId], verdict: Verdict) -> Bool {
   identical(after.people, before.people)

@@ -1,7 +1,7 @@
 // Compares the album with a slow model that knows only README.md's rules. The proofs show that the
 // album never breaks one, and this shows that it refuses nothing else, and changes nothing else.
 import ./album { Album }
-import ./decisions { confirm_name, reject_name, rejections_for, reopen_name }
+import ./decisions { confirm_name, reject_name, rejections_for, reopen_name, unlink_and_reject }
 import ./fixtures { add_figure, add_person, add_photo, name_of, suggest }
 import ./records { FigureId, Person, PersonId, Photo, PhotoId, SuggestionId, Verdict, Words }
 import ./survey { Candidate, Entry, Survey }
@@ -24,6 +24,7 @@ type Step =
   | confirm_latest
   | take_back(Pick)
   | reject(Pick)
+  | reject_only_here(Pick)
   | erase(at: u8)
   | link(one: Six, other: Six)
   | unlink(figure: Six)
@@ -103,6 +104,10 @@ fn Model.after(self, step: Step) -> Model? {
     :confirm_latest => if not @said.is_empty() { next.said[@said.size - 1].verdict = :confirmed }
     :take_back(pick) => next.decide(pick, :open)
     :reject(pick) => next.decide(pick, :rejected(@words()))
+    :reject_only_here(pick) => if @picked(pick) is some((figure, person)) {
+      next.unlink(figure)
+      for at in next.backing(figure, person) { next.said[at].verdict = :rejected(@words()) }
+    }
     :erase(at) => if not @said.is_empty() { next.said.remove(at % @said.size) }
     :link(one, other) =>
       next.groups = @groups.map(it => if it == @groups[other] { @groups[one] } else { it })
@@ -133,6 +138,7 @@ fn Model.names(self, figure: Int) -> List<Int> {
 fn Model.losers(self, step: Step, next: Model) -> List<Int> {
   photo = match step {
     :unlink(figure) | :remove_figure(figure) => figure / 2
+    :reject_only_here(pick) => (@picked(pick) else return []).0 / 2
     :remove_photo(removed) => removed
     else => return []
   }
@@ -207,13 +213,14 @@ fn Rig.take_step(edit self, model: Model, step: Step) {
   match step {
     :suggest(figure, person) =>
       suggest(edit @album, @figures[figure], @people[person], source: model.words())
-    :confirm(pick) | :take_back(pick) | :reject(pick) => {
+    :confirm(pick) | :take_back(pick) | :reject(pick) | :reject_only_here(pick) => {
       (figure, person) = model.picked(pick) else return
       candidate = @candidate(figure, person)
       match step {
         :confirm(_) => confirm_name(edit @album, @figures[figure], candidate)
         :take_back(_) => reopen_name(edit @album, candidate)
-        else => reject_name(edit @album, candidate, model.words())
+        :reject(_) => reject_name(edit @album, candidate, model.words())
+        else => unlink_and_reject(edit @album, @figures[figure], candidate, model.words())
       }
     }
     :confirm_latest => @album.confirm(said.last() else return)

@@ -12,3 +12,7 @@
 .voice q { display: block; color: var(--muted-foreground); font: italic 0.95rem var(--font-heading) }
 
 .doubt { margin: 0; color: var(--alarm); font-size: 0.85rem; line-height: 1.35 }
+
+.elsewhere { font-size: 0.85rem; line-height: 1.35 }
+.elsewhere p { margin: 0 0 0.2rem }
+.elsewhere li { font-weight: 600 }

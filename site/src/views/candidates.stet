@@ -1,12 +1,14 @@
 // One name for a figure: who offered it, what stands against it, and the buttons that decide it.
 import icons { Icon }
 import unicode
-import ../rules/decisions { confirm_name, reject_name, reopen_name }
+import ../rules/decisions {
+  confirm_name, offered_elsewhere, reject_name, reopen_name, unlink_and_reject,
+}
 import ../rules/disputes { doubts_about }
 import ../rules/records { FigureId, SuggestionId, Words }
 import ../rules/survey { Candidate, Entry, Survey }
-import ../rules/wording { life_at, name_of, title_of }
-import ../state/archive
+import ../rules/wording { life_at, name_of, title_of, which_figure }
+import ../state/archive { Asking }
 
 pub view CandidateCard(survey: Survey, entry: Entry, candidate: Candidate) {
   var is_rejecting = false
@@ -23,7 +25,8 @@ pub view CandidateCard(survey: Survey, entry: Entry, candidate: Candidate) {
     if @is_rejecting {
       <RejectForm
         name={name}
-        on.reject={archive.attempt(album => reject_name(edit album, candidate, value))}
+        figure={entry.boxed.id}
+        candidate={candidate}
         on.close={@is_rejecting = false}
       />
     } else {
@@ -82,13 +85,26 @@ view Voice(id: SuggestionId, figure: FigureId) {
   </li>
 }
 
-view RejectForm(name: Str, on.reject: Words, on.close) {
+view RejectForm(name: Str, figure: FigureId, candidate: Candidate, on.close) {
   var reason = ""
   var was_sent = false
 
-  fn reject() {
+  live elsewhere = offered_elsewhere(archive.album, figure, candidate)
+
+  fn read_reason() -> Words? {
     @was_sent = true
-    on.reject(Words.of(unicode.trim(@reason)) else return)
+    Words.of(unicode.trim(@reason))
+  }
+
+  fn reject() {
+    (offer, why) = (candidate, read_reason() else return)
+    archive.attempt(album => reject_name(edit album, offer, why))
+  }
+
+  fn reject_only_here() {
+    (id, offer, why) = (figure, candidate, read_reason() else return)
+    asking = Asking { question: "Unlink this figure, and reject {name}?", yes: "Yes, unlink" }
+    await archive.attempt_if_agreed(asking, album => unlink_and_reject(edit album, id, offer, why))
   }
 
   <form
@@ -103,9 +119,29 @@ view RejectForm(name: Str, on.reject: Words, on.close) {
     if @was_sent and unicode.trim(@reason).is_empty() {
       <p class="problem" role="alert">"Give a reason, so that the name isn't argued over again."</p>
     }
+    if not @elsewhere.is_empty() { <Elsewhere suggestions={@elsewhere}/> }
     <div class="row">
       <button class="small danger">"Reject"</button>
+      if 0 < @elsewhere.size < candidate.suggestions.size {
+        <button type="button" class="small" on.click={await reject_only_here()}>
+          "Unlink and reject only here"
+        </button>
+      }
       <button type="button" class="small ghost" on.click={on.close()}>"Cancel"</button>
     </div>
   </form>
+}
+
+view Elsewhere(suggestions: [SuggestionId]) {
+  <div class="elsewhere">
+    <p>"Through this figure's links, Reject will reject the name for:"</p>
+    <ul>
+      for id in suggestions {
+        said = archive.album.suggestions.get(id) else continue
+        <li>
+          "{which_figure(archive.album, archive.surveys, said.figure)}, from {said.testimony.source}"
+        </li>
+      }
+    </ul>
+  </div>
 }

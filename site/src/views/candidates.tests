@@ -1,5 +1,5 @@
 import test_tabs { BrowserTab, css, open_tab }
-import ../steps { captioned, choose, reject, standings }
+import ../steps { captioned, choose, listed_in_question, reject, standings, suggest }
 
 with test_tabs
 
@@ -130,4 +130,25 @@ test "a name can be rejected for a wrongly linked figure, and stay on offer for 
 
   tab.click("Undo")
   expect tab.stored(:local, "album") == linked and tab.count(css(".voice")) == 2
+}
+
+test "rejecting only here asks first, if unlinking takes a confirmed name from another picture" {
+  tab = open_tab("/")
+  choose(tab, 4)
+  tab.click("Suggest a name")
+  suggest(tab, "Ada Finch", "Mary Cobb")
+  tab.click("See in The Pryce wedding")
+  linked = tab.stored(:local, "album")
+  tab.click("Reject Ada Finch")
+  tab.type("Why isn't it Ada Finch?", "That's her sister")
+  tab.click("Unlink and reject only here")
+  expect listed_in_question(tab) == ["No. 4 in “Ashby village school” as Ada Finch"]
+  tab.click("No")
+  expect tab.stored(:local, "album") == linked
+
+  tab.click("Unlink and reject only here")
+  tab.click("Yes, unlink")
+  expect captioned(tab, 9) == "unknown" and tab.count(css(".rejections li")) == 2
+  tab.click("Open Ashby village school")
+  expect captioned(tab, 4) == "possibly Ada Finch"
 }
