@@ -3,7 +3,7 @@ import widgets/tabs
 import widgets/toasts
 import widgets/tooltips
 import ./rules/album { keeps_rejections }
-import ./rules/warnings { strands_nobody }
+import ./rules/warnings { needs_no_warning }
 import ./state/archive
 import ./state/desk { Screen }
 import ./views/album_dialog { DamageWarning, UnsavedWarning }
@@ -16,10 +16,10 @@ import ./views/toolbar { Toolbar, UndoButtons }
 // Whatever a handler changes, what's saved still has every rejection.
 claim before archive.about_to_save(was, now) { keeps_rejections(was, now) }
 
-// Unlinking or removing takes a name from another picture only after a yes to the warning about
-// these very two albums.
+// Unlinking or removing takes a name from another picture, and a rejected name is confirmed, only
+// after a yes to the warning about these very two albums.
 claim before archive.about_to_save(was, now) {
-  strands_nobody(was, now)
+  needs_no_warning(was, now)
     or any archive.agrees(_, from, to) returned true { from == was and to == now }
 }
 

@@ -94,7 +94,11 @@ pub fn reject_name(edit album: Album, candidate: Candidate, reason: Words) {
 }
 
 // What rejecting a name for this figure also rejects, in the pictures that it's linked to.
-pub fn offered_elsewhere(album: Album, figure: FigureId, candidate: Candidate) -> List<SuggestionId> {
+pub fn offered_elsewhere(
+  album: Album,
+  figure: FigureId,
+  candidate: Candidate,
+) -> List<SuggestionId> {
   claim if album.figures.get(figure)?.chain is some(chain) and candidate.is_true_to(album, chain) {
     every id, said in album.suggestions {
       result.has(id) == (offers(album, said, candidate.person, chain) and said.figure != figure)
@@ -120,7 +124,9 @@ pub fn unlink_and_reject(edit album: Album, figure: FigureId, candidate: Candida
   }
 
   claim if succeeds {
-    every id, other in album.figures { (id == figure) == (other.chain == album.figures[figure].chain) }
+    every id, other in album.figures {
+      (id == figure) == (other.chain == album.figures[figure].chain)
+    }
   }
 
   claim keeps_rejections(old album, album)

@@ -1,7 +1,7 @@
 // What a change would do that the volunteer has to be asked about first. It's found by comparing
 // the album before and after, so it doesn't matter which button made the change.
 import ./album { Album }
-import ./records { Chain, FigureId }
+import ./records { Chain, FigureId, Suggestion }
 import ./survey { survey_all }
 import ./wording { name_of, which_figure }
 
@@ -21,10 +21,24 @@ spec fn is_parted(before: Album, after: Album, chain: Chain) -> Bool {
   }
 }
 
-pub spec fn strands_nobody(before: Album, after: Album) -> Bool {
+// Whether this is a rejection of a name that its figure, or one that's now linked to it, has newly
+// been given.
+spec fn is_newly_overruled(before: Album, after: Album, said: Suggestion) -> Bool {
+  said.is_rejected()
+    and after.figures.get(said.figure)?.chain is some(chain)
+    and after.confirmed_for(chain) == said.person
+    and any id, figure in after.figures {
+      figure.chain == chain
+        and not (before.figures.get(id) is some(was)
+          and before.confirmed_for(was.chain) == said.person)
+    }
+}
+
+pub spec fn needs_no_warning(before: Album, after: Album) -> Bool {
   opaque
 
-  every id, _ in before.figures { not is_stranded(before, after, id) }
+  (every id, _ in before.figures { not is_stranded(before, after, id) })
+    and every _, said in after.suggestions { not is_newly_overruled(before, after, said) }
 }
 
 pub fn stranded(before: Album, after: Album) -> List<FigureId> {
@@ -54,7 +68,7 @@ fn parted_chains(before: Album, after: Album) -> Set<Chain> {
 
 // What the question has to say, or none if there's nothing to ask.
 pub fn warning(before: Album, after: Album) -> Text? {
-  claim (result is none) == strands_nobody(before, after)
+  claim (result is none) == needs_no_warning(before, after)
 
   lost = stranded(before, after)
   if lost.is_empty() { return none }

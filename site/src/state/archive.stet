@@ -9,7 +9,7 @@ import ../rules/records { FigureId }
 import ../rules/sample { sample_album }
 import ../rules/survey { survey_all }
 import ../rules/typed { Mistake }
-import ../rules/warnings { strands_nobody, warning }
+import ../rules/warnings { needs_no_warning, warning }
 import ../rules/wording { explain }
 
 const key = "album"
@@ -93,7 +93,7 @@ pub fn change_if_agreed(asking: Asking, make_change: pure fn(edit Album) fails R
 }
 
 fn agrees(asking: Asking, was: Album, now: Album) -> Bool {
-  claim not result or strands_nobody(was, now) or dialog.confirm returned true
+  claim not result or needs_no_warning(was, now) or dialog.confirm returned true
 
   detail = warning(was, now) else return true
   await dialog.confirm(
