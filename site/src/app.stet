@@ -20,7 +20,7 @@ claim before archive.about_to_save(was, now) { keeps_rejections(was, now) }
 // after a yes to the warning about these very two albums.
 claim before archive.about_to_save(was, now) {
   needs_no_warning(was, now)
-    or any archive.agrees(_, from, to) returned true { from == was and to == now }
+    or any archive.agrees(_, from, to) returned true { was == from and identical(now, to) }
 }
 
 // The only other ways to save are a Replace that the volunteer has agreed to, and Undo and Redo.

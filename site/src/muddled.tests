@@ -102,6 +102,8 @@ fn open_figure(tab: BrowserTab, album: Album, figure: FigureId) {
   tab.press_in(css("#box-{Int(figure)}"), "enter")
 }
 
+const in_spite = "Confirmed in spite of this."
+
 test "every rejection is shown with its source and reason, by its figure and on the sheet" {
   set_time_limit(120s)
   album = muddled_album(each(1..=2))
@@ -112,13 +114,15 @@ test "every rejection is shown with its source and reason, by its figure and on 
   for _, said in album.suggestions {
     :rejected(reason) = said.verdict else continue
     (name, source) = (name_of(album, said.person), said.testimony.source)
+    is_overruled = album.confirmed_for(album.chain_of(said)) == said.person
+    (in_panel, in_line) = if is_overruled { (" {in_spite}", " — {in_spite}") } else { ("", "") }
     open_figure(tab, album, said.figure)
     expect tab.texts(css(".rejections li")).any(line => {
-      line.starts_with("{name}, from {source} (") and line.ends_with("Reason: {reason}")
+      line.starts_with("{name}, from {source} (") and line.ends_with("Reason: {reason}{in_panel}")
     })
 
     number = tab.texts(css(".who .tag"))[0]
-    expect on_sheet.has("No. {number} as {name}, from {source}. Reason: {reason}")
+    expect on_sheet.has("No. {number} as {name}, from {source}. Reason: {reason}{in_line}")
   }
 }
 
@@ -140,6 +144,11 @@ test "Confirm is disabled just when the album would refuse, and otherwise confir
     expect tab.is_disabled("Confirm {name}") == not is_allowed
     if is_allowed {
       tab.click("Confirm {name}")
+      was_rejected = album.suggestions.any((_, it) => {
+        it.is_rejected() and it.person == said.person and album.chain_of(it) == album.chain_of(said)
+      })
+
+      if was_rejected { tab.click("Yes, confirm") }
       expect tab.texts(css(".who h3"))[0].cut(' ').1 == name
       tab.click("Undo")
     }

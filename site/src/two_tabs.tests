@@ -1,6 +1,6 @@
 // A tab mustn't save over work that it hasn't shown.
 import test_tabs { BrowserTab, css, open_tab }
-import ./steps { captioned, choose, suggest }
+import ./steps { captioned, choose, reject, suggest }
 
 with test_tabs
 
@@ -125,4 +125,17 @@ test "a yes doesn't take a name that another tab has linked since the question w
   expect_refused(first, "Yes, unlink")
   second.click("Open Harvest at Glebe Farm")
   expect captioned(second, 1) == "Sidney Cobb"
+}
+
+test "a yes doesn't overrule a rejection that another tab has made since the question was asked" {
+  set_time_limit(120s)
+  (first, second) = (open_tab("/"), open_tab("/"))
+  choose(first, 11)
+  suggest(first, "Nellie Cobb", "Joan Pryce")
+  first.click("Confirm Nellie Cobb")
+  choose(second, 11)
+  reject(second, "Nellie Cobb", "She had measles")
+  second.click("Suggest a name")
+  suggest(second, "Nellie Cobb", "Peter Hale")
+  expect_refused(first, "Yes, confirm")
 }

@@ -1,11 +1,11 @@
 // What the meeting sheet says. The screen, the print and the copied text are all made from this.
 import ./album { Album }
 import ./captions { CaptionRow, caption, caption_text }
-import ./decisions { Rejection, rejections_for }
+import ./decisions { Rejection, is_overruled, rejections_for }
 import ./questions { Question, questions }
 import ./records { FigureId, Photo, PhotoId, Suggestion }
 import ./survey { Survey }
-import ./wording { name_of }
+import ./wording { name_of, overruled_note }
 
 pub data Sheet {
   key id: PhotoId,
@@ -53,15 +53,24 @@ fn sheet_text(sheet: Sheet) -> Text {
   text
 }
 
-// Whether a line ends with who offered a name, and why it was rejected.
-pub spec fn tells_of(line: Str, said: Suggestion) -> Bool {
+// Whether a line ends with who offered a name and why it was rejected, and then says so if it has
+// been confirmed all the same.
+pub spec fn tells_of(album: Album, line: Str, said: Suggestion) -> Bool {
   said.verdict is :rejected(reason)
-    and line.ends_with(", from {said.testimony.source}. Reason: {reason}")
+    and if is_overruled(album, said) {
+      line.ends_with(
+        ", from {said.testimony.source}. Reason: {reason} — Confirmed in spite of this."
+      )
+    } else {
+      line.ends_with(", from {said.testimony.source}. Reason: {reason}")
+    }
 }
 
 pub spec fn tells_all_about(album: Album, figure: FigureId, lines: [Text]) -> Bool {
   every _, said in album.suggestions {
-    not said.is_rejected() or said.figure != figure or lines.any(line => tells_of(line, said))
+    not said.is_rejected()
+      or said.figure != figure
+      or lines.any(line => tells_of(album, line, said))
   }
 }
 
@@ -92,10 +101,13 @@ fn lines_about(album: Album, figure: FigureId, number: Int) -> List<Text> {
 }
 
 fn rejected_line(album: Album, number: Int, rejection: Rejection) -> Text {
-  claim if rejection.said.verdict is :rejected(reason) and reason == rejection.reason {
-    tells_of(result, rejection.said)
+  claim if rejection.said.verdict is :rejected(reason)
+      and reason == rejection.reason
+      and rejection.is_overruled == is_overruled(album, rejection.said) {
+    tells_of(album, result, rejection.said)
   }
 
   (name, source) = (name_of(album, rejection.said.person), rejection.said.testimony.source)
-  "No. {number} as {name}, from {source}. Reason: {rejection.reason}"
+  line = "No. {number} as {name}, from {source}. Reason: {rejection.reason}"
+  if rejection.is_overruled { "{line} — {overruled_note}" } else { line }
 }

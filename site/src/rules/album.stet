@@ -7,6 +7,7 @@ import ./records {
   Chain, Figure, FigureId, Level, Person, PersonId, Photo, PhotoId, Suggestion, SuggestionId,
   Testimony, Words,
 }
+import ./warnings { loses_none_unseen }
 import ./years { Lifetime }
 
 pub type Album {
@@ -167,6 +168,8 @@ pub fn Album.change_photo(edit self, id: PhotoId, photo: Photo) {
 }
 
 pub fn Album.remove_photo(edit self, id: PhotoId) {
+  claim loses_none_unseen(old self, self, id)
+
   if @suggestions.any((_, said) => said.is_rejected() and @figures[said.figure].photo == id) {
     fail Refusal.holds_rejections
   }
@@ -197,6 +200,8 @@ pub fn Album.set_level(edit self, id: FigureId, level: Level?) {
 }
 
 pub fn Album.remove_figure(edit self, id: FigureId) {
+  claim if old @figures.get(id)?.photo is some(photo) { loses_none_unseen(old self, self, photo) }
+
   if @suggestions.any((_, said) => said.is_rejected() and said.figure == id) {
     fail Refusal.holds_rejections
   }
@@ -296,6 +301,8 @@ pub fn Album.link(edit self, one: FigureId, other: FigureId) {
 
 // The figure keeps the suggestions that were made for it, and no longer shares the others'.
 pub fn Album.unlink(edit self, id: FigureId) {
+  claim if old @figures.get(id)?.photo is some(photo) { loses_none_unseen(old self, self, photo) }
+
   _ = @figure(id)
   @figures[id].chain = Chain(@next_id)
   @next_id += 1

@@ -157,7 +157,13 @@ spec fn has_decided(before: Album, after: Album, ids: [SuggestionId], verdict: V
     }
 }
 
-pub data Rejection { key id: SuggestionId, said: Suggestion, reason: Text }
+// It's overruled just while its figure is confirmed as the person who was rejected.
+pub data Rejection { key id: SuggestionId, said: Suggestion, reason: Text, is_overruled: Bool }
+
+pub spec fn is_overruled(album: Album, said: Suggestion) -> Bool {
+  album.figures.get(said.figure) is some(figure)
+    and album.confirmed_for(figure.chain) == said.person
+}
 
 // What has been rejected for a figure, or for one that's linked to it.
 pub fn rejections_for(album: Album, figure: FigureId) -> List<Rejection> {
@@ -167,6 +173,7 @@ pub fn rejections_for(album: Album, figure: FigureId) -> List<Rejection> {
       and rejection.said.verdict is :rejected(reason)
       and reason == rejection.reason
       and album.chain_of(rejection.said) == album.figures[figure].chain
+      and rejection.is_overruled == is_overruled(album, rejection.said)
   }
 
   claim every id, said in album.suggestions {
@@ -178,7 +185,8 @@ pub fn rejections_for(album: Album, figure: FigureId) -> List<Rejection> {
   album.suggestions.filter_map((id, said) => {
     :rejected(reason) = said.verdict else return none
     if album.chain_of(said) == album.figures[figure].chain {
-      Rejection { id, said, reason }
+      is_confirmed = album.confirmed_for(album.chain_of(said)) == said.person
+      Rejection { id, said, reason, is_overruled: is_confirmed }
     } else {
       none
     }

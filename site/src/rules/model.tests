@@ -5,7 +5,7 @@ import ./decisions { confirm_name, reject_name, rejections_for, reopen_name, unl
 import ./fixtures { add_figure, add_person, add_photo, name_of, suggest }
 import ./records { FigureId, Person, PersonId, Photo, PhotoId, SuggestionId, Verdict, Words }
 import ./survey { Candidate, Entry, Survey }
-import ./warnings { stranded }
+import ./warnings { newly_overruled, stranded, warning }
 import ./years { Lifetime, Period }
 
 // There are three people, and three pictures with two figures each, so that steps often collide.
@@ -148,6 +148,19 @@ fn Model.losers(self, step: Step, next: Model) -> List<Int> {
   })
 }
 
+// The sources of the rejections of a name that a figure would newly get, for it or its links.
+fn Model.overruled(self, next: Model) -> List<Text> {
+  overruled = next.said.filter(said => {
+    said.is_rejected() and any figure in 0..6 {
+      next.are_linked(figure, said.figure)
+        and next.names(figure).has(said.person)
+        and not @names(figure).has(said.person)
+    }
+  })
+
+  overruled.map(said => said.source)
+}
+
 fn Model.is_sound(self) -> Bool {
   every figure in 0..6 {
     neighbor = figure ^ 1
@@ -283,10 +296,10 @@ fn expect_same_figure(rig: Rig, model: Model, figure: Six) {
       == model.confirming(figure, person).is_sound()
   }
 
-  expect rejections_for(album, id).map(it => "{it.said.testimony.source}")
+  expect rejections_for(album, id).map(it => ("{it.said.testimony.source}", it.is_overruled))
     == model.said
       .filter(it => it.is_rejected() and model.are_linked(it.figure, figure))
-      .map(it => it.source)
+      .map(it => (it.source, model.names(figure).has(it.person)))
   for other in 0..6 {
     (own, theirs) = (album.figures[id].chain, album.figures[rig.figures[other]].chain)
     expect (own == theirs) == model.are_linked(figure, other)
@@ -296,8 +309,15 @@ fn expect_same_figure(rig: Rig, model: Model, figure: Six) {
 }
 
 fn expect_same_warnings(before: Album, rig: Rig, model: Model, step: Step, next: Model) {
-  expect stranded(before, rig.album).map(id => rig.figures.find(id) else -1).sorted()
-    == model.losers(step, next)
+  (after, losers, overruled) = (rig.album, model.losers(step, next), model.overruled(next))
+  expect stranded(before, after).map(id => rig.figures.find(id) else -1).sorted() == losers
+  expect newly_overruled(before, after).map(id => "{after.suggestions[id].testimony.source}")
+    == overruled
+  expect (warning(before, after) else "").split_text("•").list().size - 1
+    == losers.size + overruled.size
+
+  // No other button goes by way of the question.
+  expect overruled.is_empty() or step is :confirm(_) | :confirm_latest | :link(_, _)
 }
 
 fn compare(steps: [Step]) {
@@ -325,5 +345,22 @@ test "it still does once the album has names and links" (
   set_time_limit(120s)
   compare(rounds.flat_map(((figure, person, other, first, second)) => {
     [Step.suggest(figure, person), :confirm_latest, first, :link(figure, other), second].list()
+  }))
+}
+
+type FewRounds = List<(Six, Six, Three, Step)> where it.size <= 5
+
+// Few steps overrule a rejection until a rejected name has been offered again.
+test "and once rejected names are on offer again" (rounds: FewRounds) {
+  set_time_limit(120s)
+  compare(rounds.flat_map(((figure, other, person, step)) => {
+    [
+      Step.suggest(figure, person),
+      :reject(Pick { name: 0, seen_from: 0 }),
+      :suggest(other, person),
+      :confirm_latest,
+      :link(figure, other),
+      step,
+    ].list()
   }))
 }

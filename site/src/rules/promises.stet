@@ -6,6 +6,7 @@ import ./captions { CaptionRow, caption, is_fair_name }
 import ./records { Chain, FigureId, PersonId, PhotoId, SuggestionId }
 import ./rows { Boxed }
 import ./survey { Survey, rows_in, survey_all }
+import ./warnings { needs_no_warning }
 import ./years { was_alive }
 
 pub proof fn nobody_is_confirmed_twice_in_a_picture(
@@ -88,8 +89,28 @@ pub proof fn every_rejection_is_on_the_meeting_sheet(album: Album, id: Suggestio
   claim if survey_all(album) returns surveys and sheets(album, surveys) returns all {
     any sheet in all {
       sheet.id == album.figures[said.figure].photo
-        and sheet.rejected.any(line => tells_of(line, said))
+        and sheet.rejected.any(line => tells_of(album, line, said))
     }
+  }
+}
+
+spec fn confirmed_as(album: Album, figure: FigureId) -> PersonId? {
+  album.confirmed_for((try album.figures.get(figure)).chain)
+}
+
+// app.stet claims that nothing that needs a warning is saved without a yes.
+pub proof fn confirming_a_rejected_name_needs_a_warning(
+  before: Album,
+  after: Album,
+  id: SuggestionId,
+  figure: FigureId,
+) {
+  require after.suggestions.has(id) and after.suggestions[id].is_rejected()
+  require after.figures.get(figure)?.chain == after.chain_of(after.suggestions[id])
+
+  spec person = after.suggestions[id].person
+  claim if confirmed_as(after, figure) == person and confirmed_as(before, figure) != person {
+    not needs_no_warning(before, after)
   }
 }
 

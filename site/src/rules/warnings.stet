@@ -1,7 +1,7 @@
 // What a change would do that the volunteer has to be asked about first. It's found by comparing
 // the album before and after, so it doesn't matter which button made the change.
 import ./album { Album }
-import ./records { Chain, FigureId, Suggestion }
+import ./records { Chain, FigureId, PersonId, PhotoId, Suggestion, SuggestionId }
 import ./survey { survey_all }
 import ./wording { name_of, which_figure }
 
@@ -21,17 +21,32 @@ spec fn is_parted(before: Album, after: Album, chain: Chain) -> Bool {
   }
 }
 
+// Whether every figure outside a picture keeps its name, or else is one that the question lists.
+// The album claims this of unlinking and removing.
+pub spec fn loses_none_unseen(before: Album, after: Album, photo: PhotoId) -> Bool {
+  every id, figure in before.figures {
+    figure.photo == photo
+      or (after.figures.get(id) is some(kept)
+        and after.confirmed_for(kept.chain) == before.confirmed_for(figure.chain))
+      or is_stranded(before, after, id)
+  }
+}
+
 // Whether this is a rejection of a name that its figure, or one that's now linked to it, has newly
 // been given.
 spec fn is_newly_overruled(before: Album, after: Album, said: Suggestion) -> Bool {
   said.is_rejected()
     and after.figures.get(said.figure)?.chain is some(chain)
     and after.confirmed_for(chain) == said.person
-    and any id, figure in after.figures {
-      figure.chain == chain
-        and not (before.figures.get(id) is some(was)
-          and before.confirmed_for(was.chain) == said.person)
-    }
+    and is_new_to_any(before, after, chain, said.person)
+}
+
+// Whether a chain now has a figure that wasn't confirmed as this person before.
+fn is_new_to_any(before: Album, after: Album, chain: Chain, person: PersonId) -> Bool {
+  any id, figure in after.figures {
+    figure.chain == chain
+      and not (before.figures.get(id) is some(was) and before.confirmed_for(was.chain) == person)
+  }
 }
 
 pub spec fn needs_no_warning(before: Album, after: Album) -> Bool {
@@ -66,13 +81,69 @@ fn parted_chains(before: Album, after: Album) -> Set<Chain> {
   parted
 }
 
+// The rejections that a change overrules.
+pub fn newly_overruled(before: Album, after: Album) -> List<SuggestionId> {
+  claim every id: SuggestionId {
+    result.has(id)
+      == (after.suggestions.get(id) is some(said) and is_newly_overruled(before, after, said))
+  }
+
+  named = confirmed_names(after)
+  var found = List<SuggestionId>()
+  for id, said in after.suggestions {
+    invariant every key: SuggestionId {
+      found.has(key)
+        == (not _rest.has(key)
+          and after.suggestions.get(key) is some(seen)
+          and is_newly_overruled(before, after, seen))
+    }
+
+    if not said.is_rejected() { continue }
+    chain = after.chain_of(said)
+    if named.has((chain, said.person)) and is_new_to_any(before, after, chain, said.person) {
+      found.push(id)
+    }
+  }
+
+  found
+}
+
+// Every change is checked, so this saves a search of the album for each rejection.
+fn confirmed_names(album: Album) -> Set<(Chain, PersonId)> {
+  claim every chain: Chain {
+    every person: PersonId {
+      result.has((chain, person)) == (album.confirmed_for(chain) == person)
+    }
+  }
+
+  var named = Set<(Chain, PersonId)>()
+  for _, said in album.suggestions {
+    invariant every pair in named { album.confirmed_for(pair.0) == pair.1 }
+    invariant every key, seen in album.suggestions {
+      _rest.has(key) or not seen.is_confirmed() or named.has((album.chain_of(seen), seen.person))
+    }
+
+    if said.is_confirmed() { named.add((album.chain_of(said), said.person)) }
+  }
+
+  named
+}
+
 // What the question has to say, or none if there's nothing to ask.
 pub fn warning(before: Album, after: Album) -> Text? {
   claim (result is none) == needs_no_warning(before, after)
 
-  lost = stranded(before, after)
-  if lost.is_empty() { return none }
-  bulleted("A confirmed name would be taken from:", lost_names(before, lost))
+  (lost, overruled) = (stranded(before, after), newly_overruled(before, after))
+  var parts = List<Text>()
+  if not lost.is_empty() {
+    parts.push(bulleted("A confirmed name would be taken from:", lost_names(before, lost)))
+  }
+
+  if not overruled.is_empty() {
+    parts.push(bulleted("This would confirm a name that was rejected:", reasons(after, overruled)))
+  }
+
+  if parts.is_empty() { none } else { parts.join("\n\n") }
 }
 
 // They're in the order of the shelf, and then of each caption.
@@ -81,6 +152,16 @@ fn lost_names(album: Album, lost: [FigureId]) -> List<Text> {
   surveys.flat_map(survey => survey.entries()).filter(it => lost.has(it.boxed.id)).map(entry => {
     person = entry.confirmed else panic("only a confirmed name can be lost")
     "{which_figure(album, surveys, entry.boxed.id)} as {name_of(album, person)}"
+  })
+}
+
+fn reasons(album: Album, rejected: [SuggestionId]) -> List<Text> {
+  surveys = survey_all(album)
+  rejected.map(id => {
+    said = album.suggestions[id]
+    :rejected(reason) = said.verdict else panic("only a rejection can be overruled")
+    (figure, name) = (which_figure(album, surveys, said.figure), name_of(album, said.person))
+    "{figure} as {name}, from {said.testimony.source}. Reason: {reason}"
   })
 }
 

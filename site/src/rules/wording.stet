@@ -5,6 +5,8 @@ import ./records { FigureId, PersonId, PhotoId, SuggestionId }
 import ./rows { ordinal, row_name }
 import ./survey { Survey }
 
+pub const overruled_note = "Confirmed in spite of this."
+
 // Such as "Ada, Edith and Tom".
 pub fn listed(items: [Text], conjunction: Str) -> Text {
   last = items.last() else return ""

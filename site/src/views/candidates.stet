@@ -54,11 +54,16 @@ view ConfirmButton(name: Str, figure: FigureId, candidate: Candidate) {
       class="small"
       aria-label="Confirm {name}"
       disabled={not candidate.can_confirm()}
-      on.click={archive.attempt(album => confirm_name(edit album, figure, candidate))}
+      on.click={await confirm(name, figure, candidate)}
     >
       <Icon name={icons.check}/>"Confirm"
     </button>
   }
+}
+
+fn confirm(name: Str, figure: FigureId, candidate: Candidate) {
+  asking = Asking { question: "Confirm {name}?", yes: "Yes, confirm" }
+  await archive.attempt_if_agreed(asking, album => confirm_name(edit album, figure, candidate))
 }
 
 view Voice(id: SuggestionId, figure: FigureId) {

@@ -6,7 +6,7 @@ import ../rules/records { FigureId }
 import ../rules/rows { Boxed }
 import ../rules/survey { Survey }
 import ../rules/wording { explain }
-import ../state/archive
+import ../state/archive { Asking }
 import ./face { Face }
 
 pub view LinkDialog(boxed: Boxed, on.close) {
@@ -19,7 +19,8 @@ pub view LinkDialog(boxed: Boxed, on.close) {
 
   fn link() {
     (one, two) = (boxed.id, @other else return)
-    if archive.attempt(album => album.link(one, two)) { on.close() }
+    asking = Asking { question: "Link these two figures?", yes: "Yes, link them" }
+    if await archive.attempt_if_agreed(asking, album => album.link(one, two)) { await on.close() }
   }
 
   <Dialog class="linking" aria-label="Find in another picture" on.close={on.close()}>
@@ -44,7 +45,11 @@ pub view LinkDialog(boxed: Boxed, on.close) {
     </div>
     <footer class="row">
       <button class="ghost end" on.click={on.close()}>"Cancel"</button>
-      <button class="primary" disabled={@other is none or @problem is not none} on.click={link()}>
+      <button
+        class="primary"
+        disabled={@other is none or @problem is not none}
+        on.click={await link()}
+      >
         "Link them"
       </button>
     </footer>

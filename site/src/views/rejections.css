@@ -2,3 +2,4 @@
 .rejections li { margin: 0 }
 .rejections s { font-weight: 600 }
 .reason { display: block; color: var(--muted-foreground) }
+.overruled { color: var(--alarm); font-weight: 600 }

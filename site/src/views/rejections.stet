@@ -1,5 +1,5 @@
 import ../rules/decisions { Rejection }
-import ../rules/wording { name_of }
+import ../rules/wording { name_of, overruled_note }
 import ../state/archive
 
 pub view Rejections(rejections: [Rejection]) {
@@ -16,6 +16,7 @@ pub view Rejections(rejections: [Rejection]) {
           if not testimony.remark.is_empty() { ": “{testimony.remark}”" }
           "). "
           <span class="reason">"Reason: {rejection.reason}"</span>
+          if rejection.is_overruled { " " <strong class="overruled">{overruled_note}</strong> }
         </li>
       }
     </ul>

@@ -79,3 +79,18 @@ test "confirming another name for the figure asks nothing, and leaves the reject
   tab.click("Confirm Rose Tanner")
   expect captioned(tab, 11) == "Rose Tanner" and tab.texts(css(".rejections li")) == [in_panel]
 }
+
+test "a further link asks again only if it gives the overruled name to another figure" {
+  set_time_limit(120s)
+  tab = open_tab("/")
+  confirm_nellie_at_the_wedding(tab)
+  tab.click("Open Ashby village school")
+  choose(tab, 11)
+  suggest(tab, "Nellie Cobb", "Joan Pryce")
+  for button in ["Confirm Nellie Cobb", "Yes, confirm"] { tab.click(button) }
+  pick_to_link(tab, "No. 3 in The Pryce wedding")
+  expect tab.count(css("dialog")) == 0 and tab.count(css(".appearance")) == 1
+
+  pick_to_link(tab, "No. 6 in Harvest at Glebe Farm")
+  expect listed_in_question(tab) == [nellie_rejected]
+}
