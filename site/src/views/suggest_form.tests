@@ -75,3 +75,30 @@ test "a phone's curly apostrophe doesn't let one person be confirmed twice" {
   expect tab.texts(css(".doubt"))
     == ["Pat O'Hara is already confirmed as another figure in “Ashby village school”."]
 }
+
+test "a half-filled suggestion is kept for its figure until it's cancelled" {
+  set_time_limit(120s)
+  tab = open_tab("/")
+  choose(tab, 8)
+  for (field, text) in [("Name", "Sid Cobb"), ("Born", "1903"), ("Who says so?", "Joan Pryce")] {
+    tab.type(field, text)
+  }
+
+  tab.click("A guess")
+  tab.type("Anything else they said", "He had the forge")
+  choose(tab, 15)
+  expect (tab.value("Name"), tab.value("Anything else they said")) == ("", "")
+  tab.click("People")
+  expect tab.is_visible("Sidney Cobb") and not tab.is_visible("Sid Cobb")
+
+  tab.click("Pictures")
+  choose(tab, 8)
+  expect tab.value("Name") == "Sid Cobb"
+  expect ["Born", "Who says so?", "Anything else they said"].map(field => tab.value(field))
+    == ["1903", "Joan Pryce", "He had the forge"]
+  expect tab.texts(css("form [aria-pressed=true]")) == ["A guess"]
+
+  tab.click("Cancel")
+  tab.click("Suggest a name")
+  expect (tab.value("Name"), tab.value("Anything else they said")) == ("", "")
+}
