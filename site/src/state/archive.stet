@@ -11,23 +11,33 @@ import ../rules/survey { survey_all }
 import ../rules/typed { Mistake }
 import ../rules/warnings { needs_no_warning, warning }
 import ../rules/wording { explain }
+import ./drafts
 
 const key = "album"
 pub const most_undo_steps = 100
 
-var history = undo.History<Album>.new(max_steps: most_undo_steps)
+// Each Replace begins an edition, so Undo and Redo can tell when they bring back another album.
+data Version { album: Album, edition: Int }
+
+var history = undo.History<Version>.new(max_steps: most_undo_steps)
+var edition = 0
 
 // The box that the latest step moved by an arrow key.
 var last_nudged: FigureId? = none
 
-// Undoing past another tab's change would erase that tab's work.
 live store = storage.slot(
   key,
   sample_album(),
   from_text: read_album,
   shows_notice: false,
-  on.outside_change: @history.clear(),
+  on.outside_change: take_in_outside_change(),
 )
+
+fn take_in_outside_change() {
+  // Undoing past another tab's change would erase that tab's work.
+  @history.clear()
+  drafts.follow_faces(@store.value)
+}
 
 pub live album = @store.value
 pub live surveys = survey_all(@album)
@@ -122,13 +132,14 @@ fn save<R: Owned>(
 ) -> R fails Refusal {
   outcome = @store.change(album => apply(edit album, make_change))
   if @store.value != before { record_step(before, nudged) }
+  drafts.follow_boxes(@store.value)
   outcome
 }
 
 // A run of arrow presses on one box is one step, as a drag is.
 fn record_step(before: Album, nudged: FigureId?) {
   is_same_run = nudged is not none and nudged == @last_nudged and @can_undo and not @can_redo
-  if not is_same_run { @history.record(before) }
+  if not is_same_run { @history.record(Version { album: before, edition: @edition }) }
   @last_nudged = nudged
 }
 
@@ -187,8 +198,13 @@ pub fn show_refusal(refusal: Refusal) {
 pub fn replace(other: Album) {
   @store.read_again()
   if @store.is_unreadable { return replace_damaged(other) }
-  if @store.value != other { record_step(copy @store.value, none) }
+  if @store.value != other {
+    record_step(copy @store.value, none)
+    @edition += 1
+  }
+
   @store.set(other)
+  drafts.forget_all()
 }
 
 // The slot wouldn't save an album that's the same as the one on show.
@@ -198,6 +214,7 @@ fn replace_damaged(other: Album) {
   }
 
   @history.clear()
+  drafts.forget_all()
   @store.read_again()
 }
 
@@ -209,12 +226,18 @@ pub fn damaged_text() -> Text? {
 
 pub fn undo_change() {
   @store.read_again()
-  var earlier = copy @store.value
-  if @can_undo and @history.undo(edit earlier) { @store.set(earlier) }
+  var earlier = Version { album: @store.value, edition: @edition }
+  if @can_undo and @history.undo(edit earlier) { go_to(earlier) }
 }
 
 pub fn redo_change() {
   @store.read_again()
-  var later = copy @store.value
-  if @can_redo and @history.redo(edit later) { @store.set(later) }
+  var later = Version { album: @store.value, edition: @edition }
+  if @can_redo and @history.redo(edit later) { go_to(later) }
+}
+
+fn go_to(version: Version) {
+  @store.set(version.album)
+  if version.edition == @edition { drafts.follow_boxes(version.album) } else { drafts.forget_all() }
+  @edition = version.edition
 }

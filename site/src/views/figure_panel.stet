@@ -5,6 +5,7 @@ import ../rules/survey { Entry, Survey }
 import ../rules/wording { name_of, whereabouts }
 import ../state/archive
 import ../state/desk
+import ../state/drafts
 import ./box_settings { BoxSettings }
 import ./candidates { CandidateCard }
 import ./face { Face }
@@ -23,14 +24,19 @@ pub view FigurePanel(survey: Survey, entry: Entry) {
   <BoxSettings survey={survey} entry={entry}/>
 }
 
-// A figure that has no names yet opens with the form showing.
+// A figure that has no names yet, or has a half-filled suggestion, opens with the form showing.
 view Suggesting(survey: Survey, entry: Entry) {
-  var is_open = entry.candidates.is_empty()
+  var is_open = entry.candidates.is_empty() or drafts.of(entry.boxed.id) is not none
+
+  fn close() {
+    drafts.forget(entry.boxed.id)
+    @is_open = false
+  }
 
   if @is_open {
     <section>
       <h4 class="eyebrow">"Suggest a name"</h4>
-      <SuggestForm figure={entry.boxed.id} photo={survey.photo} on.close={@is_open = false}/>
+      <SuggestForm figure={entry.boxed.id} photo={survey.photo} on.close={close()}/>
     </section>
   } else {
     <button

@@ -48,7 +48,7 @@ pub view PersonDialog(id: PersonId?, on.close) {
     <form on.submit={@problem = archive.problem_with(() => save())} on.input={@problem = ""}>
       <h2>{@title}</h2>
       <label>"Name" <input autofocus value={edit @name}/></label>
-      <LifeFields born={edit @born} died={edit @died}/>
+      <LifeFields born={@born} died={@died} on.born={@born = value} on.died={@died = value}/>
       if not @problem.is_empty() { <p class="problem" role="alert">{@problem}</p> }
       <footer>
         if id is some(known) {

@@ -6,6 +6,7 @@ import ../rules/typed {
 }
 import ../rules/wording { life_at }
 import ../state/archive
+import ../state/drafts { Draft }
 import ./life_fields { LifeFields }
 
 const most_offered = 30
@@ -16,25 +17,21 @@ var last_source = ""
 type Subject = known(PersonId) | new(Person)
 
 pub view SuggestForm(figure: FigureId, photo: PhotoId, on.close) {
-  var name = ""
-  var picked: PersonId? = none
-  var born = ""
-  var died = ""
-  var source = @last_source
-  var sureness = Sureness.fairly_sure
-  var remark = ""
   var problem = ""
 
-  live namesakes = people_named(archive.album, @name)
-  live matches = if @picked is some(id) and @namesakes.has(id) { [id] } else { @namesakes }
-  live people = people_like(archive.album, @name)
-  live sources = sources_like(archive.album, @source)
+  live draft = drafts.of(figure) else Draft { source: @last_source }
+  live namesakes = people_named(archive.album, @draft.name)
+  live matches = if @draft.picked is some(id) and @namesakes.has(id) { [id] } else { @namesakes }
+  live people = people_like(archive.album, @draft.name)
+  live sources = sources_like(archive.album, @draft.source)
+
+  fn keep(changed: Draft) { drafts.keep(archive.album, figure, changed) }
 
   fn read_subject() -> Subject {
     match @matches {
       [] => :new(Person {
-        name: read_words(@name, "Type the name that was offered."),
-        life: read_lifetime(@born, @died),
+        name: read_words(@draft.name, "Type the name that was offered."),
+        life: read_lifetime(@draft.born, @draft.died),
       })
       [id] => :known(id)
       else => fail Mistake { message: "Several people have that name. Pick one from the list." }
@@ -42,15 +39,18 @@ pub view SuggestForm(figure: FigureId, photo: PhotoId, on.close) {
   }
 
   fn submit() {
-    (subject, offered_by) = (read_subject(), read_source(archive.album, @source)) catch mistake {
+    (subject, offered_by) = (
+      read_subject(),
+      read_source(archive.album, @draft.source),
+    ) catch mistake {
       @problem = mistake.message
       return
     }
 
     if record(figure, subject, Testimony {
       source: offered_by,
-      sureness: @sureness,
-      remark: tidy(@remark),
+      sureness: @draft.sureness,
+      remark: tidy(@draft.remark),
     }) {
       on.close()
     }
@@ -62,41 +62,43 @@ pub view SuggestForm(figure: FigureId, photo: PhotoId, on.close) {
       "Name"
       <Combobox
         id="suggested-name"
-        text={@name}
+        text={@draft.name}
         options={@people[..min(@people.size, most_offered)]}
         no_options=""
-        on.input={
-          @name = value
-          @picked = none
-        }
-        on.pick={
-          @name = archive.album.people[value].name
-          @picked = value
-        }
+        on.input={keep(Draft { ..@draft, name: value, picked: none })}
+        on.pick={keep(Draft { ..@draft, name: archive.album.people[value].name, picked: value })}
       >
         view row(id) { <PersonOption id={id} photo={photo}/> }
       </Combobox>
     </label>
     if @matches is [id] {
       <p class="hint">{life_at(archive.album, id, photo)}</p>
-    } else if @matches.is_empty() and not @name.is_blank() {
+    } else if @matches.is_empty() and not @draft.name.is_blank() {
       <p class="hint">"Someone new to the album."</p>
-      <LifeFields born={edit @born} died={edit @died}/>
+      <LifeFields
+        born={@draft.born}
+        died={@draft.died}
+        on.born={keep(Draft { ..@draft, born: value })}
+        on.died={keep(Draft { ..@draft, died: value })}
+      />
     }
     <label>
       "Who says so?"
       <Combobox
-        text={@source}
+        text={@draft.source}
         options={@sources[..min(@sources.size, most_offered)]}
         no_options=""
-        on.input={@source = value}
-        on.pick={@source = value}
+        on.input={keep(Draft { ..@draft, source: value })}
+        on.pick={keep(Draft { ..@draft, source: value })}
       >
         view row(known) { {known} }
       </Combobox>
     </label>
-    <SurenessField sureness={edit @sureness}/>
-    <label>"Anything else they said" <input value={edit @remark}/></label>
+    <SurenessField sureness={@draft.sureness} on.pick={keep(Draft { ..@draft, sureness: value })}/>
+    <label>
+      "Anything else they said"
+      <input value={@draft.remark} on.input={keep(Draft { ..@draft, remark: value })}/>
+    </label>
     if not @problem.is_empty() { <p class="problem" role="alert">{@problem}</p> }
     <div class="row">
       <button class="primary">"Record suggestion"</button>
@@ -123,10 +125,10 @@ view PersonOption(id: PersonId, photo: PhotoId) {
   <span>{person.name} " " <small class="muted">{life_at(archive.album, id, photo)}</small></span>
 }
 
-view SurenessField(edit sureness: Sureness) {
+view SurenessField(sureness: Sureness, on.pick: Sureness) {
   <div class="segmented" role="group" aria-label="How surely?">
     for choice in Sureness.all {
-      <button type="button" aria-pressed={@sureness == choice} on.click={@sureness = choice}>
+      <button type="button" aria-pressed={sureness == choice} on.click={on.pick(choice)}>
         {choice.label}
       </button>
     }
