@@ -152,3 +152,39 @@ test "rejecting only here asks first, if unlinking takes a confirmed name from a
   tab.click("Open Ashby village school")
   expect captioned(tab, 4) == "possibly Ada Finch"
 }
+
+// What the wedding's no. 6 is doubted for on its card, and the sheet's questions about namesakes.
+fn doubts_of_enoch(tab: BrowserTab) -> (List<Text>, List<Text>) {
+  tab.click("Meeting sheet")
+  asked = tab.texts(css(".questions strong")).filter(it => it.contains("namesake"))
+  tab.click("Pictures")
+  choose(tab, 6)
+  (tab.texts(css(".doubt")), asked)
+}
+
+test "a man of 111 with no recorded death is doubted and asked about, but can be confirmed" {
+  set_time_limit(180s)
+  tab = open_tab("/")
+  tab.click("Open The Pryce wedding")
+  choose(tab, 6)
+  tab.type("Name", "Enoch Wren")
+  tab.type("Born", "1815")
+  suggest(tab, "Enoch Wren", "Joan Pryce")
+  doubted: (List<Text>, List<Text>) = (
+    ["Enoch Wren would be 111 in this picture, and no death is recorded."],
+    ["Is no. 6 a younger namesake of Enoch Wren?"],
+  )
+
+  expect doubts_of_enoch(tab) == doubted
+  expect captioned(tab, 6) == "possibly Enoch Wren"
+  tab.click("Confirm Enoch Wren")
+  expect doubts_of_enoch(tab) == doubted and captioned(tab, 6) == "Enoch Wren"
+
+  for (field, year) in [("Born", "1816"), ("Died", "1927")] {
+    for button in ["People", "Change Enoch Wren"] { tab.click(button) }
+    tab.type(field, year)
+    tab.click("Save")
+    expect doubts_of_enoch(tab) == ([], [])
+    tab.click("Undo")
+  }
+}
