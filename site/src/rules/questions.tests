@@ -1,4 +1,5 @@
 import ./captions { caption }
+import ./disputes { doubts_about }
 import ./fixtures { add_figure, add_person, add_photo, confirm_as, suggest }
 import ./records { PhotoId }
 import ./sample { sample_album }
@@ -73,4 +74,41 @@ test "a name that's ruled out is asked about as a dispute, and its birth isn't" 
   suggest(edit album, add_figure(edit album, photo), add_person(edit album, "Tom", died: 1917))
   expect asked(album, photo)
     == ["Could no. 1 be a relative of Tom, or is a date wrong?", "Who is no. 1?"]
+}
+
+type Fate = open | confirmed | rejected | outranked
+
+test "an unrejected name is doubted just if it has no death, and is over 110 in the earliest year" {
+  (born, died) = (each(none, 1790, 1814, 1815, 1816, 1817, 1930), each(none, some(1935)))
+  (fate, is_borrowed, last) = (each(Fate.all), each(false, true), each(1926, 1930))
+  var album = Album()
+  (early, photo) = (add_photo(edit album, 1900), add_photo(edit album, 1926, last: last))
+  (boy, figure) = (add_figure(edit album, early), add_figure(edit album, photo))
+  if is_borrowed { album.link(boy, figure) }
+  enoch = add_person(edit album, "Enoch", born: born, died: died)
+  said = suggest(edit album, if is_borrowed { boy } else { figure }, enoch)
+  match fate {
+    :open => {}
+    :confirmed => if born != 1930 { album.confirm(said) }
+    :rejected => album.reject(said, "No")
+    :outranked => confirm_as(edit album, figure, add_person(edit album, "Walter", born: 1890))
+  }
+
+  is_too_old = died is none and born is some(1790 | 1814 | 1815) and fate != :rejected
+  survey = Survey.of(album, photo)
+  entry = survey.rows[0][0]
+  doubts = entry.candidates.flat_map(candidate => doubts_about(album, survey, entry, candidate))
+  age = "{if last == 1926 { "" } else { "at least " }}{1926 - (born else 0)}"
+  expect doubts.filter(it => it.contains("no death"))
+    == if is_too_old {
+      ["Enoch would be {age} in this picture, and no death is recorded."].list()
+    } else {
+      []
+    }
+
+  expect asked(album, photo).count(it => it == "Is no. 1 a younger namesake of Enoch?")
+    == if is_too_old { 1 } else { 0 }
+
+  // The oldest that he can be in the linked picture is 110.
+  expect not asked(album, early).any(it => it.contains("namesake"))
 }
