@@ -3,7 +3,7 @@ import ./album { Album }
 import ./clashes { Clash }
 import ./records { FigureId, PersonId }
 import ./survey { Candidate, Entry, Survey }
-import ./wording { explain, listed, name_of, who_says }
+import ./wording { doubt_of_age, explain, listed, name_of, who_says }
 
 pub data Side { figure: FigureId, person: PersonId, number: Int, name: Text, backing: Text }
 
@@ -107,11 +107,14 @@ pub fn doubts_about(
 ) -> List<Text> {
   clashes = survey.clashes.filter(clash => clash.involves(entry.boxed.id, candidate.person))
   statements = clashes.map(clash => from_clash(album, survey, clash).statement)
-  match candidate.outlook {
+  var doubts: List<Text> = match candidate.outlook {
     :confirmed => []
     :possible => statements
     :needs_closer_date(photo) =>
       statements + [explain(album, :outside_lifetime(candidate.person, photo))]
     :ruled_out(why) => [explain(album, why)]
   }
+
+  if doubt_of_age(album, candidate.person, survey.photo) is some(doubt) { doubts.push(doubt) }
+  doubts
 }

@@ -3,13 +3,14 @@ import ./album { Album }
 import ./disputes { Dispute, disputes }
 import ./records { FigureId }
 import ./survey { Candidate, Entry, Survey }
-import ./wording { listed, name_of, title_of, who_says }
+import ./wording { doubt_of_age, listed, name_of, title_of, who_says }
 
 pub data Question { text: Text, notes: List<Text> = [], figures: List<FigureId> }
 
 pub fn questions(album: Album, survey: Survey) -> List<Question> {
   disputes(album, survey).map(about_dispute)
     + survey.entries().flat_map(entry => about_names(album, survey, entry))
+    + survey.entries().flat_map(entry => about_ages(album, survey, entry))
     + about_births(album, survey)
     + about_strangers(survey)
 }
@@ -48,6 +49,19 @@ fn about_name(album: Album, survey: Survey, figure: FigureId, candidate: Candida
     notes: [backing],
     figures: [figure],
   }
+}
+
+// These are asked even of a name that's confirmed, or ruled out.
+fn about_ages(album: Album, survey: Survey, entry: Entry) -> List<Question> {
+  entry.candidates.filter_map(candidate => {
+    doubt = try doubt_of_age(album, candidate.person, survey.photo)
+    (number, name) = (survey.number_of(entry.boxed.id), name_of(album, candidate.person))
+    Question {
+      text: "Is no. {number} a younger namesake of {name}?",
+      notes: [doubt],
+      figures: [entry.boxed.id],
+    }
+  })
 }
 
 fn about_births(album: Album, survey: Survey) -> List<Question> {

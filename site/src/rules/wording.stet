@@ -86,6 +86,14 @@ fn explain_dates(album: Album, person: PersonId, photo: PhotoId) -> Text {
   }
 }
 
+// This rules nothing out, so it's neither a clash nor a refusal.
+pub fn doubt_of_age(album: Album, person: PersonId, photo: PhotoId) -> Text? {
+  taken = album.photos[photo].taken
+  age = try album.people[person].life.unlikely_age(taken)
+  how_old = if taken.first == taken.last { "{age}" } else { "at least {age}" }
+  "{name_of(album, person)} would be {how_old} in this picture, and no death is recorded."
+}
+
 // Such as "1903–1991, aged 9".
 pub fn life_at(album: Album, person: PersonId, photo: PhotoId) -> Text {
   life = album.people[person].life

@@ -35,6 +35,15 @@ pub fn Lifetime.covers(self, period: Period) -> Bool {
   is_in_order(@born, period.first) and is_in_order(period.last, @died)
 }
 
+const greatest_likely_age = 110
+
+// How old this person would be in a picture's earliest year, if that's hard to believe and no death
+// is recorded to bear it out.
+pub fn Lifetime.unlikely_age(self, period: Period) -> Int? {
+  age = period.first - try @born
+  if @died is none and age > greatest_likely_age { age } else { none }
+}
+
 // Whether this person died before the other was born.
 pub fn Lifetime.ends_before(self, other: Lifetime) -> Bool { not is_in_order(other.born, @died) }
 
