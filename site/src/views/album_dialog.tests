@@ -1,5 +1,5 @@
 import test_tabs { BrowserTab, css, open_tab }
-import ../steps { captioned, choose, reject }
+import ../steps { captioned, choose, reject, suggest }
 
 with test_tabs
 
@@ -65,4 +65,69 @@ test "the question before a Replace names each thing that ends its Undo" {
   for words in ["reload", "another tab", "100 more changes", "backup first"] {
     expect question.contains(words)
   }
+}
+
+fn open_with_next_id(next_id: Int) -> BrowserTab {
+  var album = json.parse(json.encode(sample_album())).root().tree()
+  _ = album.put("next_id", json.parse("{next_id}").root().tree())
+  tab = open_tab("/")
+  tab.click("Your album")
+  open_backup(tab, "\{\"album\":{album.json()}}".bytes)
+  tab.click("Replace")
+  expect (tab.stored(:local, "album") else "").contains("\"next_id\":{next_id}")
+  tab
+}
+
+fn expect_out_of_ids(tab: BrowserTab, saved: Text?) {
+  expect tab.is_visible(
+    "This album has run out of numbers for new records, so nothing can be added or unlinked."
+  )
+  expect tab.stored(:local, "album") == saved
+}
+
+test "a backup that has used up its ids refuses each change that needs one, in a sentence" {
+  set_time_limit(180s)
+  tab = open_with_next_id(9223372036854775807)
+  saved = tab.stored(:local, "album")
+  match each("suggestion", "box", "person", "picture", "unlink") {
+    "suggestion" => {
+      choose(tab, 8)
+      suggest(tab, "Tom Hale", "Joan Pryce")
+    }
+    "box" => for button in ["Box figures", "add a box"] { tab.click(button) }
+    "person" => {
+      for button in ["People", "Add a person"] { tab.click(button) }
+      tab.type("Name", "Bertie Lamb")
+      tab.click("Save")
+    }
+    "picture" => {
+      tab.click("Add a picture")
+      for (field, text) in [("Title", "The fete"), ("Year taken", "1920")] { tab.type(field, text) }
+      tab.click("Add picture")
+    }
+    else => {
+      choose(tab, 9)
+      tab.click("Unlink this figure")
+    }
+  }
+
+  expect_out_of_ids(tab, saved)
+}
+
+test "the last id can be used, but not for half of a change" {
+  set_time_limit(120s)
+  tab = open_with_next_id(9223372036854775806)
+  saved = tab.stored(:local, "album")
+  choose(tab, 8)
+  suggest(tab, "Bertie Lamb", "Joan Pryce")
+  expect_out_of_ids(tab, saved)
+
+  tab.click("People")
+  tab.click("Add a person")
+  tab.type("Name", "Bertie Lamb")
+  tab.click("Save")
+  tab.reload()
+  tab.click("People")
+  tab.click("Change Bertie Lamb")
+  expect tab.value("Name") == "Bertie Lamb"
 }
