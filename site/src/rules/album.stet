@@ -89,6 +89,7 @@ pub type Refusal =
 pub fn Album.new() -> Album { Album {} }
 
 pub fn Album.add_person(edit self, person: Person) -> PersonId {
+  claim never panics
   claim fails == (old @people).any((_, other) => person.could_be(other))
 
   if @double_of(person, none) is some(other) { fail Refusal.entered_already(other) }
@@ -139,6 +140,8 @@ pub fn Album.remove_person(edit self, id: PersonId) {
 }
 
 pub fn Album.add_photo(edit self, photo: Photo) -> PhotoId {
+  claim never panics
+
   id = PhotoId(@next_id)
   @next_id += 1
   @photos[id] = photo
@@ -182,6 +185,8 @@ pub fn Album.remove_photo(edit self, id: PhotoId) {
 }
 
 pub fn Album.add_figure(edit self, photo: PhotoId, frame: Frame) -> FigureId {
+  claim never panics
+
   if not @photos.has(photo) { fail Refusal.missing }
   id = FigureId(@next_id)
   @next_id += 1
@@ -219,6 +224,7 @@ pub fn Album.suggest(
   person: PersonId,
   testimony: Testimony,
 ) -> SuggestionId {
+  claim never panics
   claim succeeds == (old @figures.has(figure) and old @people.has(person))
   claim if succeeds {
     @suggestions.get(result) == Suggestion { figure, person, testimony }
@@ -301,6 +307,7 @@ pub fn Album.link(edit self, one: FigureId, other: FigureId) {
 
 // The figure keeps the suggestions that were made for it, and no longer shares the others'.
 pub fn Album.unlink(edit self, id: FigureId) {
+  claim never panics
   claim if old @figures.get(id)?.photo is some(photo) { loses_none_unseen(old self, self, photo) }
 
   _ = @figure(id)

@@ -139,7 +139,10 @@ fn save<R: Owned>(
 // A run of arrow presses on one box is one step, as a drag is.
 fn record_step(before: Album, nudged: FigureId?) {
   is_same_run = nudged is not none and nudged == @last_nudged and @can_undo and not @can_redo
-  if not is_same_run { @history.record(Version { album: before, edition: @edition }) }
+  if not is_same_run {
+    @history.record(Version { album: before, edition: @edition })
+  }
+
   @last_nudged = nudged
 }
 
