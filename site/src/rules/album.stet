@@ -83,18 +83,28 @@ pub type Refusal =
   | holds_rejections
   | person_in_use
   | entered_already(person: PersonId)
+  | out_of_ids
   | saved_album_damaged
   | changed_elsewhere
 
 pub fn Album.new() -> Album { Album {} }
 
+// Only a backup that was edited by hand could be anywhere near running out.
+fn Album.take_id(edit self) -> Int {
+  id = @next_id
+  @next_id = id.checked_add(1) else fail Refusal.out_of_ids
+  id
+}
+
+spec fn Album.is_out_of_ids(self) -> Bool { @next_id == Int.max_value() }
+
 pub fn Album.add_person(edit self, person: Person) -> PersonId {
   claim never panics
-  claim fails == (old @people).any((_, other) => person.could_be(other))
+  claim fails
+    == ((old @people).any((_, other) => person.could_be(other)) or (old self).is_out_of_ids())
 
   if @double_of(person, none) is some(other) { fail Refusal.entered_already(other) }
-  id = PersonId(@next_id)
-  @next_id += 1
+  id = PersonId(@take_id())
   @people[id] = person
   id
 }
@@ -142,8 +152,7 @@ pub fn Album.remove_person(edit self, id: PersonId) {
 pub fn Album.add_photo(edit self, photo: Photo) -> PhotoId {
   claim never panics
 
-  id = PhotoId(@next_id)
-  @next_id += 1
+  id = PhotoId(@take_id())
   @photos[id] = photo
   id
 }
@@ -188,8 +197,7 @@ pub fn Album.add_figure(edit self, photo: PhotoId, frame: Frame) -> FigureId {
   claim never panics
 
   if not @photos.has(photo) { fail Refusal.missing }
-  id = FigureId(@next_id)
-  @next_id += 1
+  id = FigureId(@take_id())
   @figures[id] = Figure { photo, frame, chain: Chain(Int(id)) }
   id
 }
@@ -225,14 +233,14 @@ pub fn Album.suggest(
   testimony: Testimony,
 ) -> SuggestionId {
   claim never panics
-  claim succeeds == (old @figures.has(figure) and old @people.has(person))
+  claim succeeds
+    == (old @figures.has(figure) and old @people.has(person) and not (old self).is_out_of_ids())
   claim if succeeds {
     @suggestions.get(result) == Suggestion { figure, person, testimony }
   }
 
   if not @figures.has(figure) or not @people.has(person) { fail Refusal.missing }
-  id = SuggestionId(@next_id)
-  @next_id += 1
+  id = SuggestionId(@take_id())
   @suggestions[id] = Suggestion { figure, person, testimony }
   id
 }
@@ -311,8 +319,8 @@ pub fn Album.unlink(edit self, id: FigureId) {
   claim if old @figures.get(id)?.photo is some(photo) { loses_none_unseen(old self, self, photo) }
 
   _ = @figure(id)
-  @figures[id].chain = Chain(@next_id)
-  @next_id += 1
+  chain = Chain(@take_id())
+  @figures[id].chain = chain
 }
 
 // Why two different chains can't be joined. A name that's confirmed for one would spread to both.

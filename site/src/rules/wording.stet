@@ -65,6 +65,8 @@ pub fn explain(album: Album, refusal: Refusal) -> Text {
       person = album.people[id]
       "{person.name} ({person.life.label()}) is already in the album. If that's who this is, suggest that name instead. If not, give a year or a fuller name that tells them apart."
     }
+    :out_of_ids =>
+      "This album has run out of numbers for new records, so nothing can be added or unlinked."
     :changed_elsewhere =>
       "Another tab has changed the album, so this wasn't saved. Open it again, and check it first."
     :saved_album_damaged =>
