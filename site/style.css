@@ -83,8 +83,10 @@ main [role="tabpanel"] { margin: 0; padding: 0 }
 .tag::after { content: var(--standing-sign) / "" }
 
 dialog h2 { margin: 0; font-size: 1.35rem }
-dialog.confirm p { white-space: pre-line }
 dialog footer .remove { margin-inline-end: auto; color: var(--alarm) }
+
+/* A question's list has a line for each item, and scrolls between the heading and the buttons. */
+dialog.confirm p { max-block-size: 55dvh; margin-block-start: 0.6rem; overflow-y: auto; white-space: pre-line }
 
 @media print {
   .page { padding: 0; print-color-adjust: exact }

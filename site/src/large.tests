@@ -6,7 +6,7 @@ import ./rules/fixtures { add_person, confirm_as, suggest }
 import ./rules/records { FigureId, Photo }
 import ./rules/scenes { Scene }
 import ./rules/years { Period }
-import ./steps { captioned, choose }
+import ./steps { captioned, choose, listed_in_question }
 
 // There are 30 pictures of 24 pupils, and each pupil is in two of them. Half are confirmed.
 fn large_album() -> Album {
@@ -51,4 +51,14 @@ test "an album of 720 figures can be opened and worked on" with test_tabs {
   tab.click("People")
   tab.click("Meeting sheet")
   expect tab.texts(css(".meeting hgroup p")) == ["358 questions about 30 pictures"]
+
+  for button in ["Pictures", "Open Class 1900", "Title and date", "Remove picture"] {
+    tab.click(button)
+  }
+
+  expect listed_in_question(tab) == [1, 2, 3, 5, 7, 9, 11, 13, 15, 17, 19, 21, 23].map(
+    it => "No. {it} in “Class 1901” as Pupil 1900-{it}"
+  )
+  tab.click("Yes, remove")
+  expect captioned(tab, 2) == "unknown"
 }
