@@ -139,3 +139,13 @@ test "a yes doesn't overrule a rejection that another tab has made since the que
   suggest(second, "Nellie Cobb", "Peter Hale")
   expect_refused(first, "Yes, confirm")
 }
+
+test "a question about a box that another tab then removes can't change anything" {
+  set_time_limit(120s)
+  (button, yes) = each(("Unlink this figure", "Yes, unlink"), ("Remove box", "Yes, remove"))
+  (first, second) = (open_tab("/"), open_tab("/"))
+  for tab in [first, second] { choose(tab, 9) }
+  first.click(button)
+  for step in ["Remove box", "Yes, remove"] { second.click(step) }
+  expect_refused(first, yes)
+}

@@ -2,6 +2,7 @@
 import ./album { Album, keeps_rejections }
 import ./records { Chain, FigureId, Suggestion, SuggestionId, Verdict, Words }
 import ./survey { Candidate, offers }
+import ./warnings { loses_none_unseen }
 
 // The confirmation rests on the figure's own suggestions if it has any, so it's this figure that
 // keeps the name if a link is cut.
@@ -129,9 +130,19 @@ pub fn unlink_and_reject(edit album: Album, figure: FigureId, candidate: Candida
     }
   }
 
+  claim if succeeds and (old album).figures.get(figure)?.photo is some(photo) {
+    loses_none_unseen(old album, album, photo)
+  }
+
   claim keeps_rejections(old album, album)
 
   own = candidate.suggestions.filter(id => album.suggestions.get(id)?.figure == figure)
+  prove if album.figures.get(figure)?.chain is some(chain) and candidate.is_true_to(album, chain) {
+    every id, said in album.suggestions {
+      own.has(id) == (offers(album, said, candidate.person, chain) and said.figure == figure)
+    }
+  }
+
   album.unlink(figure)
   spec unlinked = album
   for at, id in own {
@@ -139,6 +150,19 @@ pub fn unlink_and_reject(edit album: Album, figure: FigureId, candidate: Candida
     invariant keeps_rejections(old album, album)
 
     album.reject(id, reason)
+  }
+
+  // Only this figure's suggestions were rejected, and by then it had a chain to itself.
+  prove every id, other in album.figures {
+    id == figure or album.confirmed_for(other.chain) == unlinked.confirmed_for(other.chain)
+  } by {
+    prove every key, said in album.suggestions {
+      said.figure == figure or unlinked.suggestions.get(key) == said
+    }
+
+    prove every key, said in unlinked.suggestions {
+      said.figure == figure or album.suggestions.get(key) == said
+    }
   }
 }
 

@@ -85,8 +85,8 @@ pub fn change<R: Owned>(
 // A question's heading, and the label of the button that says yes to it.
 pub data Asking { question: Text, yes: Text }
 
-// The same, for a change that may call for a warning. It's tried on a copy first, so one that would
-// be refused isn't asked about. Returns false after a no.
+// Use this in place of `change` if the change may call for a warning. It's tried on a copy first,
+// so one that would be refused isn't asked about. Returns false after a no.
 pub fn change_if_agreed(asking: Asking, make_change: pure fn(edit Album) fails Refusal) -> Bool
     fails Refusal {
   was = album_to_change()
@@ -146,8 +146,7 @@ fn record_step(before: Album, nudged: FigureId?) {
   @last_nudged = nudged
 }
 
-// These are like the two above, but show a refusal in a toast. Each returns whether it made the
-// change.
+// Like `change`, but a refusal is shown in a toast. Returns whether the change was made.
 pub fn attempt(
   make_change: pure fn(edit Album) fails Refusal,
   nudged: FigureId? = none,
@@ -160,6 +159,7 @@ pub fn attempt(
   true
 }
 
+// The same, for `change_if_agreed`.
 pub fn attempt_if_agreed(
   asking: Asking,
   make_change: pure fn(edit Album) fails Refusal,

@@ -87,6 +87,7 @@ test "removing a picture first lists the names that other pictures would lose" {
 
   tab.click("Remove picture")
   tab.click("Yes, remove")
+  expect tab.is_visible("The picture went with its boxes and suggestions. Undo brings it all back.")
   expect [2, 4, 7, 9].map(number => captioned(tab, number))
     == ["Edith Finch", "unknown", "unknown", "Sidney Cobb"]
   tab.click("Open Harvest at Glebe Farm")
