@@ -191,6 +191,15 @@ pub fn Album.remove_photo(edit self, id: PhotoId) {
   @figures.retain((_, figure) => figure.photo != id)
   proof chains.fewer_pass_through_less(before, @figures)
   @photos.retain((other, _) => other != id)
+
+  // A chain that wasn't in the picture has all of its suggestions still.
+  prove every key, said in old @suggestions {
+    before[said.figure].photo == id or @suggestions.get(key) == said
+  }
+
+  prove every key, figure in before {
+    @figures.get(key) == if figure.photo == id { none } else { some(figure) }
+  }
 }
 
 pub fn Album.add_figure(edit self, photo: PhotoId, frame: Frame) -> FigureId {

@@ -147,7 +147,6 @@ pub fn unlink_and_reject(edit album: Album, figure: FigureId, candidate: Candida
   spec unlinked = album
   for at, id in own {
     invariant has_decided(unlinked, album, own[..at], :rejected(reason))
-    invariant keeps_rejections(old album, album)
 
     album.reject(id, reason)
   }
@@ -158,10 +157,6 @@ pub fn unlink_and_reject(edit album: Album, figure: FigureId, candidate: Candida
   } by {
     prove every key, said in album.suggestions {
       said.figure == figure or unlinked.suggestions.get(key) == said
-    }
-
-    prove every key, said in unlinked.suggestions {
-      said.figure == figure or album.suggestions.get(key) == said
     }
   }
 }
