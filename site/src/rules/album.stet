@@ -4,8 +4,8 @@ import json { Json }
 import ./chains { can_both_hold, fits, passes_through, picture_outside, shared_photo }
 import ./frames { Frame }
 import ./records {
-  Chain, Figure, FigureId, Level, Person, PersonId, Photo, PhotoId, Suggestion, SuggestionId,
-  Testimony, Words,
+  Chain, Figure, FigureId, Level, NameFault, Person, PersonId, Photo, PhotoId, Suggestion,
+  SuggestionId, Testimony, Words,
 }
 import ./warnings { loses_none_unseen }
 import ./years { Lifetime }
@@ -44,6 +44,8 @@ pub type Album {
       id == other_id or one.chain != other.chain or one.photo != other.photo
     }
   }
+  // Nobody has a name or a year twice, or took a name outside their lifetime.
+  claim every _, person in @people { person.has_sound_names() }
   // A new record can't take the place of an old one.
   claim every id, _ in @people { Int(id) < @next_id }
   claim every id, _ in @photos { Int(id) < @next_id }
@@ -82,7 +84,11 @@ pub type Refusal =
   | linked_in_one_picture(photo: PhotoId)
   | holds_rejections
   | person_in_use
-  | entered_already(person: PersonId)
+  | faulty_names(NameFault)
+  // Someone new has a name of this person's, and no dates that tell the two apart.
+  | entered_already(person: PersonId, name: Words)
+  // The same, for someone who is in the album too.
+  | could_be_merged(person: PersonId, name: Words)
   | out_of_ids
   | saved_album_damaged
   | changed_elsewhere
@@ -101,9 +107,12 @@ spec fn Album.is_out_of_ids(self) -> Bool { @next_id == Int.max_value() }
 pub fn Album.add_person(edit self, person: Person) -> PersonId {
   claim never panics
   claim fails
-    == ((old @people).any((_, other) => person.could_be(other)) or (old self).is_out_of_ids())
+    == (not person.has_sound_names()
+      or (old @people).any((_, other) => person.could_be(other))
+      or (old self).is_out_of_ids())
 
-  if @double_of(person, none) is some(other) { fail Refusal.entered_already(other) }
+  if person.name_fault() is some(fault) { fail Refusal.faulty_names(fault) }
+  if @double_of(person, []) is some((other, name)) { fail Refusal.entered_already(other, name) }
   id = PersonId(@take_id())
   @people[id] = person
   id
@@ -114,7 +123,8 @@ pub fn Album.change_person(edit self, id: PersonId, person: Person) {
   claim if succeeds { @people.get(id) == person } else { identical(self, old self) }
 
   if not @people.has(id) { fail Refusal.missing }
-  if @double_of(person, id) is some(other) { fail Refusal.entered_already(other) }
+  if person.name_fault() is some(fault) { fail Refusal.faulty_names(fault) }
+  if @double_of(person, [id]) is some((other, name)) { fail Refusal.could_be_merged(other, name) }
   for _, said in @suggestions {
     invariant every key, seen in @suggestions {
       _rest.has(key)
@@ -132,13 +142,17 @@ pub fn Album.change_person(edit self, id: PersonId, person: Person) {
   @people[id] = person
 }
 
-// Someone else in the album whom nothing tells apart from this person.
-fn Album.double_of(self, person: Person, own_id: PersonId?) -> PersonId? {
+// Someone else in the album whom nothing tells apart from this person, and a name that they share.
+fn Album.double_of(self, person: Person, own_ids: [PersonId]) -> (PersonId, Words)? {
   claim (result is none)
-    == every id, other in @people { id == own_id or not person.could_be(other) }
+    == every id, other in @people { own_ids.has(id) or not person.could_be(other) }
 
   for id, other in @people {
-    if id != own_id and person.could_be(other) { return id }
+    if own_ids.has(id) or not person.could_be(other) { continue }
+    return (
+      id,
+      person.other_names.first_where(it => other.has_name(it.name))?.name else person.name,
+    )
   }
 
   none

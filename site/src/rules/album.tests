@@ -1,5 +1,6 @@
 import ./years { Period }
-import ./fixtures { add_figure, add_person, add_photo, confirm_as, name_of, suggest }
+import ./records { OtherName }
+import ./fixtures { add_figure, add_name, add_person, add_photo, confirm_as, name_of, suggest }
 
 test "a person is confirmed once in a picture, and again in another" {
   var album = Album()
@@ -124,7 +125,7 @@ test "an older album that has someone twice can still be read, and mended" {
   (father, son) = (add_person(edit album, "Tom"), add_person(edit album, "Young Tom"))
   var older = json.decode<Album>(json.encode(album).replace("Young Tom", "Tom"))
   dated = Person { name: "Tom", life: Lifetime { born: 1899 } }
-  expect older.change_person(son, dated) fails :entered_already(_)
+  expect older.change_person(son, dated) fails :could_be_merged(_, _)
   older.change_person(father, Person { name: "Old Tom" })
   older.change_person(son, dated)
 }
@@ -156,4 +157,63 @@ test "a picture takes its own figures and suggestions with it, and no others" {
   album.remove_figure(bride)
   album.remove_person(ada)
   expect album.suggestions.is_empty() and album.people.is_empty()
+}
+
+test "another name's year is within the lifetime, also after a change of dates" {
+  var album = Album()
+  ada = add_person(edit album, "Ada Finch", born: 1903, died: 1991)
+  for year in [1902, 1992] {
+    expect add_name(edit album, ada, "Ada Pryce", since: year) fails :faulty_names(
+      :not_alive(_, _, _)
+    )
+  }
+
+  add_name(edit album, ada, "Baby Finch", since: 1903)
+  add_name(edit album, ada, "Ada Pryce", since: 1991)
+  for life in [Lifetime { born: 1904 }, Lifetime { died: 1990 }] {
+    expect album.change_person(ada, Person { ..album.people[ada], life }) fails :faulty_names(
+      :not_alive(_, _, _)
+    )
+  }
+
+  album.change_person(ada, Person { ..album.people[ada], life: Lifetime {} })
+}
+
+test "nobody has a name or a year twice, but any number of names may have no year" {
+  var album = Album()
+  ada = add_person(edit album, "Ada Finch")
+  add_name(edit album, ada, "Ada Pryce", since: 1926)
+  for name in ["Addie", "Adeline"] { add_name(edit album, ada, name) }
+  for name in ["ada finch", "ADA PRYCE", "Addie"] {
+    expect add_name(edit album, ada, name, since: 1950) fails :faulty_names(:name_twice(_))
+  }
+
+  expect add_name(edit album, ada, "Ada Marsh", since: 1926) fails :faulty_names(:year_twice(1926))
+  renamed = Person { ..album.people[ada], name: "Addie" }
+  expect album.change_person(ada, renamed) fails :faulty_names(:name_twice(_))
+  expect album.add_person(renamed) fails :faulty_names(:name_twice(_))
+}
+
+test "two people share a name of any kind only if their dates tell them apart" {
+  var album = Album()
+  add_name(edit album, add_person(edit album, "Martha Finch", born: 1876), "Mattie")
+  shared = each("martha finch", "mattie")
+  with_other = Person { name: "May", other_names: [OtherName { name: shared }] }
+  person = if each(true, false) { Person { name: shared } } else { with_other }
+  expect album.add_person(person) fails :entered_already(_, _)
+
+  younger = album.add_person(Person { ..person, life: Lifetime { born: 1930 } })
+  expect album.change_person(younger, person) fails :could_be_merged(_, _)
+}
+
+test "an album whose other names break a rule can't be read" {
+  var album = Album()
+  ada = add_person(edit album, "Ada Finch", died: 1991)
+  add_name(edit album, ada, "Ada Pryce", since: 1926)
+  add_name(edit album, ada, "Ada Marsh", since: 1950)
+  saved = json.encode(album)
+  expect json.try_decode<Album>(saved) == album
+  for (from, to) in [("1950", "1992"), ("1950", "1926"), ("Marsh", "pryce"), ("Marsh", "Finch")] {
+    expect json.try_decode<Album>(saved.replace(from, to)) is none
+  }
 }

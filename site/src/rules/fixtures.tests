@@ -1,7 +1,7 @@
 // Short ways to fill an album, for the tests of the rules.
 import ./album { Album }
 import ./frames { Frame }
-import ./records { FigureId, Person, PersonId, Photo, PhotoId, SuggestionId, Sureness, Testimony }
+import ./records { FigureId, OtherName, Person, PersonId, Photo, PhotoId, SuggestionId, Sureness, Testimony }
 import ./scenes { Scene }
 import ./years { Lifetime, Period, Year }
 
@@ -12,6 +12,12 @@ pub fn add_person(
   died: Year? = none,
 ) -> PersonId {
   album.add_person(Person { name, life: Lifetime { born, died } })
+}
+
+pub fn add_name(edit album: Album, id: PersonId, name: Str, since: Year? = none) {
+  var person = copy album.people[id]
+  person.other_names.push(OtherName { name, since })
+  album.change_person(id, person)
 }
 
 pub fn add_photo(edit album: Album, first: Year, last: Year? = none) -> PhotoId {

@@ -1,8 +1,9 @@
 // The things that an album holds. album.stet has the rules that tie them together.
+import json { Json }
 import ./frames { Frame, picture_height }
 import ./names { is_same_name }
 import ./scenes { Scene }
-import ./years { Lifetime, Period }
+import ./years { Lifetime, Period, Year }
 
 pub type PersonId = distinct Int
 pub type PhotoId = distinct Int
@@ -14,11 +15,57 @@ pub type Chain = distinct Int
 
 pub type Words = Text where not it.is_blank(), "can't be blank"
 
-pub data Person { name: Words, life: Lifetime = Lifetime {} }
+// A married name, a nickname or another spelling, and the year it was taken if that's known.
+pub data OtherName { name: Words, since: Year? = none }
+
+// `name` is the main name.
+pub data Person { name: Words, life: Lifetime = Lifetime {}, other_names: List<OtherName> = [] }
+
+// Someone with just one name is saved as they were before there were other names.
+pub Person is Json { omits_defaults = true }
+
+// The main name comes first.
+pub fn Person.names(self) -> List<Words> { [@name] + @other_names.map(it => it.name) }
+
+pub fn Person.has_name(self, name: Str) -> Bool {
+  is_same_name(@name, name) or @other_names.any(it => is_same_name(it.name, name))
+}
 
 // Whether nothing that's recorded tells two people apart.
 pub fn Person.could_be(self, other: Person) -> Bool {
-  is_same_name(@name, other.name) and not @life.differs_from(other.life)
+  shares_a_name = other.has_name(@name) or @other_names.any(it => other.has_name(it.name))
+  shares_a_name and not @life.differs_from(other.life)
+}
+
+// Whether no name or year is there twice, and each year is within the lifetime.
+pub fn Person.has_sound_names(self) -> Bool {
+  every at, own in @other_names {
+    not is_same_name(@name, own.name)
+      and not (own.since is some(year) and not @life.covers(Period { first: year, last: year }))
+      and every before in 0..at {
+        not is_same_name(@other_names[before].name, own.name)
+          and (own.since is none or @other_names[before].since != own.since)
+      }
+  }
+}
+
+pub type NameFault = name_twice(Words) | year_twice(Year) | not_alive(name: Words, since: Year, life: Lifetime)
+
+pub fn Person.name_fault(self) -> NameFault? {
+  claim (result is none) == @has_sound_names()
+
+  for at, own in @other_names {
+    earlier = @other_names[..at]
+    if is_same_name(@name, own.name) or earlier.any(it => is_same_name(it.name, own.name)) {
+      return :name_twice(own.name)
+    }
+
+    year = own.since else continue
+    if not @life.covers(Period { first: year, last: year }) { return :not_alive(own.name, year, @life) }
+    if earlier.any(it => it.since == year) { return :year_twice(year) }
+  }
+
+  none
 }
 
 pub data Photo { title: Words, taken: Period, scene: Scene }

@@ -1,7 +1,7 @@
 // Puts the album's facts and refusals into sentences.
 import ./album { Album, Refusal }
 import ./names { is_same_name }
-import ./records { FigureId, PersonId, PhotoId, SuggestionId }
+import ./records { FigureId, NameFault, PersonId, PhotoId, SuggestionId }
 import ./rows { ordinal, row_name }
 import ./survey { Survey }
 
@@ -61,16 +61,34 @@ pub fn explain(album: Album, refusal: Refusal) -> Text {
     :holds_rejections =>
       "It can't be removed, since its rejected suggestions have to stay on record."
     :person_in_use => "Someone whose name has been suggested can't be removed."
-    :entered_already(id) => {
-      person = album.people[id]
-      "{person.name} ({person.life.label()}) is already in the album. If that's who this is, suggest that name instead. If not, give a year or a fuller name that tells them apart."
-    }
+    :faulty_names(fault) => explain_names(fault)
+    :entered_already(id, name) =>
+      "{already_there(album, id, name)} If that's who this is, suggest that name instead. {tell_apart}"
+    :could_be_merged(id, name) =>
+      "{already_there(album, id, name)} If they're one person, try merging the two records. {tell_apart}"
     :out_of_ids =>
       "This album has run out of numbers for new records, so nothing can be added or unlinked."
     :changed_elsewhere =>
       "Another tab has changed the album, so this wasn't saved. Open it again, and check it first."
     :saved_album_damaged =>
       "That would overwrite the damaged album. Download it, and then replace it under “Your album”."
+  }
+}
+
+const tell_apart = "If not, give a year or a fuller name that tells them apart."
+
+fn already_there(album: Album, id: PersonId, name: Str) -> Text {
+  person = album.people[id]
+  alias = if is_same_name(person.name, name) { "" } else { ", with the other name {name}" }
+  "{person.name} ({person.life.label()}) is already in the album{alias}."
+}
+
+fn explain_names(fault: NameFault) -> Text {
+  match fault {
+    :name_twice(name) => "One person can't have the name {name} twice."
+    :year_twice(year) => "One person can't have two names from {year}."
+    :not_alive(name, since, life) =>
+      "The name {name} can't be from {since}, which is outside their lifetime ({life.label()})."
   }
 }
 
