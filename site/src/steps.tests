@@ -33,3 +33,19 @@ pub fn listed_in_question(tab: BrowserTab) -> List<Text> {
   tab.texts(css(".confirm p"))
     .flat_map(text => text.split_text(" • ").list()[1..].map(it => "{it}"))
 }
+
+// This leaves People showing, and its dialog open if the name is refused.
+pub fn give_name(tab: BrowserTab, person: Str, name: Str, since: Str = "") {
+  for button in ["People", "Change {person}", "Add another name"] { tab.click(button) }
+  line = tab.count(css(".other-names input")) / 2
+  tab.type("Other name {line}", name)
+  tab.type("Year of other name {line}", since)
+  tab.click("Save")
+}
+
+// Why a dialog's change was refused. The dialog is then cancelled.
+pub fn refusal(tab: BrowserTab) -> Text {
+  problem = tab.texts(css("dialog .problem")).join(" ")
+  tab.click("Cancel")
+  problem
+}

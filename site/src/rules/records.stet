@@ -18,6 +18,10 @@ pub type Words = Text where not it.is_blank(), "can't be blank"
 // A married name, a nickname or another spelling, and the year it was taken if that's known.
 pub data OtherName { name: Words, since: Year? = none }
 
+pub fn OtherName.label(self) -> Text {
+  if @since is some(year) { "{@name}, from {year}" } else { @name }
+}
+
 // `name` is the main name.
 pub data Person { name: Words, life: Lifetime = Lifetime {}, other_names: List<OtherName> = [] }
 

@@ -3,7 +3,7 @@ import text_search
 import unicode
 import ./album { Album }
 import ./names { is_same_name, name_key }
-import ./records { PersonId, Words }
+import ./records { OtherName, PersonId, Words }
 import ./scenes { RowSize, most_rows }
 import ./years { Lifetime, Period, Year, is_in_order }
 
@@ -32,6 +32,13 @@ pub fn read_lifetime(born_text: Str, died_text: Str) -> Lifetime {
   }
 
   Lifetime { born, died }
+}
+
+// A line that's left wholly blank is none.
+pub fn read_other_name(name_text: Str, year_text: Str) -> OtherName? {
+  since = read_year(year_text)
+  if tidy(name_text).is_empty() and since is none { return none }
+  OtherName { name: read_words(name_text, "Give the name that goes with each year."), since }
 }
 
 // The second year is for a picture whose date isn't known exactly, and may be left blank.

@@ -12,7 +12,7 @@ import ./lifeline { Lifeline }
 import ./person_dialog { PersonDialog }
 
 // What the table sorts and searches by.
-data Row { id: Int, name: Text, born: Int?, died: Int? }
+data Row { id: Int, name: Text, other_names: Text, born: Int?, died: Int? }
 Row is fields.Fields
 
 type Editing = nobody | newcomer | person(PersonId)
@@ -25,12 +25,13 @@ pub view People() {
   live rows = archive.album.people.map((id, person) => Row {
     id: Int(id),
     name: person.name,
+    other_names: person.other_names.map(it => it.name).join(" "),
     born: person.life.born,
     died: person.life.died,
   })
 
   live columns = [
-    data_table.column("name", "Name", width: 190),
+    data_table.column("name", "Name", width: 190, cell_class: "wrap", also_shows: ["other_names"]),
     data_table.column("born", "Born", width: 90),
     data_table.column("died", "Died", width: 90),
     data_table.column(
@@ -69,7 +70,12 @@ pub view People() {
         id = PersonId(row.id)
         person = archive.album.people.get(id) else return
         match field {
-          "name" => <strong>{row.name}</strong>
+          "name" => {
+            <strong>{row.name}</strong>
+            for at, other in person.other_names key at {
+              <small class="other-name">{other.label()}</small>
+            }
+          }
           "life" => <Lifeline
             timeline={@timeline}
             life={person.life}

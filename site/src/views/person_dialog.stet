@@ -2,9 +2,10 @@
 import widgets/dialog { AlertDialog }
 import ../rules/album { Refusal }
 import ../rules/records { Person, PersonId }
-import ../rules/typed { read_lifetime, read_words }
+import ../rules/typed { read_lifetime, read_other_name, read_words }
 import ../state/archive
 import ./life_fields { LifeFields }
+import ./other_names { NameLine, OtherNameFields }
 
 // The id is none for someone new.
 pub view PersonDialog(id: PersonId?, on.close) {
@@ -14,6 +15,7 @@ pub view PersonDialog(id: PersonId?, on.close) {
   var name = "{@as_opened?.name else ""}"
   var born = @as_opened?.life.born.map(year => "{year}") else ""
   var died = @as_opened?.life.died.map(year => "{year}") else ""
+  var lines: List<NameLine> = @as_opened?.other_names.map(it => NameLine.of(it)) else []
   var problem = ""
 
   // The fields don't follow the album, so they may be out of date.
@@ -28,6 +30,7 @@ pub view PersonDialog(id: PersonId?, on.close) {
     person = Person {
       name: read_words(@name, "Give the person's name."),
       life: read_lifetime(@born, @died),
+      other_names: @lines.filter_map(line => read_other_name(line.name, line.since)),
     }
 
     match copy id {
@@ -49,6 +52,7 @@ pub view PersonDialog(id: PersonId?, on.close) {
       <h2>{@title}</h2>
       <label>"Name" <input autofocus value={edit @name}/></label>
       <LifeFields born={@born} died={@died} on.born={@born = value} on.died={@died = value}/>
+      <OtherNameFields lines={edit @lines}/>
       if not @problem.is_empty() { <p class="problem" role="alert">{@problem}</p> }
       <footer>
         if id is some(known) {

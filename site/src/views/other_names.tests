@@ -1,0 +1,80 @@
+import test_tabs { css, open_tab }
+import ../steps { give_name, refusal }
+
+with test_tabs
+
+test "other names are added, corrected and removed, each time as one step" {
+  tab = open_tab("/")
+  give_name(tab, "Ada Finch", " Ada  Price", since: "1925")
+  give_name(tab, "Ada Finch", "Addie")
+  expect tab.texts(css(".other-name")) == ["Ada Price, from 1925", "Addie"]
+
+  tab.click("Change Ada Finch")
+  tab.type("Other name 1", "Ada Pryce")
+  tab.type("Year of other name 1", "1926")
+  tab.click("Add another name")
+  expect tab.is_focused("Other name 3")
+  tab.click("Save")
+  expect tab.texts(css(".other-name")) == ["Ada Pryce, from 1926", "Addie"]
+
+  for button in ["Change Ada Finch", "Remove other name 1"] { tab.click(button) }
+  expect (tab.value("Other name 1"), tab.value("Year of other name 1")) == ("Addie", "")
+  tab.click("Save")
+  expect tab.texts(css(".other-name")) == ["Addie"]
+  tab.click("Undo")
+  expect tab.texts(css(".other-name")) == ["Ada Pryce, from 1926", "Addie"]
+}
+
+test "a name's year has to be its own and within the lifetime, and the search finds the name" {
+  set_time_limit(120s)
+  tab = open_tab("/")
+  give_name(tab, "Ada Finch", "Ada Pryce", since: "1926")
+  for (name, since, why) in [
+    (
+      "Ada Marsh",
+      "1992",
+      "The name Ada Marsh can't be from 1992, which is outside their lifetime (1903–1991).",
+    ),
+    ("Ada Marsh", "1926", "One person can't have two names from 1926."),
+    ("Ada Marsh", "50", "Write a year with four digits, such as 1912."),
+    ("ada finch", "", "One person can't have the name ada finch twice."),
+    (" ", "1950", "Give the name that goes with each year."),
+  ] {
+    give_name(tab, "Ada Finch", name, since: since)
+    expect refusal(tab) == why
+  }
+
+  give_name(tab, "Ada Finch", "Ada Marsh", since: "1950")
+  tab.type("Search people", "marsh")
+  expect tab.texts(css("tbody strong")) == ["Ada Finch", "Lily Marsh"]
+
+  tab.click("Change Ada Finch")
+  tab.type("Died", "1949")
+  tab.click("Save")
+  expect refusal(tab)
+    == "The name Ada Marsh can't be from 1950, which is outside their lifetime (1903–1949)."
+}
+
+test "a shared name's refusal mentions merging just if both people are in the album" {
+  tab = open_tab("/")
+  give_name(tab, "Martha Finch", "Mattie")
+  known = "Martha Finch (1876–1950) is already in the album, with the other name Mattie."
+  otherwise = "If not, give a year or a fuller name that tells them apart."
+  give_name(tab, "George Reeve", "Mattie")
+  expect refusal(tab) == "{known} If they're one person, try merging the two records. {otherwise}"
+
+  tab.click("Add a person")
+  tab.type("Name", "Mattie")
+  tab.click("Save")
+  expect refusal(tab) == "{known} If that's who this is, suggest that name instead. {otherwise}"
+}
+
+test "correcting a date doesn't erase a name that another tab has added" {
+  (first, second) = (open_tab("/"), open_tab("/"))
+  for button in ["People", "Change Ada Finch"] { first.click(button) }
+  give_name(second, "Ada Finch", "Addie")
+  first.type("Born", "1902")
+  first.click("Save")
+  expect refusal(first).starts_with("Another tab has changed the album")
+  expect first.texts(css(".other-name")) == ["Addie"]
+}
