@@ -49,3 +49,16 @@ pub fn refusal(tab: BrowserTab) -> Text {
   tab.click("Cancel")
   problem
 }
+
+pub const school = "Ashby village school"
+pub const harvest = "Harvest at Glebe Farm"
+pub const wedding = "The Pryce wedding"
+
+pub fn open_picture(tab: BrowserTab, title: Str) {
+  for button in ["Pictures", "Open {title}"] { tab.click(button) }
+}
+
+pub fn captioned_in(tab: BrowserTab, title: Str, number: Int) -> Text {
+  open_picture(tab, title)
+  captioned(tab, number)
+}

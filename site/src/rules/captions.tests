@@ -1,5 +1,6 @@
-import ./fixtures { add_figure, add_person, add_photo, confirm_as, suggest }
-import ./records { PhotoId }
+import ./fixtures { add_figure, add_name, add_person, add_photo, confirm_as, suggest }
+import ./records { PersonId, PhotoId }
+import ./years { Year }
 
 fn lines(album: Album, photo: PhotoId) -> List<Text> {
   caption_text(album.photos[photo], caption(album, Survey.of(album, photo)))
@@ -65,4 +66,38 @@ test "names follow links, and are ruled out by the pictures at their other ends"
   expect lines(album, school)[1] == "Left to right: (1) possibly Walter."
   album.confirm(walter)
   expect lines(album, school)[1] == "Left to right: (1) Walter."
+}
+
+// What the caption calls someone who is confirmed in a new picture from these years.
+fn called(take album: Album, person: PersonId, first: Year, last: Year? = none) -> Text {
+  photo = add_photo(edit album, first, last: last)
+  confirm_as(edit album, add_figure(edit album, photo), person)
+  caption(album, Survey.of(album, photo))[0].mentions[0].name
+}
+
+test "a caption uses the name of the picture's earliest year, and gives the rest oldest first" {
+  var album = Album()
+  ada = add_person(edit album, "Finch")
+  add_name(edit album, ada, "Addie")
+  expect called(album, ada, 1912) == "Finch"
+
+  for (name, year) in [("Marsh", 1950), ("Lamb", 1960), ("Pryce", 1926)] {
+    add_name(edit album, ada, name, since: year)
+  }
+
+  expect called(album, ada, 1925, last: 1955) == "Finch (later Pryce, then Marsh, then Lamb)"
+  expect called(album, ada, 1926) == "Pryce (formerly Finch, later Marsh, then Lamb)"
+  expect called(album, ada, 1959) == "Marsh (formerly Finch, then Pryce, later Lamb)"
+  expect called(album, ada, 9999) == "Lamb (formerly Finch, then Pryce, then Marsh)"
+}
+
+test "dates come first just if someone else has the name that's used, of whatever kind" {
+  var album = Album()
+  martha = add_person(edit album, "Finch", born: 1876)
+  add_name(edit album, martha, "Reeve", since: 1920)
+  other = add_person(edit album, "Cobb", born: 1900)
+  add_name(edit album, other, "finch")
+  expect called(album, martha, 1919) == "Finch (born 1876, later Reeve)"
+  expect called(album, martha, 1920) == "Reeve (formerly Finch)"
+  expect called(album, other, 1920) == "Cobb"
 }

@@ -153,7 +153,7 @@ pub proof fn a_caption_gives_a_name_plainly_just_if_it_is_confirmed(album: Album
       every mention in row.mentions {
         album.figures.get(mention.figure) is some(figure)
           and mention.is_confirmed == (album.confirmed_for(figure.chain) is not none)
-          and is_fair_name(album, album.confirmed_for(figure.chain), mention.name)
+          and is_fair_name(album, figure.photo, album.confirmed_for(figure.chain), mention.name)
       }
     }
   }

@@ -35,6 +35,28 @@ pub fn Person.has_name(self, name: Str) -> Bool {
   is_same_name(@name, name) or @other_names.any(it => is_same_name(it.name, name))
 }
 
+// The main name, which counts as the oldest, and then those that have a year, from the earliest.
+pub fn Person.names_in_turn(self) -> List<OtherName> {
+  dated = @other_names.filter(it => it.since is not none)
+  [OtherName { name: @name }] + dated.sorted_by(it => it.since else 0)
+}
+
+// The latest name that was taken by this year, or else the main name.
+pub fn Person.name_in(self, year: Year) -> OtherName {
+  claim if result.since is some(since) {
+    since <= year and @other_names.has(result)
+  } else {
+    result.name == @name
+  }
+
+  claim every other in @other_names {
+    not (other.since is some(since) and (result.since else 0) < since <= year)
+  }
+
+  taken = @other_names.filter(it => it.since is some(since) and since <= year)
+  taken.max_by(it => it.since else 0) else OtherName { name: @name }
+}
+
 // Whether nothing that's recorded tells two people apart.
 pub fn Person.could_be(self, other: Person) -> Bool {
   shares_a_name = other.has_name(@name) or @other_names.any(it => other.has_name(it.name))

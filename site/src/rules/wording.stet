@@ -16,9 +16,12 @@ pub fn listed(items: [Text], conjunction: Str) -> Text {
 // Namesakes, such as a father and his son, are told apart by their dates.
 pub fn name_of(album: Album, id: PersonId) -> Text {
   person = album.people[id]
-  has_namesake =
-    album.people.any((other_id, other) => other_id != id and is_same_name(other.name, person.name))
-  if has_namesake { "{person.name} ({person.life.label()})" } else { person.name }
+  if has_namesake(album, id, person.name) { "{person.name} ({person.life.label()})" } else { person.name }
+}
+
+// Whether anyone else has this name, as a main name or another.
+pub fn has_namesake(album: Album, id: PersonId, name: Str) -> Bool {
+  album.people.any((other_id, other) => other_id != id and other.has_name(name))
 }
 
 pub fn title_of(album: Album, photo: PhotoId) -> Text { "“{album.photos[photo].title}”" }

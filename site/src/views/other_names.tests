@@ -1,5 +1,5 @@
-import test_tabs { css, open_tab }
-import ../steps { give_name, refusal }
+import test_tabs { BrowserTab, css, open_tab }
+import ../steps { captioned_in, give_name, harvest, refusal, school, wedding }
 
 with test_tabs
 
@@ -77,4 +77,41 @@ test "correcting a date doesn't erase a name that another tab has added" {
   first.click("Save")
   expect refusal(first).starts_with("Another tab has changed the album")
   expect first.texts(css(".other-name")) == ["Addie"]
+}
+
+test "each caption gives Ada the name that she had then, on the sheet too" {
+  set_time_limit(120s)
+  tab = open_tab("/")
+  give_name(tab, "Ada Finch", "Ada Pryce", since: "1926")
+  expect captioned_in(tab, wedding, 9) == "Ada Pryce (formerly Ada Finch)"
+  expect captioned_in(tab, school, 4) == "Ada Finch (later Ada Pryce)"
+
+  give_name(tab, "Ada Finch", "Ada Marsh", since: "1950")
+  bride = "Ada Pryce (formerly Ada Finch, later Ada Marsh)"
+  expect captioned_in(tab, wedding, 9) == bride
+  expect captioned_in(tab, school, 4) == "Ada Finch (later Ada Pryce, then Ada Marsh)"
+  for button in ["Meeting sheet", "Copy as text"] { tab.click(button) }
+  expect (tab.copied() else "").contains("(9) {bride};")
+}
+
+fn add_martha_reeve(tab: BrowserTab, born: Str) {
+  for button in ["People", "Add a person"] { tab.click(button) }
+  tab.type("Name", "Martha Reeve")
+  tab.type("Born", born)
+  tab.click("Save")
+}
+
+test "a namesake of Martha's married name adds her dates only where that name is used" {
+  set_time_limit(120s)
+  tab = open_tab("/")
+  give_name(tab, "Martha Finch", "Mattie")
+  give_name(tab, "Martha Finch", "Martha Reeve", since: "1920")
+  expect captioned_in(tab, harvest, 3) == "possibly Martha Finch (later Martha Reeve)"
+  expect captioned_in(tab, wedding, 10) == "Martha Reeve (formerly Martha Finch)"
+
+  add_martha_reeve(tab, "")
+  expect refusal(tab).starts_with("Martha Finch (1876–1950) is already in the album")
+  add_martha_reeve(tab, "1930")
+  expect captioned_in(tab, harvest, 3) == "possibly Martha Finch (later Martha Reeve)"
+  expect captioned_in(tab, wedding, 10) == "Martha Reeve (1876–1950, formerly Martha Finch)"
 }
