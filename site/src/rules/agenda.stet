@@ -5,7 +5,7 @@ import ./decisions { Rejection, is_overruled, rejections_for }
 import ./questions { Question, questions }
 import ./records { FigureId, Photo, PhotoId, Suggestion }
 import ./survey { Survey }
-import ./wording { name_of, overruled_note }
+import ./wording { name_of, offered_note, overruled_note }
 
 pub data Sheet {
   key id: PhotoId,
@@ -108,6 +108,7 @@ fn rejected_line(album: Album, number: Int, rejection: Rejection) -> Text {
   }
 
   (name, source) = (name_of(album, rejection.said.person), rejection.said.testimony.source)
-  line = "No. {number} as {name}, from {source}. Reason: {rejection.reason}"
+  offered = offered_note(album, rejection.said)
+  line = "No. {number} as {name}{offered}, from {source}. Reason: {rejection.reason}"
   if rejection.is_overruled { "{line} — {overruled_note}" } else { line }
 }

@@ -52,6 +52,7 @@ pub type Album {
   claim every id, figure in @figures { Int(id) < @next_id and Int(figure.chain) < @next_id }
   claim every id, _ in @suggestions { Int(id) < @next_id }
   claim every method { keeps_rejections(old self, self) }
+  claim every method { keeps_offered_names(old self, self) }
   claim every method { enters_nobody_twice(old self, self) }
 
 // An album that breaks a claim can't be read.
@@ -61,6 +62,15 @@ pub Album is Json
 pub spec fn keeps_rejections(before: Album, after: Album) -> Bool {
   every id, said in before.suggestions {
     not said.is_rejected() or after.suggestions.get(id) == said
+  }
+}
+
+// A suggestion that has a name of its own keeps it, whatever becomes of the person's names.
+spec fn keeps_offered_names(before: Album, after: Album) -> Bool {
+  every id, said in before.suggestions {
+    said.offered_as is none
+      or not after.suggestions.has(id)
+      or after.suggestions[id].offered_as == said.offered_as
   }
 }
 
@@ -254,17 +264,18 @@ pub fn Album.suggest(
   figure: FigureId,
   person: PersonId,
   testimony: Testimony,
+  offered_as: Words? = none,
 ) -> SuggestionId {
   claim never panics
   claim succeeds
     == (old @figures.has(figure) and old @people.has(person) and not (old self).is_out_of_ids())
   claim if succeeds {
-    @suggestions.get(result) == Suggestion { figure, person, testimony }
+    @suggestions.get(result) == Suggestion { figure, person, testimony, offered_as }
   }
 
   if not @figures.has(figure) or not @people.has(person) { fail Refusal.missing }
   id = SuggestionId(@take_id())
-  @suggestions[id] = Suggestion { figure, person, testimony }
+  @suggestions[id] = Suggestion { figure, person, testimony, offered_as }
   id
 }
 

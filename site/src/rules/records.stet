@@ -35,6 +35,11 @@ pub fn Person.has_name(self, name: Str) -> Bool {
   is_same_name(@name, name) or @other_names.any(it => is_same_name(it.name, name))
 }
 
+// The other name that's meant by this one, as it's spelled here.
+pub fn Person.other_name_like(self, name: Str) -> Words? {
+  @other_names.first_where(it => is_same_name(it.name, name))?.name
+}
+
 // The main name, which counts as the oldest, and then those that have a year, from the earliest.
 pub fn Person.names_in_turn(self) -> List<OtherName> {
   dated = @other_names.filter(it => it.since is not none)
@@ -113,11 +118,13 @@ pub data Testimony { source: Words, sureness: Sureness, remark: Text = "" }
 
 pub type Verdict = open | confirmed | rejected(reason: Words)
 
+// `offered_as` is none for a suggestion under the main name, which follows any correction of that.
 pub data Suggestion {
   figure: FigureId,
   person: PersonId,
   testimony: Testimony,
   verdict: Verdict = :open,
+  offered_as: Words? = none,
 }
 
 pub fn Suggestion.is_open(self) -> Bool { @verdict is :open }

@@ -61,17 +61,21 @@ pub fn read_row_sizes(text: Str) -> List<RowSize>? {
 }
 
 pub fn people_named(album: Album, name: Str) -> List<PersonId> {
-  album.people.keys().filter(id => is_same_name(album.people[id].name, name))
+  album.people.keys().filter(id => album.people[id].has_name(name))
 }
 
-// The people to offer while a name is being typed, unless it can only be the one that's typed.
-pub fn people_like(album: Album, typed: Str) -> List<PersonId> {
+// One of a person's names, of either kind.
+pub data KnownName { person: PersonId, name: Words }
+
+// The names to offer while one is being typed, unless it can only be the one that's typed.
+pub fn names_like(album: Album, typed: Str) -> List<KnownName> {
   wanted = name_key(typed)
   words = wanted.words().list()
   found = album.people.keys()
-    .filter(id => words.all(word => text_search.contains(name_key(album.people[id].name), word)))
-  if found.size == 1 and found == people_named(album, typed) { return [] }
-  found.sorted_by(id => text_search.fold(album.people[id].name))
+    .flat_map(person => album.people[person].names().map(name => KnownName { person, name }))
+    .filter(it => words.all(word => text_search.contains(name_key(it.name), word)))
+  if found is [only] and is_same_name(only.name, typed) { return [] }
+  found.sorted_by(it => text_search.fold(it.name))
 }
 
 // The sources to offer while one is being typed. Once it's typed in full, a list would only cover

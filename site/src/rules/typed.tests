@@ -1,4 +1,4 @@
-import ./fixtures { add_figure, add_person, add_photo, suggest }
+import ./fixtures { add_figure, add_name, add_person, add_photo, suggest }
 import ./wording { name_of }
 
 test "a lifetime may have either year, both or neither" {
@@ -23,7 +23,17 @@ test "a name is found whatever its capitals and spaces, and so is its namesake" 
   _ = add_person(edit album, "Tom Hales")
   son = add_person(edit album, "Tom Hale", born: 1899)
   expect people_named(album, " tom   HALE\u{a0}") == [father, son]
-  expect people_like(album, "hales t").size == 1
+  expect names_like(album, "hales t").size == 1
+}
+
+test "each of a person's names is offered, but not a mixture of two" {
+  var album = Album()
+  ada = add_person(edit album, "Ada Finch")
+  add_name(edit album, ada, "Addie Pryce")
+  expect names_like(album, "ad").map(it => "{it.name}") == ["Ada Finch", "Addie Pryce"]
+  expect names_like(album, "pry") == [KnownName { person: ada, name: "Addie Pryce" }]
+  expect names_like(album, "addie finch").is_empty() and names_like(album, "addie pryce").is_empty()
+  expect people_named(album, "addie pryce") == [ada]
 }
 
 test "a picture needs a year, and may have a later one" {
@@ -68,6 +78,7 @@ test "a name that reads the same is the same person or source, however it's type
   expect read_source(album, typed) == name and name_of(album, mother) == name
 
   daughter = add_person(edit album, tidy(typed), born: 1900)
-  expect people_like(album, typed).sorted_by(id => Int(id)) == [mother, daughter]
+  expect names_like(album, typed).map(it => it.person).sorted_by(id => Int(id))
+    == [mother, daughter]
   expect name_of(album, mother) == "{name} (born 1870)"
 }

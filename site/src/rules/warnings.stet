@@ -3,7 +3,7 @@
 import ./album { Album }
 import ./records { Chain, FigureId, PersonId, PhotoId, Suggestion, SuggestionId }
 import ./survey { survey_all }
-import ./wording { name_of, which_figure }
+import ./wording { name_of, offered_note, which_figure }
 
 // Whether a figure stays in its chain, and loses its confirmed name as another leaves. The one that
 // leaves is in another picture, since no chain passes through a picture twice.
@@ -161,7 +161,7 @@ fn reasons(album: Album, rejected: [SuggestionId]) -> List<Text> {
     said = album.suggestions[id]
     :rejected(reason) = said.verdict else panic("only a rejection can be overruled")
     (figure, name) = (which_figure(album, surveys, said.figure), name_of(album, said.person))
-    "{figure} as {name}, from {said.testimony.source}. Reason: {reason}"
+    "{figure} as {name}{offered_note(album, said)}, from {said.testimony.source}. Reason: {reason}"
   })
 }
 

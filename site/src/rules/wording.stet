@@ -1,7 +1,7 @@
 // Puts the album's facts and refusals into sentences.
 import ./album { Album, Refusal }
 import ./names { is_same_name }
-import ./records { FigureId, NameFault, PersonId, PhotoId, SuggestionId }
+import ./records { FigureId, NameFault, PersonId, PhotoId, Suggestion, SuggestionId }
 import ./rows { ordinal, row_name }
 import ./survey { Survey }
 
@@ -22,6 +22,18 @@ pub fn name_of(album: Album, id: PersonId) -> Text {
 // Whether anyone else has this name, as a main name or another.
 pub fn has_namesake(album: Album, id: PersonId, name: Str) -> Bool {
   album.people.any((other_id, other) => other_id != id and other.has_name(name))
+}
+
+// Such as ", offered as Nell Cobb". It's empty if that's the main name.
+pub fn offered_note(album: Album, said: Suggestion) -> Text {
+  name = said.offered_as else return ""
+  if is_same_name(name, album.people[said.person].name) { "" } else { ", offered as {name}" }
+}
+
+// Such as "Ada Finch, ", to go before her dates. It's empty if the name is the main one.
+pub fn whose_name(album: Album, id: PersonId, name: Str) -> Text {
+  main = album.people[id].name
+  if is_same_name(main, name) { "" } else { "{main}, " }
 }
 
 pub fn title_of(album: Album, photo: PhotoId) -> Text { "“{album.photos[photo].title}”" }

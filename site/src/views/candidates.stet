@@ -7,7 +7,7 @@ import ../rules/decisions {
 import ../rules/disputes { doubts_about }
 import ../rules/records { FigureId, SuggestionId, Words }
 import ../rules/survey { Candidate, Entry, Survey }
-import ../rules/wording { life_at, name_of, title_of, which_figure }
+import ../rules/wording { life_at, name_of, offered_note, title_of, which_figure }
 import ../state/archive { Asking }
 
 pub view CandidateCard(survey: Survey, entry: Entry, candidate: Candidate) {
@@ -77,6 +77,7 @@ view Voice(id: SuggestionId, figure: FigureId) {
       if said.figure != figure {
         ", in {title_of(archive.album, archive.album.figures[said.figure].photo)}"
       }
+      {offered_note(archive.album, said)}
       if not testimony.remark.is_empty() { " " <q>{testimony.remark}</q> }
     </span>
     <button

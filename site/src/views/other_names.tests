@@ -1,5 +1,8 @@
 import test_tabs { BrowserTab, css, open_tab }
-import ../steps { captioned_in, give_name, harvest, refusal, school, wedding }
+import ../steps {
+  captioned, captioned_in, choose, give_name, harvest, listed_in_question, open_picture, refusal,
+  reject, school, suggest, wedding,
+}
 
 with test_tabs
 
@@ -114,4 +117,78 @@ test "a namesake of Martha's married name adds her dates only where that name is
   add_martha_reeve(tab, "1930")
   expect captioned_in(tab, harvest, 3) == "possibly Martha Finch (later Martha Reeve)"
   expect captioned_in(tab, wedding, 10) == "Martha Reeve (1876–1950, formerly Martha Finch)"
+
+  choose(tab, 3)
+  suggest(tab, "Martha Reeve", "Mary Cobb")
+  expect tab.is_visible("Several people have that name. Pick one from the list.")
+  tab.type("Name", "Martha Ree")
+  expect tab.texts(css("[role=option]"))
+    == ["Martha Reeve Martha Finch, 1876–1950, aged 50", "Martha Reeve born 1930"]
+  tab.click("Martha Reeve Martha Finch, 1876–1950, aged 50")
+  tab.click("Record suggestion")
+  expect tab.texts(css(".candidate h4")) == ["Martha Finch 1876–1950, aged 50"]
+  expect tab.texts(css(".voice")) == ["Mary Cobb is fairly sure, offered as Martha Reeve"]
+}
+
+test "a suggestion under an other name is that person's, and keeps the name once it's removed" {
+  set_time_limit(120s)
+  tab = open_tab("/")
+  give_name(tab, "Ada Finch", "Ada Pryce", since: "1926")
+  open_picture(tab, wedding)
+  choose(tab, 11)
+  tab.type("Name", "ada pryce")
+  expect tab.texts(css(".hint")) == ["Ada Finch, 1903–1991, aged 23"]
+  suggest(tab, "ada pryce", "Mary Cobb")
+  card: List<Text> = [
+    "Ada Finch 1903–1991, aged 23",
+    "Mary Cobb is fairly sure, offered as Ada Pryce",
+  ]
+  expect tab.texts(css(".candidate :is(h4, .voice)")) == card
+  expect tab.is_disabled("Confirm Ada Finch") and captioned(tab, 11) == "unknown"
+
+  for button in ["People", "Change Ada Finch", "Remove other name 1", "Save"] { tab.click(button) }
+  expect tab.count(css("tbody strong")) == 13
+  open_picture(tab, wedding)
+  choose(tab, 11)
+  expect tab.texts(css(".candidate :is(h4, .voice)")) == card
+}
+
+fn rename(tab: BrowserTab, person: Str, name: Str) {
+  for button in ["People", "Change {person}"] { tab.click(button) }
+  tab.type("Name", name)
+  if tab.is_visible("Remove other name 1") { tab.click("Remove other name 1") }
+  tab.click("Save")
+}
+
+test "a rejection says what it was offered as, unless that's now the main name" {
+  set_time_limit(120s)
+  tab = open_tab("/")
+  give_name(tab, "Lily Marsh", "Lil")
+  open_picture(tab, school)
+  choose(tab, 15)
+  suggest(tab, "Lil", "Joan Pryce")
+  reject(tab, "Lily Marsh", "Too old")
+  offered = "Lily Marsh, offered as Lil, from Joan Pryce"
+  expect tab.texts(css(".rejections li")) == ["{offered} (fairly sure). Reason: Too old"]
+  tab.click("Suggest a name")
+  suggest(tab, "Lily Marsh", "Peter Hale")
+  tab.click("Confirm Lily Marsh")
+  expect listed_in_question(tab) == ["No. 15 in “{school}” as {offered}. Reason: Too old"]
+  for button in ["No", "Meeting sheet"] { tab.click(button) }
+  expect tab.texts(css(".rejected li"))[1] == "No. 15 as {offered}. Reason: Too old"
+
+  for (from, to, words) in [
+    ("Lily Marsh", "LIL", "LIL"),
+    ("LIL", "Lilian", "Lilian, offered as Lil"),
+  ] {
+    rename(tab, from, to)
+    tab.click("Meeting sheet")
+    expect tab.texts(css(".rejected li"))[1]
+      == "No. 15 as {words}, from Joan Pryce. Reason: Too old"
+  }
+
+  // One that was made under the main name follows each correction.
+  open_picture(tab, school)
+  choose(tab, 15)
+  expect tab.texts(css(".voice")) == ["Peter Hale is fairly sure"]
 }

@@ -1,5 +1,5 @@
 import ../rules/decisions { Rejection }
-import ../rules/wording { name_of, overruled_note }
+import ../rules/wording { name_of, offered_note, overruled_note }
 import ../state/archive
 
 pub view Rejections(rejections: [Rejection]) {
@@ -12,6 +12,7 @@ pub view Rejections(rejections: [Rejection]) {
         testimony = rejection.said.testimony
         <li>
           <s>{name_of(archive.album, rejection.said.person)}</s>
+          {offered_note(archive.album, rejection.said)}
           ", from {testimony.source} ({testimony.sureness.label.lower_ascii()}"
           if not testimony.remark.is_empty() { ": “{testimony.remark}”" }
           "). "

@@ -1,10 +1,11 @@
 // Records a name that someone has offered for a figure.
 import widgets/combobox { Combobox }
-import ../rules/records { FigureId, Person, PersonId, PhotoId, Sureness, Testimony }
+import ../rules/records { FigureId, Person, PersonId, PhotoId, Sureness, Testimony, Words }
 import ../rules/typed {
-  Mistake, people_like, people_named, read_lifetime, read_source, read_words, sources_like, tidy,
+  KnownName, Mistake, names_like, people_named, read_lifetime, read_source, read_words,
+  sources_like, tidy,
 }
-import ../rules/wording { life_at }
+import ../rules/wording { life_at, whose_name }
 import ../state/archive
 import ../state/drafts { Draft }
 import ./life_fields { LifeFields }
@@ -14,7 +15,7 @@ const most_offered = 30
 // One villager often goes through a whole picture, so the next form starts with the same source.
 var last_source = ""
 
-type Subject = known(PersonId) | new(Person)
+type Subject = known(PersonId, offered_as: Words?) | new(Person)
 
 pub view SuggestForm(figure: FigureId, photo: PhotoId, on.close) {
   var problem = ""
@@ -22,7 +23,7 @@ pub view SuggestForm(figure: FigureId, photo: PhotoId, on.close) {
   live draft = drafts.of(figure) else Draft { source: @last_source }
   live namesakes = people_named(archive.album, @draft.name)
   live matches = if @draft.picked is some(id) and @namesakes.has(id) { [id] } else { @namesakes }
-  live people = people_like(archive.album, @draft.name)
+  live names = names_like(archive.album, @draft.name)
   live sources = sources_like(archive.album, @draft.source)
 
   fn keep(changed: Draft) { drafts.keep(archive.album, figure, changed) }
@@ -33,7 +34,7 @@ pub view SuggestForm(figure: FigureId, photo: PhotoId, on.close) {
         name: read_words(@draft.name, "Type the name that was offered."),
         life: read_lifetime(@draft.born, @draft.died),
       })
-      [id] => :known(id)
+      [id] => :known(id, archive.album.people[id].other_name_like(@draft.name))
       else => fail Mistake { message: "Several people have that name. Pick one from the list." }
     }
   }
@@ -63,16 +64,18 @@ pub view SuggestForm(figure: FigureId, photo: PhotoId, on.close) {
       <Combobox
         id="suggested-name"
         text={@draft.name}
-        options={@people[..min(@people.size, most_offered)]}
+        options={@names[..min(@names.size, most_offered)]}
         no_options=""
         on.input={keep(Draft { ..@draft, name: value, picked: none })}
-        on.pick={keep(Draft { ..@draft, name: archive.album.people[value].name, picked: value })}
+        on.pick={keep(Draft { ..@draft, name: value.name, picked: value.person })}
       >
-        view row(id) { <PersonOption id={id} photo={photo}/> }
+        view row(known) { <NameOption known={known} photo={photo}/> }
       </Combobox>
     </label>
     if @matches is [id] {
-      <p class="hint">{life_at(archive.album, id, photo)}</p>
+      <p class="hint">
+        {whose_name(archive.album, id, @draft.name)}{life_at(archive.album, id, photo)}
+      </p>
     } else if @matches.is_empty() and not @draft.name.is_blank() {
       <p class="hint">"Someone new to the album."</p>
       <LifeFields
@@ -110,19 +113,22 @@ pub view SuggestForm(figure: FigureId, photo: PhotoId, on.close) {
 fn record(figure: FigureId, subject: Subject, testimony: Testimony) -> Bool {
   @last_source = testimony.source
   archive.attempt(album => {
-    person = match subject {
-      :known(id) => id
-      :new(newcomer) => album.add_person(newcomer)
+    _ = match subject {
+      :known(id, name) => album.suggest(figure, id, testimony, offered_as: name)
+      :new(newcomer) => album.suggest(figure, album.add_person(newcomer), testimony)
     }
-
-    _ = album.suggest(figure, person, testimony)
   })
 }
 
-view PersonOption(id: PersonId, photo: PhotoId) {
-  person = archive.album.people.get(id) else return
+view NameOption(known: KnownName, photo: PhotoId) {
+  if not archive.album.people.has(known.person) { return }
 
-  <span>{person.name} " " <small class="muted">{life_at(archive.album, id, photo)}</small></span>
+  whose = whose_name(archive.album, known.person, known.name)
+
+  <span>
+    {known.name} " "
+    <small class="muted">{whose}{life_at(archive.album, known.person, photo)}</small>
+  </span>
 }
 
 view SurenessField(sureness: Sureness, on.pick: Sureness) {
