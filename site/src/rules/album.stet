@@ -3,12 +3,13 @@
 import json { Json }
 import ./chains { can_both_hold, fits, passes_through, picture_outside, shared_photo }
 import ./frames { Frame }
+import ./merging { Merge, loses_nothing, merged_life, with_names_of }
 import ./records {
   Chain, Figure, FigureId, Level, NameFault, Person, PersonId, Photo, PhotoId, Suggestion,
   SuggestionId, Testimony, Words,
 }
 import ./warnings { loses_none_unseen }
-import ./years { Lifetime }
+import ./years { Lifetime, Year }
 
 pub type Album {
   pub readonly people: Map<PersonId, Person> = Map(),
@@ -51,14 +52,15 @@ pub type Album {
   claim every id, _ in @photos { Int(id) < @next_id }
   claim every id, figure in @figures { Int(id) < @next_id and Int(figure.chain) < @next_id }
   claim every id, _ in @suggestions { Int(id) < @next_id }
-  claim every method { keeps_rejections(old self, self) }
+  claim every method except [merge] { keeps_rejections(old self, self) }
   claim every method { keeps_offered_names(old self, self) }
   claim every method { enters_nobody_twice(old self, self) }
 
 // An album that breaks a claim can't be read.
 pub Album is Json
 
-// A rejected suggestion is never changed or removed, so it keeps its source and its reason.
+// A rejected suggestion is never changed or removed, so it keeps its source and its reason. A merge
+// may give it to another record, and claims to change nothing else.
 pub spec fn keeps_rejections(before: Album, after: Album) -> Bool {
   every id, said in before.suggestions {
     not said.is_rejected() or after.suggestions.get(id) == said
@@ -99,6 +101,12 @@ pub type Refusal =
   | entered_already(person: PersonId, name: Words)
   // The same, for someone who is in the album too.
   | could_be_merged(person: PersonId, name: Words)
+  // These are why two records can't be merged. The figures are confirmed as one or the other.
+  | merged_twice(one: FigureId, other: FigureId)
+  | merged_outside(figure: FigureId, life: Lifetime)
+  | died_before_birth(born: Year, died: Year)
+  | two_years(name: Words, one: Year, other: Year)
+  | dated_main_name(name: Words, since: Year)
   | out_of_ids
   | saved_album_damaged
   | changed_elsewhere
@@ -166,6 +174,66 @@ fn Album.double_of(self, person: Person, own_ids: [PersonId]) -> (PersonId, Word
   }
 
   none
+}
+
+pub fn Album.merge(edit self, merge: Merge) {
+  claim if succeeds { loses_nothing(old self, self, merge.kept, merge.gone) } else { identical(self, old self) }
+
+  person = @merged_person(merge)
+  gone_name = copy @people[merge.gone].name
+  for _, edit said in @suggestions {
+    if said.person == merge.gone {
+      said = Suggestion { ..said, person: merge.kept, offered_as: said.offered_as else gone_name }
+    }
+  }
+
+  @people[merge.kept] = person
+  @people.retain((id, _) => id != merge.gone)
+}
+
+// The one record that a merge would leave. It fails with the reason if the merge would be refused.
+pub fn Album.merged_person(self, merge: Merge) -> Person {
+  kept = @people.get(merge.kept) else fail Refusal.missing
+  gone = @people.get(merge.gone) else fail Refusal.missing
+  if @side_by_side(merge.kept, merge.gone) is some((one, other)) { fail Refusal.merged_twice(one, other) }
+  life = merged_life(kept.life, gone.life, merge)
+  for id in [merge.kept, merge.gone] {
+    if @confirmed_outside(id, life) is some(figure) { fail Refusal.merged_outside(figure, life) }
+  }
+
+  person = with_names_of(Person { ..kept, life }, gone)
+  if person.name_fault() is some(fault) { fail Refusal.faulty_names(fault) }
+  if @double_of(person, [merge.kept, merge.gone]) is some((other, name)) {
+    fail Refusal.could_be_merged(other, name)
+  }
+
+  person
+}
+
+// The figures that are confirmed as this person, whether directly or through links.
+fn Album.figures_of(self, person: PersonId) -> List<FigureId> {
+  claim every id: FigureId {
+    result.has(id) == (@figures.get(id) is some(figure) and @confirmed_for(figure.chain) == person)
+  }
+
+  @figures.keys().filter(id => @confirmed_for(@figures[id].chain) == person)
+}
+
+// Two figures in one picture that are confirmed as these two people.
+fn Album.side_by_side(self, first: PersonId, second: PersonId) -> (FigureId, FigureId)? {
+  others = @figures_of(second)
+  for one in @figures_of(first) {
+    if others.first_where(it => @figures[it].photo == @figures[one].photo) is some(other) {
+      return (one, other)
+    }
+  }
+
+  none
+}
+
+// A figure that's confirmed as this person, in a picture that may be from outside these dates.
+fn Album.confirmed_outside(self, person: PersonId, life: Lifetime) -> FigureId? {
+  @figures_of(person).first_where(id => not life.covers(@photos[@figures[id].photo].taken))
 }
 
 pub fn Album.remove_person(edit self, id: PersonId) {

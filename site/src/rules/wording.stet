@@ -81,6 +81,20 @@ pub fn explain(album: Album, refusal: Refusal) -> Text {
       "{already_there(album, id, name)} If that's who this is, suggest that name instead. {tell_apart}"
     :could_be_merged(id, name) =>
       "{already_there(album, id, name)} If they're one person, try merging the two records. {tell_apart}"
+    :merged_twice(one, other) => {
+      photo = album.figures[one].photo
+      survey = Survey.of(album, photo)
+      (first, second) = (survey.number_of(one), survey.number_of(other))
+      "{cant_merge} one person would be confirmed twice in {title_of(album, photo)}, as nos. {min(first, second)} and {max(first, second)}."
+    }
+    :merged_outside(figure, life) => {
+      photo = album.figures[figure].photo
+      number = Survey.of(album, photo).number_of(figure)
+      "{cant_merge} they'd be confirmed as no. {number} in {title_of(album, photo)} ({album.photos[photo].taken.label()}), which may be from outside their lifetime ({life.label()})."
+    }
+    :died_before_birth(born, died) => "{cant_merge} the death in {died} would come before the birth in {born}."
+    :two_years(name, one, other) => "{cant_merge} the name {name} would be from both {one} and {other}."
+    :dated_main_name(name, since) => "{cant_merge} {name} is a name from {since}, and a main name can't have a year."
     :out_of_ids =>
       "This album has run out of numbers for new records, so nothing can be added or unlinked."
     :changed_elsewhere =>
@@ -90,6 +104,7 @@ pub fn explain(album: Album, refusal: Refusal) -> Text {
   }
 }
 
+const cant_merge = "They can't be merged, since"
 const tell_apart = "If not, give a year or a fuller name that tells them apart."
 
 fn already_there(album: Album, id: PersonId, name: Str) -> Text {
