@@ -1,4 +1,5 @@
 import ./fixtures { add_figure, add_name, add_person, add_photo, confirm_as, suggest }
+import ./warnings { newly_overruled }
 import ./wording { explain }
 
 fn why_not(take album: Album, merge: Merge) -> Text {
@@ -116,4 +117,16 @@ test "a suggestion keeps the name that it was made under, through one merge afte
   expect album.suggestions.map((_, said) => "{said.offered_as else "-"}") == ["Nell", "Nellie", "-"]
   expect album.suggestions.all((_, said) => said.person == people[2])
   expect album.merge(Merge { kept: people[2], gone: people[0] }) fails :missing
+}
+
+test "whichever name is kept, a rejection is newly overruled only if it wasn't already" {
+  var album = Album()
+  (nell, nellie) = (add_person(edit album, "Nell"), add_person(edit album, "Nellie"))
+  figure = add_figure(edit album, add_photo(edit album, 1912))
+  rejections = [nell, nellie].map(person => suggest(edit album, figure, person))
+  for id in rejections { album.reject(id, "Too short") }
+  confirm_as(edit album, figure, nell)
+  before = copy album
+  album.merge(each(Merge { kept: nell, gone: nellie }, Merge { kept: nellie, gone: nell }))
+  expect newly_overruled(before, album) == [rejections[1]]
 }

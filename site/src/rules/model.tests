@@ -3,10 +3,11 @@
 import ./album { Album }
 import ./decisions { confirm_name, reject_name, rejections_for, reopen_name, unlink_and_reject }
 import ./fixtures { add_figure, add_person, add_photo, name_of, suggest }
+import ./merging { Merge }
 import ./records { FigureId, Person, PersonId, Photo, PhotoId, SuggestionId, Verdict, Words }
 import ./survey { Candidate, Entry, Survey }
 import ./warnings { newly_overruled, stranded, warning }
-import ./years { Lifetime, Period }
+import ./years { Lifetime, Period, Year }
 
 // There are three people, and three pictures with two figures each, so that steps often collide.
 // Whatever is removed is replaced by a new one, so that a long run doesn't end up with nothing.
@@ -33,12 +34,20 @@ type Step =
   | remove_figure(figure: Six)
   | remove_photo(photo: Three)
   | remove_person(person: Three)
+  | merge(kept: Three, gone: Three, takes_birth: Bool, takes_death: Bool)
 
-data Said { figure: Int, person: Int, source: Text, verdict: Verdict = :open }
+data Said {
+  figure: Int,
+  person: Int,
+  source: Text,
+  verdict: Verdict = :open,
+  offered_as: Text? = none,
+}
 
 fn Said.is_rejected(self) -> Bool { @verdict is :rejected(_) }
 
 data Model {
+  main_names: List<Words> = villagers,
   lives: List<(Int, Int)> = List.filled(3, (1900, 1904)),
   dates: List<(Int, Int)> = [(1900, 1900), (1901, 1901), (1902, 1902)],
   groups: List<Int> = [0, 1, 2, 3, 4, 5],
@@ -93,6 +102,11 @@ fn Model.remove_figure(edit self, figure: Int) {
   @unlink(figure)
 }
 
+fn Model.replace_person(edit self, person: Int) {
+  @main_names[person] = @words()
+  @lives[person] = (1900, 1904)
+}
+
 // What a step would lead to, or none if it has to be refused.
 fn Model.after(self, step: Step) -> Model? {
   var next = copy self
@@ -121,11 +135,30 @@ fn Model.after(self, step: Step) -> Model? {
     }
     :remove_person(person) => {
       if @said.any(it => it.person == person) { return none }
-      next.lives[person] = (1900, 1904)
+      next.replace_person(person)
+    }
+    :merge(kept, gone, takes_birth, takes_death) => if kept != gone {
+      born = @lives[if takes_birth { gone } else { kept }].0
+      died = @lives[if takes_death { gone } else { kept }].1
+      if died < born { return none }
+      next.lives[kept] = (born, died)
+      for edit said in next.said {
+        if said.person != gone { continue }
+        said.person = kept
+        if said.offered_as is none { said.offered_as = @main_names[gone] }
+      }
+
+      next.replace_person(gone)
     }
   }
 
-  keeps_rejections = @said.all(it => not it.is_rejected() or next.said.has(it))
+  keeps_rejections = @said.all(it => {
+    not it.is_rejected()
+      or next.said.any(
+        now => (now.figure, now.source, now.verdict) == (it.figure, it.source, it.verdict)
+      )
+  })
+
   if keeps_rejections and next.is_sound() { next } else { none }
 }
 
@@ -151,10 +184,11 @@ fn Model.losers(self, step: Step, next: Model) -> List<Int> {
 // The sources of the rejections of a name that a figure would newly get, for it or its links.
 fn Model.overruled(self, next: Model) -> List<Text> {
   overruled = next.said.filter(said => {
+    rejected_as = @said.first_where(it => it.source == said.source)?.person else said.person
     said.is_rejected() and any figure in 0..6 {
       next.are_linked(figure, said.figure)
         and next.names(figure).has(said.person)
-        and not @names(figure).has(said.person)
+        and not @names(figure).has(rejected_as)
     }
   })
 
@@ -243,7 +277,7 @@ fn Rig.take_step(edit self, model: Model, step: Step) {
     :set_life(person, start, length) => {
       (born, died) = span(start, length)
       @album.change_person(@people[person], Person {
-        name: villagers[person],
+        ..@album.people[@people[person]],
         life: Lifetime { born, died },
       })
     }
@@ -265,7 +299,11 @@ fn Rig.take_step(edit self, model: Model, step: Step) {
     }
     :remove_person(person) => {
       @album.remove_person(@people[person])
-      @people[person] = add_person(edit @album, villagers[person], born: 1900, died: 1904)
+      @people[person] = add_person(edit @album, model.words(), born: 1900, died: 1904)
+    }
+    :merge(kept, gone, takes_birth, takes_death) => if kept != gone {
+      @album.merge(Merge { kept: @people[kept], gone: @people[gone], takes_birth, takes_death })
+      @people[gone] = add_person(edit @album, model.words(), born: 1900, died: 1904)
     }
   }
 }
@@ -281,6 +319,17 @@ fn expect_same_records(rig: Rig, model: Model) {
   expect album.suggestions.map(
     (_, it) => (it.figure, it.person, "{it.testimony.source}", it.verdict)
   ) == model.said.map(it => (rig.figures[it.figure], rig.people[it.person], it.source, it.verdict))
+  expect album.suggestions.map((_, it) => it.offered_as.map(name => "{name}"))
+    == model.said.map(it => it.offered_as)
+  for person in 0..3 {
+    (record, (born, died)) = (album.people[rig.people[person]], model.lives[person])
+    expect record.name == model.main_names[person]
+    expect record.life == Lifetime { born: Year(born), died: Year(died) }
+    expect model.said.all(
+      it => it.person != person or record.has_name(it.offered_as else record.name)
+    )
+  }
+
   for photo in 0..3 {
     expect Survey.of(album, rig.photos[photo]).clashes.is_empty() == model.agrees(photo)
   }
@@ -317,7 +366,8 @@ fn expect_same_warnings(before: Album, rig: Rig, model: Model, step: Step, next:
     == losers.size + overruled.size
 
   // No other button goes by way of the question.
-  expect overruled.is_empty() or step is :confirm(_) | :confirm_latest | :link(_, _)
+  expect overruled.is_empty()
+    or step is :confirm(_) | :confirm_latest | :link(_, _) | :merge(_, _, _, _)
 }
 
 fn compare(steps: [Step]) {
@@ -361,6 +411,27 @@ test "and once rejected names are on offer again" (rounds: FewRounds) {
       :confirm_latest,
       :link(figure, other),
       step,
+    ].list()
+  }))
+}
+
+type FewMerges = List<(Six, Three, Six, Three, Step, Bool, Bool)> where it.size <= 4
+
+// Few merges are refused, or overrule anything, until the two records meet at a figure or a
+// picture.
+test "and when records with rejections and confirmed names are merged" (rounds: FewMerges) {
+  set_time_limit(120s)
+  compare(rounds.flat_map(((figure, rejected, other, named, step, keeps_named, takes_birth)) => {
+    (kept, gone) = if keeps_named { (named, rejected) } else { (rejected, named) }
+    [
+      Step.suggest(figure, rejected),
+      :reject(Pick { name: 0, seen_from: 0 }),
+      :suggest(figure, named),
+      :confirm_latest,
+      :suggest(other, rejected),
+      :confirm_latest,
+      step,
+      :merge(kept, gone, takes_birth, not takes_birth),
     ].list()
   }))
 }

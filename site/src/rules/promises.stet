@@ -108,8 +108,10 @@ pub proof fn confirming_a_rejected_name_needs_a_warning(
   require after.suggestions.has(id) and after.suggestions[id].is_rejected()
   require after.figures.get(figure)?.chain == after.chain_of(after.suggestions[id])
 
+  // The two differ only if a merge has given the rejection to another record.
   spec person = after.suggestions[id].person
-  claim if confirmed_as(after, figure) == person and confirmed_as(before, figure) != person {
+  spec was = before.suggestions.get(id)?.person else person
+  claim if confirmed_as(after, figure) == person and confirmed_as(before, figure) != was {
     not needs_no_warning(before, after)
   }
 }

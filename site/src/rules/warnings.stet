@@ -34,11 +34,16 @@ pub spec fn loses_none_unseen(before: Album, after: Album, photo: PhotoId) -> Bo
 
 // Whether this is a rejection of a name that its figure, or one that's now linked to it, has newly
 // been given.
-spec fn is_newly_overruled(before: Album, after: Album, said: Suggestion) -> Bool {
+spec fn is_newly_overruled(before: Album, after: Album, id: SuggestionId, said: Suggestion) -> Bool {
   said.is_rejected()
     and after.figures.get(said.figure)?.chain is some(chain)
     and after.confirmed_for(chain) == said.person
-    and is_new_to_any(before, after, chain, said.person)
+    and is_new_to_any(before, after, chain, person_before(before, id, said))
+}
+
+// Whose record a suggestion was in before a change, since a merge may have moved it.
+fn person_before(before: Album, id: SuggestionId, said: Suggestion) -> PersonId {
+  before.suggestions.get(id)?.person else said.person
 }
 
 // Whether a chain now has a figure that wasn't confirmed as this person before.
@@ -53,7 +58,7 @@ pub spec fn needs_no_warning(before: Album, after: Album) -> Bool {
   opaque
 
   (every id, _ in before.figures { not is_stranded(before, after, id) })
-    and every _, said in after.suggestions { not is_newly_overruled(before, after, said) }
+    and every id, said in after.suggestions { not is_newly_overruled(before, after, id, said) }
 }
 
 pub fn stranded(before: Album, after: Album) -> List<FigureId> {
@@ -85,7 +90,7 @@ fn parted_chains(before: Album, after: Album) -> Set<Chain> {
 pub fn newly_overruled(before: Album, after: Album) -> List<SuggestionId> {
   claim every id: SuggestionId {
     result.has(id)
-      == (after.suggestions.get(id) is some(said) and is_newly_overruled(before, after, said))
+      == (after.suggestions.get(id) is some(said) and is_newly_overruled(before, after, id, said))
   }
 
   named = confirmed_names(after)
@@ -95,12 +100,12 @@ pub fn newly_overruled(before: Album, after: Album) -> List<SuggestionId> {
       found.has(key)
         == (not _rest.has(key)
           and after.suggestions.get(key) is some(seen)
-          and is_newly_overruled(before, after, seen))
+          and is_newly_overruled(before, after, key, seen))
     }
 
     if not said.is_rejected() { continue }
     chain = after.chain_of(said)
-    if named.has((chain, said.person)) and is_new_to_any(before, after, chain, said.person) {
+    if named.has((chain, said.person)) and is_new_to_any(before, after, chain, person_before(before, id, said)) {
       found.push(id)
     }
   }
