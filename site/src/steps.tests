@@ -1,5 +1,5 @@
 // Steps and questions that the page's tests share.
-import test_tabs { BrowserTab, css }
+import test_tabs { BrowserTab, css, role }
 
 // The caption's rows, without the spaces that keep a number beside its name.
 pub fn caption_rows(tab: BrowserTab) -> List<Text> {
@@ -61,4 +61,12 @@ pub fn open_picture(tab: BrowserTab, title: Str) {
 pub fn captioned_in(tab: BrowserTab, title: Str, number: Int) -> Text {
   open_picture(tab, title)
   captioned(tab, number)
+}
+
+// This goes as far as the question, or the refusal. The choices are the labels to tick.
+pub fn merge(tab: BrowserTab, one: Str, other: Str, choices: [Str]) {
+  for button in ["People", "Merge {one} with another record"] { tab.click(button) }
+  tab.type("Is the same person as", other)
+  for choice in choices { tab.click(role(:radio, choice)) }
+  tab.click("Merge…")
 }

@@ -1,6 +1,6 @@
 // A tab mustn't save over work that it hasn't shown.
 import test_tabs { BrowserTab, css, open_tab }
-import ./steps { captioned, choose, reject, suggest }
+import ./steps { captioned, choose, merge, reject, suggest }
 
 with test_tabs
 
@@ -148,4 +148,23 @@ test "a question about a box that another tab then removes can't change anything
   first.click(button)
   for step in ["Remove box", "Yes, remove"] { second.click(step) }
   expect_refused(first, yes)
+}
+
+test "a yes doesn't merge if another tab has saved since the question was asked" {
+  set_time_limit(120s)
+  tab = open_tab("/")
+  merge(tab, "George Reeve", "Tom Hale", ["Tom Hale"])
+  tab.store(:local, "album", others_work(), is_heard: each(true, false))
+  expect_refused(tab, "Yes, merge")
+}
+
+test "two tabs can't merge the same two records in opposite ways" {
+  set_time_limit(120s)
+  (first, second) = (open_tab("/"), open_tab("/"))
+  merge(first, "George Reeve", "Tom Hale", ["George Reeve"])
+  merge(second, "George Reeve", "Tom Hale", ["Tom Hale"])
+  second.click("Yes, merge")
+  expect_refused(first, "Yes, merge")
+  first.click("Merge…")
+  expect first.texts(css(".problem")) == ["That has been removed, perhaps in another tab."]
 }

@@ -7,6 +7,9 @@ import ./records { OtherName, PersonId, Words }
 import ./scenes { RowSize, most_rows }
 import ./years { Lifetime, Period, Year, is_in_order }
 
+// How many lines a list shows under a field.
+pub const most_offered = 30
+
 pub data Mistake { message: Text }
 
 // Without the stray spaces that would make one name look like two.

@@ -1,7 +1,7 @@
 // Puts the album's facts and refusals into sentences.
 import ./album { Album, Refusal }
 import ./names { is_same_name }
-import ./records { FigureId, NameFault, PersonId, PhotoId, Suggestion, SuggestionId }
+import ./records { FigureId, NameFault, Person, PersonId, PhotoId, Suggestion, SuggestionId }
 import ./rows { ordinal, row_name }
 import ./survey { Survey }
 
@@ -34,6 +34,12 @@ pub fn offered_note(album: Album, said: Suggestion) -> Text {
 pub fn whose_name(album: Album, id: PersonId, name: Str) -> Text {
   main = album.people[id].name
   if is_same_name(main, name) { "" } else { "{main}, " }
+}
+
+// All that a record holds, a line at a time.
+pub fn in_full(person: Person) -> Text {
+  others = person.other_names.map(it => "\nOther name: {it.label()}").join("")
+  "{person.name} ({person.life.label()}){others}"
 }
 
 pub fn title_of(album: Album, photo: PhotoId) -> Text { "“{album.photos[photo].title}”" }

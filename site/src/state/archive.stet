@@ -82,8 +82,9 @@ pub fn change<R: Owned>(
   })
 }
 
-// A question's heading, and the label of the button that says yes to it.
-pub data Asking { question: Text, yes: Text }
+// A question's heading, and the label of the button that says yes to it. It's asked only if
+// there's a warning, unless it has an outcome to show.
+pub data Asking { question: Text, yes: Text, outcome: Text? = none }
 
 // Use this in place of `change` if the change may call for a warning. It's tried on a copy first,
 // so one that would be refused isn't asked about. Returns false after a no.
@@ -103,9 +104,14 @@ pub fn change_if_agreed(asking: Asking, make_change: pure fn(edit Album) fails R
 }
 
 fn agrees(asking: Asking, was: Album, now: Album) -> Bool {
-  claim not result or needs_no_warning(was, now) or dialog.confirm returned true
+  claim not result or (asking.outcome is none and needs_no_warning(was, now)) or dialog.confirm returned true
 
-  detail = warning(was, now) else return true
+  detail = match (asking.outcome, warning(was, now)) {
+    (none, none) => return true
+    (some(only), none) | (none, some(only)) => only
+    (some(outcome), some(warned)) => "{outcome}\n\n{warned}"
+  }
+
   await dialog.confirm(
     asking.question,
     detail: detail,

@@ -9,13 +9,14 @@ import ../state/archive
 import ../state/desk
 import ./face { Face }
 import ./lifeline { Lifeline }
+import ./merge_dialog { MergeDialog }
 import ./person_dialog { PersonDialog }
 
 // What the table sorts and searches by.
 data Row { id: Int, name: Text, other_names: Text, born: Int?, died: Int? }
 Row is fields.Fields
 
-type Editing = nobody | newcomer | person(PersonId)
+type Editing = nobody | newcomer | person(PersonId) | merge(PersonId)
 
 pub view People() {
   var editing = Editing.nobody
@@ -83,9 +84,18 @@ pub view People() {
           />
           "faces" => <Faces sightings={@seen.get(id) else []}/>
           "actions" => {
+            name = name_of(archive.album, id)
             <button
               class="ghost icon small"
-              aria-label="Change {name_of(archive.album, id)}"
+              aria-label="Merge {name} with another record"
+              data-tip="Merge with another record"
+              on.click={@editing = :merge(id)}
+            >
+              <Icon name={icons.merge}/>
+            </button>
+            <button
+              class="ghost icon small"
+              aria-label="Change {name}"
               on.click={@editing = :person(id)}
             >
               <Icon name={icons.pencil}/>
@@ -99,6 +109,7 @@ pub view People() {
       :nobody => {}
       :newcomer => <PersonDialog id={none} on.close={@editing = :nobody}/>
       :person(id) => <PersonDialog id={id} on.close={@editing = :nobody}/>
+      :merge(id) => <MergeDialog id={id} on.close={@editing = :nobody}/>
     }
   </div>
 }

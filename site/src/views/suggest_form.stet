@@ -2,15 +2,13 @@
 import widgets/combobox { Combobox }
 import ../rules/records { FigureId, Person, PersonId, PhotoId, Sureness, Testimony, Words }
 import ../rules/typed {
-  KnownName, Mistake, names_like, people_named, read_lifetime, read_source, read_words,
+  KnownName, Mistake, most_offered, names_like, people_named, read_lifetime, read_source, read_words,
   sources_like, tidy,
 }
 import ../rules/wording { life_at, whose_name }
 import ../state/archive
 import ../state/drafts { Draft }
 import ./life_fields { LifeFields }
-
-const most_offered = 30
 
 // One villager often goes through a whole picture, so the next form starts with the same source.
 var last_source = ""

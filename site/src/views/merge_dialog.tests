@@ -1,0 +1,158 @@
+import test_tabs { BrowserTab, css, open_tab, role }
+import ../steps {
+  captioned, captioned_in, choose, give_name, harvest, merge, open_picture, refusal, school,
+  suggest, wedding,
+}
+
+with test_tabs
+
+fn confirm_newcomer(tab: BrowserTab, title: Str, number: Int, name: Str) {
+  open_picture(tab, title)
+  choose(tab, number)
+  suggest(tab, name, "Joan Pryce")
+  tab.click("Confirm {name}")
+}
+
+fn question(tab: BrowserTab) -> Text { tab.texts(css(".confirm p")).join(" ") }
+
+// The names and dates in each row that the search finds.
+fn rows_like(tab: BrowserTab, words: Str) -> List<Text> {
+  tab.click("People")
+  tab.type("Search people", words)
+  tab.texts(css("tbody td:nth-child(-n+3)")).chunks(3).map(cells => cells.join("|"))
+}
+
+test "two spellings become one person with one card, and one Undo parts them" {
+  set_time_limit(120s)
+  tab = open_tab("/")
+  choose(tab, 6)
+  tab.click("Suggest a name")
+  tab.type("Name", "Nell Cobb")
+  tab.type("Born", "1900")
+  tab.click("Certain")
+  suggest(tab, "Nell Cobb", "Joan Pryce")
+  expect captioned(tab, 6) == "possibly Nell Cobb or Nellie Cobb or Rose Tanner"
+  before = tab.stored(:local, "album")
+
+  merge(tab, "Nell Cobb", "Nellie Cobb", ["Nellie Cobb", "Born 1901"])
+  expect question(tab) == "They'll be one person: Nellie Cobb (1901–1979) Other name: Nell Cobb"
+  tab.click("Yes, merge")
+  expect tab.count(css("dialog")) == 0
+  expect rows_like(tab, "nell") == ["Nellie Cobb Nell Cobb|1901|1979"]
+  expect captioned_in(tab, school, 6) == "possibly Nellie Cobb or Rose Tanner"
+  choose(tab, 6)
+  expect tab.count(css(".candidate")) == 2
+  expect tab.texts(css(".voice")) == [
+    "Mary Cobb is fairly sure",
+    "Joan Pryce is certain, offered as Nell Cobb",
+    "Peter Hale is only guessing",
+  ]
+
+  tab.click("Undo")
+  expect tab.stored(:local, "album") == before
+}
+
+test "the other record, the main name and each disputed year have to be chosen" {
+  set_time_limit(120s)
+  tab = open_tab("/")
+  merge(tab, "Lily Marsh", "Lily Marsh", [])
+  expect tab.texts(css(".problem")) == ["Pick the other record from the list."]
+  tab.type("Is the same person as", "nel")
+  tab.click("Nellie Cobb 1901–1979")
+  for (lacking, choice) in [
+    ("main name that stays", "Lily Marsh"),
+    ("year of birth", "Born 1901"),
+    ("year of death", "Died 1999"),
+  ] {
+    tab.click("Merge…")
+    expect tab.texts(css(".problem")) == ["Choose the {lacking}."]
+    tab.click(role(:radio, choice))
+  }
+
+  tab.click("Merge…")
+  expect question(tab) == "They'll be one person: Lily Marsh (1901–1999) Other name: Nellie Cobb"
+  tab.click("No")
+  tab.type("Is the same person as", "George Reeve")
+  expect tab.texts(css("legend")) == ["Which main name stays?"]
+  expect not tab.is_checked(role(:radio, "Lily Marsh")) and tab.stored(:local, "album") is none
+}
+
+test "a merge waits until one of two figures in a picture is taken back" {
+  set_time_limit(120s)
+  tab = open_tab("/")
+  confirm_newcomer(tab, harvest, 1, "Wally Pryce")
+  give_name(tab, "Walter Pryce", "Wally Pryce")
+  expect refusal(tab).contains("try merging the two records")
+  merge(tab, "Walter Pryce", "Wally Pryce", ["Walter Pryce"])
+  expect refusal(tab)
+    == "They can't be merged, since one person would be confirmed twice in “{harvest}”, as nos. 1 and 4."
+
+  open_picture(tab, harvest)
+  choose(tab, 1)
+  tab.click("Take back")
+  merge(tab, "Walter Pryce", "Wally Pryce", ["Walter Pryce"])
+  tab.click("Yes, merge")
+  expect (captioned_in(tab, harvest, 1), captioned(tab, 4)) == ("unknown", "Walter Pryce")
+  choose(tab, 1)
+  expect tab.texts(css(".voice")) == ["Joan Pryce is fairly sure, offered as Wally Pryce"]
+  expect tab.is_disabled("Confirm Walter Pryce")
+}
+
+test "a merge can't confirm a man at a wedding after his death, whichever name is kept" {
+  set_time_limit(120s)
+  tab = open_tab("/")
+  confirm_newcomer(tab, wedding, 6, "Thomas Hale")
+  before = tab.stored(:local, "album")
+  for kept in ["Thomas Hale", "Tom Hale"] {
+    merge(tab, "Thomas Hale", "Tom Hale", [kept])
+    expect refusal(tab)
+      == "They can't be merged, since they'd be confirmed as no. 6 in “{wedding}” (1926), which may be from outside their lifetime (1899–1917)."
+  }
+
+  expect tab.stored(:local, "album") == before
+}
+
+const because = "Reason: Mary Cobb says that Nellie was the tallest girl, and always at the back"
+
+fn expect_overruled(tab: BrowserTab) {
+  expect rows_like(tab, "nell") == ["Nell Cobb Nellie Cobb|1901|1979"]
+  expect (captioned_in(tab, school, 6), captioned(tab, 11)) == ("possibly Rose Tanner", "Nell Cobb")
+  choose(tab, 11)
+  offered = "Nell Cobb, offered as Nellie Cobb, from Alan Reeve"
+  expect tab.texts(css(".rejections li"))
+    == ["{offered} (a guess). {because} Confirmed in spite of this."]
+  for button in ["Meeting sheet", "Copy as text"] { tab.click(button) }
+  line = "No. 11 as {offered}. {because} — Confirmed in spite of this."
+  expect tab.texts(css(".rejected li")) == [line] and (tab.copied() else "").lines().has(line)
+}
+
+test "a merge shows the rejection that it would overrule, which outlasts a reload and a backup" {
+  set_time_limit(180s)
+  tab = open_tab("/")
+  confirm_newcomer(tab, school, 11, "Nell Cobb")
+  before = tab.stored(:local, "album")
+  for (kept, gone, note) in [
+    ("Nellie Cobb", "Nell Cobb", ""),
+    ("Nell Cobb", "Nellie Cobb", ", offered as Nellie Cobb"),
+  ] {
+    merge(tab, "Nell Cobb", "Nellie Cobb", [kept])
+    expect question(tab)
+      == "They'll be one person: {kept} (1901–1979) Other name: {gone} This would confirm a name that was rejected: • No. 11 in “{school}” as {kept}{note}, from Alan Reeve. {because}"
+    for button in ["No", "Cancel"] { tab.click(button) }
+    expect tab.stored(:local, "album") == before
+  }
+
+  merge(tab, "Nellie Cobb", "Nell Cobb", ["Nell Cobb"])
+  tab.click("Yes, merge")
+  expect_overruled(tab)
+  tab.reload()
+  expect_overruled(tab)
+
+  for button in ["Your album", "Download a backup"] { tab.click(button) }
+  other = open_tab("/", browser: "laptop")
+  other.click("Your album")
+  other.add_file("backup.json", "application/json", tab.downloads()[0].body)
+  other.type(css("input[type=file]"), "backup.json")
+  other.click("Replace")
+  expect_overruled(other)
+}
