@@ -85,21 +85,23 @@ pub view People() {
           "faces" => <Faces sightings={@seen.get(id) else []}/>
           "actions" => {
             name = name_of(archive.album, id)
-            <button
-              class="ghost icon small"
-              aria-label="Merge {name} with another record"
-              data-tip="Merge with another record"
-              on.click={@editing = :merge(id)}
-            >
-              <Icon name={icons.merge}/>
-            </button>
-            <button
-              class="ghost icon small"
-              aria-label="Change {name}"
-              on.click={@editing = :person(id)}
-            >
-              <Icon name={icons.pencil}/>
-            </button>
+            <div class="changes">
+              <button
+                class="ghost icon small"
+                aria-label="Merge {name} with another record"
+                data-tip="Merge with another record"
+                on.click={@editing = :merge(id)}
+              >
+                <Icon name={icons.merge}/>
+              </button>
+              <button
+                class="ghost icon small"
+                aria-label="Change {name}"
+                on.click={@editing = :person(id)}
+              >
+                <Icon name={icons.pencil}/>
+              </button>
+            </div>
           }
           else => "{@table.cell_text(row, field)}"
         }

@@ -97,3 +97,10 @@ test "correcting a misspelled name doesn't put one person in a picture twice" {
   expect tab.texts(css("tbody strong")).count(name => name == "Sidney Cobb") == 1
   expect tab.has_text(css(".problem"), "Sidney Cobb (1902–1968) is already in the album")
 }
+
+test "a row's two buttons don't overlap on a phone" {
+  tab = open_people()
+  tab.resize(390, 800)
+  merge = tab.bounding_box("Merge Josiah Wren with another record")
+  expect merge.x + merge.width <= tab.bounding_box("Change Josiah Wren").x
+}
