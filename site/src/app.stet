@@ -3,6 +3,7 @@ import widgets/tabs
 import widgets/toasts
 import widgets/tooltips
 import ./rules/album { keeps_rejections }
+import ./rules/merging { is_a_merge }
 import ./rules/warnings { needs_no_warning }
 import ./state/archive
 import ./state/desk { Screen }
@@ -13,8 +14,13 @@ import ./views/people { People }
 import ./views/pictures { Pictures }
 import ./views/toolbar { Toolbar, UndoButtons }
 
-// Whatever a handler changes, what's saved still has every rejection.
-claim before archive.about_to_save(was, now) { keeps_rejections(was, now) }
+// Whatever a handler changes, what's saved still has every rejection as it was, unless it's a merge
+// that loses nothing, and that the volunteer has said yes to.
+claim before archive.about_to_save(was, now) {
+  keeps_rejections(was, now) or any archive.agrees(asking, from, to) returned true {
+    asking.outcome is not none and was == from and identical(now, to) and is_a_merge(from, to)
+  }
+}
 
 // Unlinking or removing takes a name from another picture, and a rejected name is confirmed, only
 // after a yes to the warning about these very two albums.

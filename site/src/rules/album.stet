@@ -1,9 +1,12 @@
 // The album, and every change that can be made to it. No other file can write its fields, so the
 // claims below its type hold for every album there is.
 import json { Json }
-import ./chains { can_both_hold, fits, passes_through, picture_outside, shared_photo }
+import ./chains { can_both_hold, fits, never_meet, passes_through, picture_outside, shared_photo }
 import ./frames { Frame }
-import ./merging { Merge, loses_nothing, merged_life, with_names_of }
+import ./merging {
+  Merge, check_alive, check_apart, is_a_merge, is_never_outside, loses_nothing, merged_life,
+  never_side_by_side, unites, with_names_of,
+}
 import ./records {
   Chain, Figure, FigureId, Level, NameFault, Person, PersonId, Photo, PhotoId, Suggestion,
   SuggestionId, Testimony, Words,
@@ -177,30 +180,65 @@ fn Album.double_of(self, person: Person, own_ids: [PersonId]) -> (PersonId, Word
 }
 
 pub fn Album.merge(edit self, merge: Merge) {
-  claim if succeeds { loses_nothing(old self, self, merge.kept, merge.gone) } else { identical(self, old self) }
+  claim if succeeds {
+    loses_nothing(old self, self, merge.kept, merge.gone) and is_a_merge(old self, self)
+  } else {
+    identical(self, old self)
+  }
 
   person = @merged_person(merge)
   gone_name = copy @people[merge.gone].name
+  spec before = @suggestions
   for _, edit said in @suggestions {
     if said.person == merge.gone {
       said = Suggestion { ..said, person: merge.kept, offered_as: said.offered_as else gone_name }
     }
   }
 
+  prove every id: SuggestionId {
+    @suggestions.get(id)
+      == if before.get(id) is some(said) and said.person == merge.gone {
+        some(Suggestion { ..said, person: merge.kept, offered_as: said.offered_as else gone_name })
+      } else {
+        before.get(id)
+      }
+  }
+
+  prove every _, one in before {
+    every _, other in before {
+      not one.is_confirmed()
+        or not other.is_confirmed()
+        or one.person != merge.kept
+        or other.person != merge.gone
+        or (never_meet(@figures, @figures[one.figure].chain, @figures[other.figure].chain)
+          and never_meet(@figures, @figures[other.figure].chain, @figures[one.figure].chain))
+    }
+  }
+
   @people[merge.kept] = person
   @people.retain((id, _) => id != merge.gone)
+  prove loses_nothing(old self, self, merge.kept, merge.gone)
 }
 
 // The one record that a merge would leave. It fails with the reason if the merge would be refused.
 pub fn Album.merged_person(self, merge: Merge) -> Person {
-  kept = @people.get(merge.kept) else fail Refusal.missing
-  gone = @people.get(merge.gone) else fail Refusal.missing
-  if @side_by_side(merge.kept, merge.gone) is some((one, other)) { fail Refusal.merged_twice(one, other) }
-  life = merged_life(kept.life, gone.life, merge)
-  for id in [merge.kept, merge.gone] {
-    if @confirmed_outside(id, life) is some(figure) { fail Refusal.merged_outside(figure, life) }
+  claim if succeeds {
+    unites(self, merge.kept, merge.gone, result)
+      and result.has_sound_names()
+      and never_side_by_side(self, merge.kept, merge.gone)
+      and is_never_outside(self, merge.kept, result.life)
+      and is_never_outside(self, merge.gone, result.life)
+      and every id, other in @people {
+        id == merge.kept or id == merge.gone or not result.could_be(other)
+      }
   }
 
+  kept = @people.get(merge.kept) else fail Refusal.missing
+  gone = @people.get(merge.gone) else fail Refusal.missing
+  check_apart(self, merge.kept, merge.gone)
+  life = merged_life(kept.life, gone.life, merge)
+  check_alive(self, merge.kept, life)
+  check_alive(self, merge.gone, life)
   person = with_names_of(Person { ..kept, life }, gone)
   if person.name_fault() is some(fault) { fail Refusal.faulty_names(fault) }
   if @double_of(person, [merge.kept, merge.gone]) is some((other, name)) {
@@ -208,32 +246,6 @@ pub fn Album.merged_person(self, merge: Merge) -> Person {
   }
 
   person
-}
-
-// The figures that are confirmed as this person, whether directly or through links.
-fn Album.figures_of(self, person: PersonId) -> List<FigureId> {
-  claim every id: FigureId {
-    result.has(id) == (@figures.get(id) is some(figure) and @confirmed_for(figure.chain) == person)
-  }
-
-  @figures.keys().filter(id => @confirmed_for(@figures[id].chain) == person)
-}
-
-// Two figures in one picture that are confirmed as these two people.
-fn Album.side_by_side(self, first: PersonId, second: PersonId) -> (FigureId, FigureId)? {
-  others = @figures_of(second)
-  for one in @figures_of(first) {
-    if others.first_where(it => @figures[it].photo == @figures[one].photo) is some(other) {
-      return (one, other)
-    }
-  }
-
-  none
-}
-
-// A figure that's confirmed as this person, in a picture that may be from outside these dates.
-fn Album.confirmed_outside(self, person: PersonId, life: Lifetime) -> FigureId? {
-  @figures_of(person).first_where(id => not life.covers(@photos[@figures[id].photo].taken))
 }
 
 pub fn Album.remove_person(edit self, id: PersonId) {

@@ -36,8 +36,9 @@ pub spec fn Mention.is_of(self, album: Album, survey: Survey, entry: Entry) -> B
 // taken for that. Brackets may follow, but with more than their dates only if they changed names.
 pub spec fn is_fair_name(album: Album, photo: PhotoId, confirmed: PersonId?, words: Str) -> Bool {
   if confirmed is some(id) {
-    person = album.people[id]
-    name = person.name_in(album.photos[photo].taken.first).name
+    person = album.people.get(id) else return false
+    year = album.photos.get(photo)?.taken.first else return false
+    name = person.name_in(year).name
     words == name
       or words == "{name} ({person.life.label()})"
       or (words.starts_with("{name} (") and person.other_names.any(it => it.since is not none))

@@ -34,7 +34,7 @@ pub fn can_both_hold(figures: Figures, one: (PersonId, Chain), other: (PersonId,
   one.0 != other.0 or never_meet(figures, one.1, other.1)
 }
 
-fn never_meet(figures: Figures, first: Chain, second: Chain) -> Bool {
+pub fn never_meet(figures: Figures, first: Chain, second: Chain) -> Bool {
   every _, one in figures {
     one.chain != first or not passes_through(figures, second, one.photo)
   }

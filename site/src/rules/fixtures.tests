@@ -1,7 +1,9 @@
 // Short ways to fill an album, for the tests of the rules.
 import ./album { Album }
 import ./frames { Frame }
-import ./records { FigureId, OtherName, Person, PersonId, Photo, PhotoId, SuggestionId, Sureness, Testimony }
+import ./records {
+  FigureId, OtherName, Person, PersonId, Photo, PhotoId, SuggestionId, Sureness, Testimony,
+}
 import ./scenes { Scene }
 import ./years { Lifetime, Period, Year }
 

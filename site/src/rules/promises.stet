@@ -33,6 +33,20 @@ pub proof fn nobody_is_confirmed_outside_their_lifetime(album: Album, id: Figure
   }
 }
 
+pub proof fn no_name_is_taken_outside_a_lifetime_or_with_another(
+  album: Album,
+  id: PersonId,
+  at: Int,
+) {
+  require album.people.has(id) and 0 <= at < album.people[id].other_names.size
+
+  spec person = album.people[id]
+  claim if person.other_names[at].since is some(year) {
+    was_alive(person.life, year)
+      and every other, it in person.other_names { other == at or it.since != year }
+  }
+}
+
 // Whether confirming a person for some linked figures would give them a second name, put the person
 // outside their lifetime, or put them twice in a picture.
 spec fn would_break_a_rule(album: Album, person: PersonId, chain: Chain) -> Bool {

@@ -80,11 +80,15 @@ pub fn Person.has_sound_names(self) -> Bool {
   }
 }
 
-pub type NameFault = name_twice(Words) | year_twice(Year) | not_alive(name: Words, since: Year, life: Lifetime)
+pub type NameFault =
+  | name_twice(Words)
+  | year_twice(Year)
+  | not_alive(name: Words, since: Year, life: Lifetime)
 
 pub fn Person.name_fault(self) -> NameFault? {
   claim (result is none) == @has_sound_names()
 
+  if @has_sound_names() { return none }
   for at, own in @other_names {
     earlier = @other_names[..at]
     if is_same_name(@name, own.name) or earlier.any(it => is_same_name(it.name, own.name)) {
@@ -92,11 +96,14 @@ pub fn Person.name_fault(self) -> NameFault? {
     }
 
     year = own.since else continue
-    if not @life.covers(Period { first: year, last: year }) { return :not_alive(own.name, year, @life) }
+    if not @life.covers(Period { first: year, last: year }) {
+      return :not_alive(own.name, year, @life)
+    }
+
     if earlier.any(it => it.since == year) { return :year_twice(year) }
   }
 
-  none
+  panic("names that aren't sound have a fault")
 }
 
 pub data Photo { title: Words, taken: Period, scene: Scene }

@@ -34,7 +34,12 @@ pub spec fn loses_none_unseen(before: Album, after: Album, photo: PhotoId) -> Bo
 
 // Whether this is a rejection of a name that its figure, or one that's now linked to it, has newly
 // been given.
-spec fn is_newly_overruled(before: Album, after: Album, id: SuggestionId, said: Suggestion) -> Bool {
+spec fn is_newly_overruled(
+  before: Album,
+  after: Album,
+  id: SuggestionId,
+  said: Suggestion,
+) -> Bool {
   said.is_rejected()
     and after.figures.get(said.figure)?.chain is some(chain)
     and after.confirmed_for(chain) == said.person
@@ -105,7 +110,8 @@ pub fn newly_overruled(before: Album, after: Album) -> List<SuggestionId> {
 
     if not said.is_rejected() { continue }
     chain = after.chain_of(said)
-    if named.has((chain, said.person)) and is_new_to_any(before, after, chain, person_before(before, id, said)) {
+    if named.has((chain, said.person))
+        and is_new_to_any(before, after, chain, person_before(before, id, said)) {
       found.push(id)
     }
   }

@@ -16,7 +16,11 @@ pub fn listed(items: [Text], conjunction: Str) -> Text {
 // Namesakes, such as a father and his son, are told apart by their dates.
 pub fn name_of(album: Album, id: PersonId) -> Text {
   person = album.people[id]
-  if has_namesake(album, id, person.name) { "{person.name} ({person.life.label()})" } else { person.name }
+  if has_namesake(album, id, person.name) {
+    "{person.name} ({person.life.label()})"
+  } else {
+    person.name
+  }
 }
 
 // Whether anyone else has this name, as a main name or another.
@@ -83,10 +87,8 @@ pub fn explain(album: Album, refusal: Refusal) -> Text {
       "It can't be removed, since its rejected suggestions have to stay on record."
     :person_in_use => "Someone whose name has been suggested can't be removed."
     :faulty_names(fault) => explain_names(fault)
-    :entered_already(id, name) =>
-      "{already_there(album, id, name)} If that's who this is, suggest that name instead. {tell_apart}"
-    :could_be_merged(id, name) =>
-      "{already_there(album, id, name)} If they're one person, try merging the two records. {tell_apart}"
+    :entered_already(id, name) => "{already_there(album, id, name)} If that's who this is, suggest that name instead. {tell_apart}"
+    :could_be_merged(id, name) => "{already_there(album, id, name)} If they're one person, try merging the two records. {tell_apart}"
     :merged_twice(one, other) => {
       photo = album.figures[one].photo
       survey = Survey.of(album, photo)
@@ -98,9 +100,12 @@ pub fn explain(album: Album, refusal: Refusal) -> Text {
       number = Survey.of(album, photo).number_of(figure)
       "{cant_merge} they'd be confirmed as no. {number} in {title_of(album, photo)} ({album.photos[photo].taken.label()}), which may be from outside their lifetime ({life.label()})."
     }
-    :died_before_birth(born, died) => "{cant_merge} the death in {died} would come before the birth in {born}."
-    :two_years(name, one, other) => "{cant_merge} the name {name} would be from both {one} and {other}."
-    :dated_main_name(name, since) => "{cant_merge} {name} is a name from {since}, and a main name can't have a year."
+    :died_before_birth(born, died) =>
+      "{cant_merge} the death in {died} would come before the birth in {born}."
+    :two_years(name, one, other) =>
+      "{cant_merge} the name {name} would be from both {one} and {other}."
+    :dated_main_name(name, since) =>
+      "{cant_merge} {name} is a name from {since}, and a main name can't have a year."
     :out_of_ids =>
       "This album has run out of numbers for new records, so nothing can be added or unlinked."
     :changed_elsewhere =>

@@ -104,7 +104,9 @@ pub fn change_if_agreed(asking: Asking, make_change: pure fn(edit Album) fails R
 }
 
 fn agrees(asking: Asking, was: Album, now: Album) -> Bool {
-  claim not result or (asking.outcome is none and needs_no_warning(was, now)) or dialog.confirm returned true
+  claim not result
+    or (asking.outcome is none and needs_no_warning(was, now))
+    or dialog.confirm returned true
 
   detail = match (asking.outcome, warning(was, now)) {
     (none, none) => return true

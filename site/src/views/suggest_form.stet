@@ -2,8 +2,8 @@
 import widgets/combobox { Combobox }
 import ../rules/records { FigureId, Person, PersonId, PhotoId, Sureness, Testimony, Words }
 import ../rules/typed {
-  KnownName, Mistake, most_offered, names_like, people_named, read_lifetime, read_source, read_words,
-  sources_like, tidy,
+  KnownName, Mistake, most_offered, names_like, people_named, read_lifetime, read_source,
+  read_words, sources_like, tidy,
 }
 import ../rules/wording { life_at, whose_name }
 import ../state/archive
