@@ -2,7 +2,8 @@
 import json
 import ./rules/agenda { agenda_text, sheets }
 import ./rules/album { Album }
-import ./rules/fixtures { add_figure, add_person, add_photo, confirm_as, suggest }
+import ./rules/fixtures { add_figure, add_name, add_person, add_photo, confirm_as, suggest }
+import ./rules/merging { Merge }
 import ./rules/register { Timeline }
 import ./rules/survey { survey_all }
 import ./state/archive { read_album }
@@ -17,6 +18,10 @@ fn small_album() -> Album {
   confirm_as(edit album, boy, add_person(edit album, "Walter", born: 1900, died: 1972))
   album.reject(suggest(edit album, groom, add_person(edit album, "Tom")), "Too tall")
   suggest(edit album, groom, add_person(edit album, "Enoch", born: 1815))
+  (walter, wally) = (album.people.keys()[0], add_person(edit album, "Wally"))
+  add_name(edit album, wally, "Wally Pryce", since: 1920)
+  suggest(edit album, boy, wally)
+  album.merge(Merge { kept: walter, gone: wally })
   album
 }
 
@@ -44,6 +49,7 @@ fn work_on(take album: Album) {
     album.unlink(figure) catch _ {}
   }
 
+  album.merge(Merge { kept: album.people.keys()[1], gone: person }) catch _ {}
   expect read_album(json.encode(album)) == album
   expect not agenda_text(sheets(album, survey_all(album))).is_empty()
   _ = Timeline.of(album)

@@ -2,11 +2,11 @@
 import json
 import test_tabs { css, open_tab }
 import ./rules/album { Album }
-import ./rules/fixtures { add_person, confirm_as, suggest }
+import ./rules/fixtures { add_name, add_person, confirm_as, suggest }
 import ./rules/records { FigureId, Photo }
 import ./rules/scenes { Scene }
 import ./rules/years { Period }
-import ./steps { captioned, choose, listed_in_question }
+import ./steps { captioned, captioned_in, choose, listed_in_question, merge, refusal }
 
 // There are 30 pictures of 24 pupils, and each pupil is in two of them. Half are confirmed.
 fn large_album() -> Album {
@@ -61,4 +61,33 @@ test "an album of 720 figures can be opened and worked on" with test_tabs {
   )
   tab.click("Yes, remove")
   expect captioned(tab, 2) == "unknown"
+}
+
+// Each of the 360 pupils has a nickname and a later name.
+fn large_album_with_names() -> Album {
+  var album = large_album()
+  for id, pupil in copy album.people {
+    add_name(edit album, id, pupil.name.replace("Pupil", "Little"))
+    add_name(edit album, id, pupil.name.replace("Pupil", "Mrs"), since: 1945)
+  }
+
+  album
+}
+
+test "and in one with 1,080 names, two records can be found and merged" with test_tabs {
+  set_time_limit(240s)
+  tab = open_tab("/")
+  tab.store(:local, "album", json.encode(large_album_with_names()))
+  tab.click("People")
+  tab.type("Search people", "little 1928-23")
+  merge(tab, "Pupil 1928-23", "Mrs 1928-21", ["Pupil 1928-23"])
+  expect refusal(tab).ends_with("“Class 1928”, as nos. 21 and 23.")
+  merge(tab, "Pupil 1928-23", "Mrs 1928-24", ["Pupil 1928-23"])
+  expect refusal(tab) == "One person can't have two names from 1945."
+
+  for button in ["Change Pupil 1928-23", "Remove other name 2", "Save"] { tab.click(button) }
+  merge(tab, "Pupil 1928-23", "Mrs 1928-24", ["Pupil 1928-23"])
+  tab.click("Yes, merge")
+  expect captioned_in(tab, "Class 1929", 23) == "Pupil 1928-23 (later Mrs 1928-24)"
+  expect captioned(tab, 24) == "unknown"
 }

@@ -131,3 +131,27 @@ test "the last id can be used, but not for half of a change" {
   tab.click("Change Bertie Lamb")
   expect tab.value("Name") == "Bertie Lamb"
 }
+
+// The page made these two from the sample village, before there were other names.
+const older_backup: Str = embed "../older/backup.json"
+const older_sheet: Str = embed "../older/meeting.txt"
+
+test "an older backup, or an older album in the browser, has the captions and sheet that it had" {
+  tab = open_tab("/")
+  for button in ["Your album", "Start empty", "Replace"] { tab.click(button) }
+  if each(true, false) {
+    tab.click("Your album")
+    open_backup(tab, older_backup.bytes)
+    tab.click("Replace")
+  } else {
+    tab.store(:local, "album", json.parse(older_backup).at("album").json())
+    tab.reload()
+  }
+
+  for button in ["Meeting sheet", "Copy as text"] { tab.click(button) }
+  expect tab.copied() == older_sheet.trim()
+}
+
+test "the sample is still saved just as it was then" {
+  expect json.encode(Backup { album: sample_album() }) == older_backup.trim()
+}
