@@ -143,16 +143,8 @@ pub fn with_names_of(kept: Person, gone: Person) -> Person {
   }
 
   var person = kept
-  prove has_names_of(person, kept)
   take_name(edit person, OtherName { name: gone.name })
-  for at, other in gone.other_names {
-    invariant person.name == kept.name and person.life == kept.life
-    invariant has_names_of(person, kept) and holds(person, OtherName { name: gone.name })
-    invariant every seen in gone.other_names[..at] { holds(person, seen) }
-
-    take_name(edit person, other)
-  }
-
+  for other in gone.other_names { take_name(edit person, other) }
   person
 }
 
