@@ -70,3 +70,9 @@ pub fn merge(tab: BrowserTab, one: Str, other: Str, choices: [Str]) {
   for choice in choices { tab.click(role(:radio, choice)) }
   tab.click("Merge…")
 }
+
+// Each source's name and tally. This leaves People showing.
+pub fn listed_sources(tab: BrowserTab) -> List<Text> {
+  tab.click("People")
+  tab.texts(css(".sources li > div"))
+}

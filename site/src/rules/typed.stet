@@ -5,6 +5,7 @@ import ./album { Album }
 import ./names { is_same_name, name_key }
 import ./records { OtherName, PersonId, Words }
 import ./scenes { RowSize, most_rows }
+import ./sources { sources }
 import ./years { Lifetime, Period, Year, is_in_order }
 
 // How many lines a list shows under a field.
@@ -86,15 +87,9 @@ pub fn names_like(album: Album, typed: Str) -> List<KnownName> {
 pub fn sources_like(album: Album, typed: Str) -> List<Text> {
   if typed.is_blank() { return [] }
   wanted = name_key(typed)
-  var found = List<Text>()
-  for _, said in album.suggestions {
-    if text_search.contains(name_key(said.testimony.source), wanted) {
-      found.push_unique(said.testimony.source)
-    }
-  }
-
-  if found is [only] and is_same_name(only, typed) { return [] }
-  found.sorted_by(source => text_search.fold(source))
+  found = sources(album).filter(it => text_search.contains(it.id, wanted))
+  if found is [only] and is_same_name(only.name, typed) { return [] }
+  found.map(it => "{it.name}")
 }
 
 // A source that's already in the album keeps the capitals that it has there.

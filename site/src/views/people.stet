@@ -11,6 +11,7 @@ import ./face { Face }
 import ./lifeline { Lifeline }
 import ./merge_dialog { MergeDialog }
 import ./person_dialog { PersonDialog }
+import ./sources { Sources }
 
 // What the table sorts and searches by.
 data Row { id: Int, name: Text, other_names: Text, born: Int?, died: Int? }
@@ -107,6 +108,7 @@ pub view People() {
         }
       }
     </data_table.Table>
+    <Sources/>
     match @editing {
       :nobody => {}
       :newcomer => <PersonDialog id={none} on.close={@editing = :nobody}/>
