@@ -96,6 +96,7 @@ pub type Refusal =
   | twice(person: PersonId, photo: PhotoId)
   | already_confirmed(person: PersonId, photo: PhotoId)
   | already_rejected
+  | nothing_to_erase
   | linked_in_one_picture(photo: PhotoId)
   | holds_rejections
   | person_in_use
@@ -401,6 +402,13 @@ pub fn Album.reject(edit self, id: SuggestionId, reason: Words) {
 pub fn Album.withdraw(edit self, id: SuggestionId) {
   _ = @standing(id)
   @suggestions.retain((other, _) => other != id)
+}
+
+// Withdraws each suggestion from one source, in every picture. Those that are rejected have to stay.
+pub fn Album.erase_source(edit self, source_key: Str) {
+  count = @suggestions.size
+  @suggestions.retain((_, said) => said.is_rejected() or said.source_key() != source_key)
+  if @suggestions.size == count { fail Refusal.nothing_to_erase }
 }
 
 // The suggestion with this id, unless it has been rejected.

@@ -5,6 +5,7 @@ import ./decisions { confirm_name, reject_name, rejections_for, reopen_name, unl
 import ./fixtures { add_figure, add_person, add_photo, name_of, suggest }
 import ./merging { Merge }
 import ./records { FigureId, Person, PersonId, Photo, PhotoId, SuggestionId, Verdict, Words }
+import ./sources { Erasure, Source, sources }
 import ./survey { Candidate, Entry, Survey }
 import ./warnings { newly_overruled, stranded, warning }
 import ./years { Lifetime, Period, Year }
@@ -27,6 +28,7 @@ type Step =
   | reject(Pick)
   | reject_only_here(Pick)
   | erase(at: u8)
+  | erase_source(witness: Three)
   | link(one: Six, other: Six)
   | unlink(figure: Six)
   | set_life(person: Three, start: Three, length: Three)
@@ -39,6 +41,7 @@ type Step =
 data Said {
   figure: Int,
   person: Int,
+  witness: Int,
   source: Text,
   verdict: Verdict = :open,
   offered_as: Text? = none,
@@ -57,8 +60,12 @@ data Model {
 
 fn span(start: Three, length: Three) -> (Int, Int) { (1900 + start, 1900 + start + length) }
 
-// Each source and reason is different, so one that's moved to another suggestion is noticed.
+// Each reason is different, so one that's moved to another suggestion is noticed.
 fn Model.words(self) -> Words { "Turn {@turn}" }
+
+// So is each spelling of a source, though there are only three sources, who take turns.
+fn Model.source(self) -> Text { "Witness {" ".repeat(@turn)}{@witness()}" }
+fn Model.witness(self) -> Int { @turn % 3 }
 
 fn Model.are_linked(self, one: Int, other: Int) -> Bool { @groups[one] == @groups[other] }
 
@@ -111,7 +118,8 @@ fn Model.replace_person(edit self, person: Int) {
 fn Model.after(self, step: Step) -> Model? {
   var next = copy self
   match step {
-    :suggest(figure, person) => next.said.push(Said { figure, person, source: @words() })
+    :suggest(figure, person) =>
+      next.said.push(Said { figure, person, witness: @witness(), source: @source() })
     :confirm(pick) => if @picked(pick) is some((figure, person)) {
       next = @confirming(figure, person)
     }
@@ -123,6 +131,10 @@ fn Model.after(self, step: Step) -> Model? {
       for at in next.backing(figure, person) { next.said[at].verdict = :rejected(@words()) }
     }
     :erase(at) => if not @said.is_empty() { next.said.remove(at % @said.size) }
+    :erase_source(witness) => {
+      next.said.retain(it => it.witness != witness or it.is_rejected())
+      if next.said == @said and @said.any(it => it.witness == witness) { return none }
+    }
     :link(one, other) =>
       next.groups = @groups.map(it => if it == @groups[other] { @groups[one] } else { it })
     :unlink(figure) => next.unlink(figure)
@@ -255,11 +267,15 @@ fn Rig.candidate(self, figure: Int, person: Int) -> Candidate {
     else panic("the name isn't on offer")
 }
 
+fn listed(album: Album, witness: Int) -> Source? {
+  sources(album).first_where(it => it.name.ends_with("{witness}"))
+}
+
 fn Rig.take_step(edit self, model: Model, step: Step) {
   said: List<SuggestionId> = @album.suggestions.keys()
   match step {
     :suggest(figure, person) =>
-      suggest(edit @album, @figures[figure], @people[person], source: model.words())
+      suggest(edit @album, @figures[figure], @people[person], source: model.source())
     :confirm(pick) | :take_back(pick) | :reject(pick) | :reject_only_here(pick) => {
       (figure, person) = model.picked(pick) else return
       candidate = @candidate(figure, person)
@@ -272,6 +288,7 @@ fn Rig.take_step(edit self, model: Model, step: Step) {
     }
     :confirm_latest => @album.confirm(said.last() else return)
     :erase(at) => if not said.is_empty() { @album.withdraw(said[at % said.size]) }
+    :erase_source(witness) => @album.erase_source((listed(@album, witness) else return).id)
     :link(one, other) => @album.link(@figures[one], @figures[other])
     :unlink(figure) => @album.unlink(@figures[figure])
     :set_life(person, start, length) => {
@@ -330,6 +347,12 @@ fn expect_same_records(rig: Rig, model: Model) {
     )
   }
 
+  expect sources(album).map(it => ("{it.name}", it.count, it.rejected))
+    == [0, 1, 2].filter_map(witness => {
+      own = model.said.filter(it => it.witness == witness)
+      ((try own.first()).source, own.size, own.count(it => it.is_rejected()))
+    })
+
   for photo in 0..3 {
     expect Survey.of(album, rig.photos[photo]).clashes.is_empty() == model.agrees(photo)
   }
@@ -365,7 +388,16 @@ fn expect_same_warnings(before: Album, rig: Rig, model: Model, step: Step, next:
   expect (warning(before, after) else "").split_text("•").list().size - 1
     == losers.size + overruled.size
 
-  // No other button goes by way of the question.
+  if step is :erase_source(witness) and listed(before, witness) is some(source) {
+    unnamed =
+      [0, 1, 2, 3, 4, 5].filter(it => not model.names(it).is_empty() and next.names(it).is_empty())
+    erasure = Erasure.of(before, source)
+    expect erasure.erased == model.said.size - next.said.size
+    expect erasure.kept == next.said.count(it => it.witness == witness)
+    expect erasure.unnamed.map(id => rig.figures.find(id) else -1).sorted() == unnamed
+  }
+
+  // No other button goes by way of the warning.
   expect overruled.is_empty()
     or step is :confirm(_) | :confirm_latest | :link(_, _) | :merge(_, _, _, _)
 }
@@ -432,6 +464,24 @@ test "and when records with rejections and confirmed names are merged" (rounds: 
       :confirm_latest,
       step,
       :merge(kept, gone, takes_birth, not takes_birth),
+    ].list()
+  }))
+}
+
+type FewErasures = List<(Six, Six, Three, Step, Three)> where it.size <= 4
+
+// Few names rest on two sources' words until two confirmed figures are linked.
+test "and when a source is erased from under confirmed names" (rounds: FewErasures) {
+  set_time_limit(120s)
+  compare(rounds.flat_map(((figure, other, person, step, witness)) => {
+    [
+      Step.suggest(figure, person),
+      :confirm_latest,
+      :suggest(other, person),
+      :confirm_latest,
+      :link(figure, other),
+      step,
+      :erase_source(witness),
     ].list()
   }))
 }

@@ -1,7 +1,7 @@
 // The things that an album holds. album.stet has the rules that tie them together.
 import json { Json }
 import ./frames { Frame, picture_height }
-import ./names { is_same_name }
+import ./names { is_same_name, name_key }
 import ./scenes { Scene }
 import ./years { Lifetime, Period, Year }
 
@@ -133,6 +133,9 @@ pub data Suggestion {
   verdict: Verdict = :open,
   offered_as: Words? = none,
 }
+
+// Spellings that count as one name are one source.
+pub fn Suggestion.source_key(self) -> Text { name_key(@testimony.source) }
 
 pub fn Suggestion.is_open(self) -> Bool { @verdict is :open }
 pub fn Suggestion.is_confirmed(self) -> Bool { @verdict is :confirmed }

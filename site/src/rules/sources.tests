@@ -1,3 +1,4 @@
+import ./album { Refusal }
 import ./fixtures { add_figure, add_person, add_photo, suggest }
 import ./typed { sources_like }
 
@@ -22,4 +23,22 @@ test "spellings that count as one name are listed and offered once, under the fi
   album = album_from(["Pat O’Hara", "Pat O'Hare", "pat  o'hara", "PAT O`HARA"])
   expect sources(album).map(it => ("{it.name}", it.count)) == [("Pat O’Hara", 3), ("Pat O'Hare", 1)]
   expect sources_like(album, "o'h") == ["Pat O’Hara", "Pat O'Hare"]
+}
+
+test "erasing takes each spelling of a source, and no name that's only like it" {
+  var album = album_from(["Pat O’Hara", "Pat O'Hare", "pat  o'hara", "Pat O'Hara Jr", "Pát O'Hara"])
+  album.erase_source(sources(album)[0].id)
+  expect album.suggestions.map((_, said) => "{said.testimony.source}")
+    == ["Pat O'Hare", "Pat O'Hara Jr", "Pát O'Hara"]
+}
+
+test "a source's rejections stay, and aren't counted as erased" {
+  var album = album_from(["Joan", "Joan", "Joan"])
+  for id in album.suggestions.keys()[..2] { album.reject(id, "Too tall") }
+  joan = sources(album)[0]
+  expect Erasure.of(album, joan).in_words(album)
+    == "1 suggestion would be erased. 2 rejected suggestions would stay on record."
+  album.erase_source(joan.id)
+  expect sources(album).map(it => it.tally()) == ["2 suggestions, 2 rejected"]
+  expect album.erase_source(joan.id) fails Refusal.nothing_to_erase
 }

@@ -146,10 +146,7 @@ pub fn warning(before: Album, after: Album) -> Text? {
 
   (lost, overruled) = (stranded(before, after), newly_overruled(before, after))
   var parts = List<Text>()
-  if not lost.is_empty() {
-    parts.push(bulleted("A confirmed name would be taken from:", lost_names(before, lost)))
-  }
-
+  if not lost.is_empty() { parts.push(lost_names(before, lost)) }
   if not overruled.is_empty() {
     parts.push(bulleted("This would confirm a name that was rejected:", reasons(after, overruled)))
   }
@@ -158,12 +155,13 @@ pub fn warning(before: Album, after: Album) -> Text? {
 }
 
 // They're in the order of the shelf, and then of each caption.
-fn lost_names(album: Album, lost: [FigureId]) -> List<Text> {
+pub fn lost_names(album: Album, lost: [FigureId]) -> Text {
   surveys = survey_all(album)
-  surveys.flat_map(survey => survey.entries()).filter(it => lost.has(it.boxed.id)).map(entry => {
+  entries = surveys.flat_map(survey => survey.entries()).filter(it => lost.has(it.boxed.id))
+  bulleted("A confirmed name would be taken from:", entries.map(entry => {
     person = entry.confirmed else panic("only a confirmed name can be lost")
     "{which_figure(album, surveys, entry.boxed.id)} as {name_of(album, person)}"
-  })
+  }))
 }
 
 fn reasons(album: Album, rejected: [SuggestionId]) -> List<Text> {
