@@ -1,12 +1,14 @@
 // An album of the size that a society might reach after some years.
 import json
-import test_tabs { css, open_tab }
+import test_tabs { css, open_tab, wait }
 import ./rules/album { Album }
 import ./rules/fixtures { add_name, add_person, confirm_as, suggest }
 import ./rules/records { FigureId, Photo }
 import ./rules/scenes { Scene }
 import ./rules/years { Period }
-import ./steps { captioned, captioned_in, choose, listed_in_question, merge, refusal }
+import ./steps {
+  captioned, captioned_in, choose, listed_in_question, listed_sources, merge, refusal,
+}
 
 // There are 30 pictures of 24 pupils, and each pupil is in two of them. Half are confirmed.
 fn large_album() -> Album {
@@ -90,4 +92,21 @@ test "and in one with 1,080 names, two records can be found and merged" with tes
   tab.click("Yes, merge")
   expect captioned_in(tab, "Class 1929", 23) == "Pupil 1928-23 (later Mrs 1928-24)"
   expect captioned(tab, 24) == "unknown"
+}
+
+test "the sources can be reached below 360 people, and one that named 360 figures erased"
+    with test_tabs {
+  set_time_limit(240s)
+  tab = open_tab("/")
+  tab.resize(1280, 800)
+  tab.store(:local, "album", json.encode(large_album()))
+  expect listed_sources(tab) == ["Joan 180 suggestions", "Peter 360 suggestions"]
+  tab.click("Go to sources")
+  wait(1s)
+  expect 0.0 < tab.bounding_box("Erase suggestions from Joan").y < 800.0
+  tab.click("Erase suggestions from Joan")
+  expect listed_in_question(tab).size == 360
+  expect tab.bounding_box("Yes, erase").y < 800.0
+  tab.click("Yes, erase")
+  expect captioned_in(tab, "Class 1929", 23) == "possibly Pupil 1928-23"
 }

@@ -76,3 +76,8 @@ pub fn listed_sources(tab: BrowserTab) -> List<Text> {
   tab.click("People")
   tab.texts(css(".sources li > div"))
 }
+
+// This goes as far as the question, or the refusal.
+pub fn erase_source(tab: BrowserTab, source: Str) {
+  for button in ["People", "Erase suggestions from {source}"] { tab.click(button) }
+}

@@ -1,6 +1,9 @@
 // A tab mustn't save over work that it hasn't shown.
 import test_tabs { BrowserTab, css, open_tab }
-import ./steps { captioned, choose, merge, reject, suggest }
+import ./steps {
+  captioned, choose, erase_source, listed_in_question, listed_sources, merge, reject, school,
+  suggest, wedding,
+}
 
 with test_tabs
 
@@ -167,4 +170,35 @@ test "two tabs can't merge the same two records in opposite ways" {
   expect_refused(first, "Yes, merge")
   first.click("Merge…")
   expect first.texts(css(".problem")) == ["That has been removed, perhaps in another tab."]
+}
+
+test "a yes doesn't erase a suggestion that another tab has recorded since the question was asked" {
+  set_time_limit(120s)
+  (first, second) = (open_tab("/"), open_tab("/"))
+  erase_source(first, "Mary Cobb")
+  expect first.has_text(css(".confirm p"), "3 suggestions would be erased.")
+  expect listed_in_question(first)
+    == ["No. 9 in “{school}” as Sidney Cobb", "No. 2 in “{wedding}” as Sidney Cobb"]
+  choose(second, 8)
+  suggest(second, "Bertie Lamb", "Mary Cobb")
+  expect_refused(first, "Yes, erase")
+  expect listed_sources(first).has("Mary Cobb 4 suggestions")
+}
+
+test "a tab that was asleep erases no source, before or after its question" {
+  set_time_limit(120s)
+  (tab, button) = (open_tab("/"), "Erase suggestions from Alan Reeve")
+  tab.click("People")
+  is_asked = each(true, false)
+  if is_asked { tab.click(button) }
+  tab.store(:local, "album", others_work(), is_heard: false)
+  expect_refused(tab, if is_asked { "Yes, erase" } else { button })
+}
+
+test "a question about a source that another tab then erases can't change anything" {
+  set_time_limit(120s)
+  (first, second) = (open_tab("/"), open_tab("/"))
+  for tab in [first, second] { erase_source(tab, "Peter Hale") }
+  second.click("Yes, erase")
+  expect_refused(first, "Yes, erase")
 }

@@ -61,6 +61,9 @@ pub view People() {
       <button class="primary" on.click={@editing = :newcomer}>
         <Icon name={icons.user_plus}/>"Add a person"
       </button>
+      <button class="ghost" on.click={Window.scroll_into_view("sources")}>
+        <Icon name={icons.arrow_down}/>"Go to sources"
+      </button>
     </header>
     <data_table.Table
       class="register"

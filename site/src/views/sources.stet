@@ -1,15 +1,18 @@
-// Everyone and everything that has offered a name.
-import ../rules/sources { sources }
-import ../state/archive
+// Everyone and everything that has offered a name, and a button that erases what each one said.
+import icons { Icon }
+import ../rules/sources { Erasure, Source, sources }
+import ../state/archive { Asking }
 
 pub view Sources() {
   live all = sources(archive.album)
 
-  <section class="sources" aria-label="Sources">
+  <section id="sources" class="sources" aria-label="Sources">
     <header class="screen-header">
       <hgroup>
         <h2>"Sources"</h2>
-        <p>"Who has offered names, in the whole album."</p>
+        <p>
+          "Who has offered names, in the whole album. You can erase what one of them said, apart from what's been rejected."
+        </p>
       </hgroup>
     </header>
     if @all.is_empty() {
@@ -19,9 +22,27 @@ pub view Sources() {
         for source in @all {
           <li>
             <div><b>{source.name}</b> " " <small>{source.tally()}</small></div>
+            <button
+              class="ghost small"
+              aria-label="Erase suggestions from {source.name}"
+              on.click={await erase_if_agreed(source)}
+            >
+              <Icon name={icons.eraser}/>"Erase…"
+            </button>
           </li>
         }
       </ul>
     }
   </section>
+}
+
+pub fn erase_if_agreed(source: Source) {
+  erasure = Erasure.of(archive.album, source) catch refusal { return archive.show_refusal(refusal) }
+  asking = Asking {
+    question: "Erase the suggestions from {source.name}?",
+    yes: "Yes, erase",
+    outcome: erasure.in_words(archive.album),
+  }
+
+  await archive.attempt_if_agreed(asking, album => album.erase_source(source.id))
 }

@@ -1,5 +1,9 @@
 import test_tabs { BrowserTab, css, open_tab }
-import ../steps { choose, listed_sources, open_picture, suggest, wedding }
+import ../rules/sample { sample_album }
+import ../steps {
+  captioned, captioned_in, choose, erase_source, harvest, listed_in_question, listed_sources,
+  open_picture, school, suggest, wedding,
+}
 
 with test_tabs
 
@@ -28,4 +32,152 @@ test "each source is listed once, in order, with its number of suggestions" {
   for button in ["Your album", "Start empty", "Replace"] { tab.click(button) }
   expect listed_sources(tab).is_empty()
   expect tab.is_visible("There are no sources, since the album has no suggestions.")
+}
+
+// Without its list of figures.
+fn question(tab: BrowserTab) -> Text {
+  "{tab.texts(css(".confirm :is(h2, p)")).join(" ").cut_text(" • ").0}"
+}
+
+fn offered_sources(tab: BrowserTab, typed: Str) -> List<Text> {
+  open_picture(tab, wedding)
+  choose(tab, 3)
+  tab.type("Who says so?", typed)
+  offered = tab.texts(css("[role=option]"))
+  tab.type("Who says so?", "")
+  offered
+}
+
+fn meeting_sheet(tab: BrowserTab) -> Text {
+  tab.click("Meeting sheet")
+  tab.texts(css(".sheet")).join("\n")
+}
+
+fn person_row(tab: BrowserTab, name: Str) -> List<Text> {
+  tab.click("People")
+  tab.type("Search people", name)
+  tab.texts(css("tbody td:nth-child(-n+3)"))
+}
+
+test "a no erases nothing, and nor does Escape" {
+  set_time_limit(120s)
+  tab = open_tab("/")
+  erase_source(tab, "Peter Hale")
+  expect question(tab) == "Erase the suggestions from Peter Hale? 4 suggestions would be erased."
+  expect listed_in_question(tab).is_empty()
+  if each(true, false) { tab.click("No") } else { tab.press("escape") }
+  expect listed_sources(tab) == sample_sources
+  expect tab.stored(:local, "album") is none and tab.is_disabled("Undo")
+}
+
+test "a yes erases them in every picture, and one Undo brings them all back" {
+  set_time_limit(120s)
+  tab = open_tab("/")
+  sheet = meeting_sheet(tab)
+  expect sheet.contains("Is Tom Hale no. 3 or no. 5?")
+  expect offered_sources(tab, "Pet") == ["Peter Hale"]
+
+  erase_source(tab, "Peter Hale")
+  tab.click("Yes, erase")
+  expect listed_sources(tab) == sample_sources.filter(it => not it.starts_with("Peter"))
+  expect [3, 5, 6].map(it => captioned_in(tab, school, it))
+    == ["possibly Tom Hale", "unknown", "possibly Nellie Cobb"]
+  expect captioned_in(tab, harvest, 2) == "unknown" and captioned_in(tab, wedding, 4) == "unknown"
+  expect not meeting_sheet(tab).contains("Is Tom Hale no. 3 or no. 5?")
+  expect offered_sources(tab, "Pet").is_empty()
+
+  tab.click("Undo")
+  expect tab.is_disabled("Undo") and listed_sources(tab) == sample_sources
+  expect meeting_sheet(tab) == sheet
+  expect archive.read_album(tab.stored(:local, "album") else "") == sample_album()
+}
+
+test "the keyboard's Undo works once the button has gone" {
+  set_time_limit(120s)
+  tab = open_tab("/")
+  erase_source(tab, "Peter Hale")
+  tab.click("Yes, erase")
+  tab.press("ctrl+z")
+  expect listed_sources(tab) == sample_sources
+}
+
+test "the question lists each figure that would lose its name, links included" {
+  set_time_limit(120s)
+  tab = open_tab("/")
+  erase_source(tab, "The parish magazine")
+  expect question(tab)
+    == "Erase the suggestions from The parish magazine? 2 suggestions would be erased. A confirmed name would be taken from:"
+  expect listed_in_question(tab) == [
+    "No. 4 in “{school}” as Ada Finch",
+    "No. 7 in “{school}” as Walter Pryce",
+    "No. 4 in “{harvest}” as Walter Pryce",
+    "No. 8 in “{wedding}” as Walter Pryce",
+    "No. 9 in “{wedding}” as Ada Finch",
+  ]
+
+  tab.click("Yes, erase")
+  if each(false, true) { tab.reload() }
+  for (title, number) in [(school, 4), (wedding, 9)] {
+    expect captioned_in(tab, title, number) == "possibly Ada Finch"
+  }
+
+  choose(tab, 9)
+  expect tab.texts(css(".voice b")) == ["Joan Pryce"]
+  for (title, number) in [(school, 7), (harvest, 4), (wedding, 8)] {
+    expect captioned_in(tab, title, number) == "unknown"
+    choose(tab, number)
+    expect tab.count(css(".appearance")) == 2
+  }
+
+  expect person_row(tab, "walter") == ["Walter Pryce", "1900", "1972"]
+}
+
+test "a figure that's also confirmed on another's word keeps its name, and isn't listed" {
+  set_time_limit(120s)
+  tab = open_tab("/")
+  open_picture(tab, wedding)
+  choose(tab, 9)
+  for button in ["Take back", "Confirm Ada Finch"] { tab.click(button) }
+  erase_source(tab, "The parish magazine")
+  expect question(tab).contains("? 2 suggestions would be erased.")
+  expect listed_in_question(tab) == [
+    "No. 7 in “{school}” as Walter Pryce",
+    "No. 4 in “{harvest}” as Walter Pryce",
+    "No. 8 in “{wedding}” as Walter Pryce",
+  ]
+
+  tab.click("Yes, erase")
+  expect captioned_in(tab, school, 4) == "Ada Finch"
+    and captioned_in(tab, wedding, 9) == "Ada Finch"
+}
+
+test "a source isn't the person who has the same name" {
+  set_time_limit(120s)
+  tab = open_tab("/")
+  suggest_at_wedding(tab, 6, "Harold Finch", "Lily Marsh")
+  erase_source(tab, "Lily Marsh")
+  expect question(tab) == "Erase the suggestions from Lily Marsh? 1 suggestion would be erased."
+  tab.click("Yes, erase")
+  expect captioned_in(tab, wedding, 6) == "unknown"
+  expect captioned_in(tab, school, 14) == "possibly Lily Marsh"
+  expect person_row(tab, "lily") == ["Lily Marsh", "1905", "1999"]
+}
+
+test "a source's rejection stays on record, and then there's nothing more to erase" {
+  set_time_limit(120s)
+  tab = open_tab("/")
+  erase_source(tab, "Alan Reeve")
+  expect question(tab)
+    == "Erase the suggestions from Alan Reeve? 4 suggestions would be erased. 1 rejected suggestion would stay on record."
+  tab.click("Yes, erase")
+  expect captioned_in(tab, school, 12) == "unknown"
+  expect meeting_sheet(tab)
+    .contains("No. 11 as Nellie Cobb, from Alan Reeve. Reason: Mary Cobb says")
+  expect listed_sources(tab)[0] == "Alan Reeve 1 suggestion, 1 rejected"
+
+  erase_source(tab, "Alan Reeve")
+  expect tab.count(css("dialog")) == 0
+  expect tab.is_visible(
+    "There's nothing to erase, since rejected suggestions have to stay on record."
+  )
 }
