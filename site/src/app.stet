@@ -2,8 +2,9 @@ import widgets/dialog
 import widgets/tabs
 import widgets/toasts
 import widgets/tooltips
-import ./rules/album { keeps_rejections }
+import ./rules/album { erases_one_at_most, keeps_rejections }
 import ./rules/merging { is_a_merge }
+import ./rules/sources { is_erasure }
 import ./rules/warnings { needs_no_warning }
 import ./state/archive
 import ./state/desk { Screen }
@@ -27,6 +28,17 @@ claim before archive.about_to_save(was, now) {
 claim before archive.about_to_save(was, now) {
   needs_no_warning(was, now)
     or any archive.agrees(_, from, to) returned true { was == from and identical(now, to) }
+}
+
+// Unless their boxes go too, several suggestions are erased at once only after a yes for these very
+// two albums. They're then one source's, and nothing else changes.
+claim before archive.about_to_save(was, now) {
+  erases_one_at_most(was, now) or any archive.agrees(asking, from, to) returned true {
+    asking.outcome is not none
+      and was == from
+      and identical(now, to)
+      and any source_key: Text { is_erasure(from, to, source_key) }
+  }
 }
 
 // The only other ways to save are a Replace that the volunteer has agreed to, and Undo and Redo.

@@ -11,6 +11,7 @@ import ./records {
   Chain, Figure, FigureId, Level, NameFault, Person, PersonId, Photo, PhotoId, Suggestion,
   SuggestionId, Testimony, Words,
 }
+import ./sources { is_erasable, is_erasure }
 import ./warnings { loses_none_unseen }
 import ./years { Lifetime, Year }
 
@@ -56,6 +57,10 @@ pub type Album {
   claim every id, figure in @figures { Int(id) < @next_id and Int(figure.chain) < @next_id }
   claim every id, _ in @suggestions { Int(id) < @next_id }
   claim every method except [merge] { keeps_rejections(old self, self) }
+  claim every method except [withdraw, erase_source, remove_figure, remove_photo] {
+    keeps_suggestions(old self, self)
+  }
+  claim every method except [erase_source] { erases_one_at_most(old self, self) }
   claim every method { keeps_offered_names(old self, self) }
   claim every method { enters_nobody_twice(old self, self) }
 
@@ -67,6 +72,21 @@ pub Album is Json
 pub spec fn keeps_rejections(before: Album, after: Album) -> Bool {
   every id, said in before.suggestions {
     not said.is_rejected() or after.suggestions.get(id) == said
+  }
+}
+
+pub spec fn keeps_suggestions(before: Album, after: Album) -> Bool {
+  every id, _ in before.suggestions { after.suggestions.has(id) }
+}
+
+// Those that go with their boxes don't count.
+pub spec fn erases_one_at_most(before: Album, after: Album) -> Bool {
+  every id, one in before.suggestions {
+    after.suggestions.has(id)
+      or not after.figures.has(one.figure)
+      or every other_id, other in before.suggestions {
+        other_id == id or after.suggestions.has(other_id) or not after.figures.has(other.figure)
+      }
   }
 }
 
@@ -404,8 +424,15 @@ pub fn Album.withdraw(edit self, id: SuggestionId) {
   @suggestions.retain((other, _) => other != id)
 }
 
-// Withdraws each suggestion from one source, in every picture. Those that are rejected have to stay.
+// Withdraws each suggestion from one source, in every picture. Those that are rejected have to
+// stay.
 pub fn Album.erase_source(edit self, source_key: Str) {
+  claim succeeds == any _, said in old @suggestions { is_erasable(said, source_key) }
+  claim is_erasure(old self, self, source_key)
+  claim @suggestions.size
+    == old @suggestions.size
+      - (old @suggestions).values().count(said => is_erasable(said, source_key))
+
   count = @suggestions.size
   @suggestions.retain((_, said) => said.is_rejected() or said.source_key() != source_key)
   if @suggestions.size == count { fail Refusal.nothing_to_erase }

@@ -1,5 +1,5 @@
 // The volunteer decides about a name, and that decides each of the suggestions for it.
-import ./album { Album, keeps_rejections }
+import ./album { Album, keeps_rejections, keeps_suggestions }
 import ./records { Chain, FigureId, Suggestion, SuggestionId, Verdict, Words }
 import ./survey { Candidate, offers }
 import ./warnings { loses_none_unseen }
@@ -17,7 +17,7 @@ pub fn confirm_name(edit album: Album, figure: FigureId, candidate: Candidate) {
       }
   }
 
-  claim keeps_rejections(old album, album)
+  claim keeps_rejections(old album, album) and keeps_suggestions(old album, album)
 
   own = candidate.suggestions.filter(id => album.suggestions.get(id)?.figure == figure)
   chosen = if own.is_empty() { candidate.suggestions[..1] } else { own[..] }
@@ -62,7 +62,7 @@ pub fn reopen_name(edit album: Album, candidate: Candidate) {
     }
   }
 
-  claim keeps_rejections(old album, album)
+  claim keeps_rejections(old album, album) and keeps_suggestions(old album, album)
 
   for at, id in candidate.suggestions {
     invariant has_decided(old album, album, candidate.suggestions[..at], :open)
@@ -85,7 +85,7 @@ pub fn reject_name(edit album: Album, candidate: Candidate, reason: Words) {
     }
   }
 
-  claim keeps_rejections(old album, album)
+  claim keeps_rejections(old album, album) and keeps_suggestions(old album, album)
 
   for at, id in candidate.suggestions {
     invariant has_decided(old album, album, candidate.suggestions[..at], :rejected(reason))
@@ -134,7 +134,7 @@ pub fn unlink_and_reject(edit album: Album, figure: FigureId, candidate: Candida
     loses_none_unseen(old album, album, photo)
   }
 
-  claim keeps_rejections(old album, album)
+  claim keeps_rejections(old album, album) and keeps_suggestions(old album, album)
 
   own = candidate.suggestions.filter(id => album.suggestions.get(id)?.figure == figure)
   prove if album.figures.get(figure)?.chain is some(chain) and candidate.is_true_to(album, chain) {

@@ -5,6 +5,7 @@ import ./album { Album }
 import ./captions { CaptionRow, caption, is_fair_name }
 import ./records { Chain, FigureId, PersonId, PhotoId, SuggestionId }
 import ./rows { Boxed }
+import ./sources { is_erasure, rests_only_on }
 import ./survey { Survey, rows_in, survey_all }
 import ./warnings { needs_no_warning }
 import ./years { was_alive }
@@ -128,6 +129,20 @@ pub proof fn confirming_a_rejected_name_needs_a_warning(
   claim if confirmed_as(after, figure) == person and confirmed_as(before, figure) != was {
     not needs_no_warning(before, after)
   }
+}
+
+// `Erasure.of` claims to list just the figures that rest only on the source.
+pub proof fn erasing_a_source_takes_just_the_names_that_rest_on_it(
+  before: Album,
+  after: Album,
+  source_key: Str,
+  figure: FigureId,
+) {
+  require is_erasure(before, after, source_key)
+  claim confirmed_as(after, figure)
+    == if rests_only_on(before, figure, source_key) { none } else { confirmed_as(before, figure) }
+
+  sources.only_its_own_names_go(before, after, source_key)
 }
 
 // The figures that a caption mentions, row by row.

@@ -82,7 +82,8 @@ pub fn explain(album: Album, refusal: Refusal) -> Text {
       "{name_of(album, person)} is already confirmed as another figure in {title_of(album, photo)}."
     :already_confirmed(person, photo) => "{name_of(album, person)} is confirmed in {title_of(album, photo)}, which could then fall outside their lifetime. Take back that confirmation first."
     :already_rejected => "That suggestion has been rejected, and stays on record as it is."
-    :nothing_to_erase => "There's nothing to erase, since rejected suggestions have to stay on record."
+    :nothing_to_erase =>
+      "There's nothing to erase, since rejected suggestions have to stay on record."
     :linked_in_one_picture(photo) => "That would put one person twice in {title_of(album, photo)}."
     :holds_rejections =>
       "It can't be removed, since its rejected suggestions have to stay on record."
