@@ -98,7 +98,7 @@ test "the sources can be reached below 360 people, and one that named 360 figure
     with test_tabs {
   set_time_limit(240s)
   tab = open_tab("/")
-  tab.resize(1280, 800)
+  tab.resize(each(1280, 390), 800)
   tab.store(:local, "album", json.encode(large_album()))
   expect listed_sources(tab) == ["Joan 180 suggestions", "Peter 360 suggestions"]
   tab.click("Go to sources")

@@ -61,7 +61,7 @@ pub view People() {
       <button class="primary" on.click={@editing = :newcomer}>
         <Icon name={icons.user_plus}/>"Add a person"
       </button>
-      <button class="ghost" on.click={Window.scroll_into_view("sources")}>
+      <button class="ghost" on.click={await go_to_sources()}>
         <Icon name={icons.arrow_down}/>"Go to sources"
       </button>
     </header>
@@ -119,6 +119,15 @@ pub view People() {
       :merge(id) => <MergeDialog id={id} on.close={@editing = :nobody}/>
     }
   </div>
+}
+
+// A long table measures its rows as they come into view, which pushes down what's below it. So one
+// scroll would stop short, most of all on a phone.
+fn go_to_sources() {
+  for _ in 0..10 {
+    Window.scroll_into_view("sources")
+    _ = await Window.next_frame()
+  }
 }
 
 view Faces(sightings: [Sighting]) {
