@@ -49,3 +49,58 @@ Each of these was tried. All but the second and third are in README.md already.
 - Albums of 30 pictures of 48 figures, and 100 of 30. In the larger, opening took 2 seconds, a change about 1, and the meeting sheet under 3.
 
 Not tried: other browsers, and a tab that still has an older version of the page.
+
+## 2027-01-09, second review, at 400dd9d
+
+Three more bugs, all to do with drawing boxes. Each was seen in the released page in Chromium, starting from the sample village. The code hasn't changed since that review, so its two bugs are still open, and are worse than these.
+
+### 3. A pinch while boxing moves a named box, and saves it
+
+**Input.** On a touch screen (emulated, 390 × 800), open the school and press Box figures. Put one finger on no. 9, Sidney Cobb, and another beside it. Spread them to zoom in, so that the first goes about 30 pixels left and 40 up.
+
+**Right answer.** The picture zooms, as it does for the same pinch when she isn't boxing, or else nothing happens. A pinch isn't a drag, and a face is under 30 pixels wide there, so she needs to zoom in to box one.
+
+**What it did.** It didn't zoom. Sidney's box went with the first finger, off his face, and was saved with no message. The caption reads "Back row, left to right: (1) Josiah Wren; (2) Sidney Cobb; (3) Edith Finch", also after a reload. A pinch that starts outside any box adds a box instead. Undo takes either back, if she notices before she leaves.
+
+### 4. A double click on a dialog's button adds a box to the picture behind it
+
+**Input.** In a window of 1400 × 950, open The infants' class, which starts in boxing. Press Title and date, and double-click Remove picture.
+
+**Right answer.** That picture goes, and no other changes. The page then says "Undo brings it all back", so one Undo should.
+
+**What it did.** The page went on to the school picture, still in boxing, and the second click saved a new box there, round a girl's boots. The school's caption ends "Front row, left to right: (17) unknown.", and its real front row is now the "2nd row", also after a reload. One Undo removes just that box, and the infants' class is still gone.
+
+Removing a newly added picture did the same at 1280 × 720, 1366 × 650 and 1920 × 970. A double click on Save or Cancel in that dialog (1366 × 650), or on Add picture (1536 × 730), also adds a box.
+
+### 5. A box round a whole figure in the front row loses its number
+
+**Input.** Open The infants' class. Drag round each child in the front row, from above the head to just below the feet, or to the picture's edge. Open the meeting sheet.
+
+**Right answer.** Each box's number can be read. SPEC.md has the volunteer box each figure, README.md speaks of "boxes of any size", and the questions know a figure only by its number.
+
+**What it did.** The numbers are cut off by the picture's bottom edge, on screen and in the print layout. A box that ends 10 units above the edge shows the top half of its number, and one that reaches it shows none. The sheet asks "Who are nos. 1, 2, 3 and 4?", beside a picture in which 3 and 4 have no numbers.
+
+### For the owner to decide
+
+Each of these was tried. The third and the last are in README.md already.
+
+- **Should a rejection stay with the figure that it was made on?** On the school's no. 7, reject Walter Pryce with the reason "Walter was away that year", and then unlink it. The rejection leaves no. 7, and is listed only in the harvest and the wedding. Walter can then be suggested and confirmed for no. 7 with no question.
+- **Should a click on a box's number choose it while boxing?** It does at other times. While boxing, a click on the number 2 in the school adds a box on Edith Finch's collar, and renumbers the 14 figures after her.
+- **Should there be a way to drop a mistaken box that holds a rejection?** Box nobody, suggest a name, reject it and reload. The box can never be removed, so the caption and "Who are nos. …?" list it for good.
+- **Should rows be named by the picture, or by the boxes?** With none of the school's front row boxed, the caption calls its middle row "Front row", which sends a reader to the wrong children.
+- **Should a chosen row outlast a move to another face?** Put the school's no. 8 in the back row, and drag its box to an unboxed child in the front row. The caption still has it in the back row, until "Sort by its box" is pressed.
+- **Should the arrows move the box that's chosen?** While boxing with the keyboard on no. 2, press N and then Down. The panel had gone on to no. 3, but no. 2 is the one that moves.
+- **Should the page doubt a link between far-off years?** George Reeve, who has no dates, can be confirmed in linked pictures from 1790 and 1912. The sheet asks only when he was born.
+- **Should an old tab tell her to reload?** Once a newer tab adds an other name, a tab from before other names calls the album damaged, and tells her to download and replace it. Start empty there wipes the sound album for both tabs, with no Undo.
+
+### What else was tried, and held
+
+- A tab that's brought back by Back, or woken after being frozen, shows the other tab's work. After Back, Undo didn't save over it.
+- With storage blocked altogether, the page works and warns at the first change.
+- A tab from before other names (e8c4d96) beside today's: each keeps the other's suggestions, and the old one refuses changes once there's an other name.
+- Typing with a dead key in mid-name, Tab and Enter while names are on offer, Escape in a dialog's list, and shortcuts after the pressed button has gone.
+- Choosing rows by the keyboard, a drag that ends outside the picture, and choosing among overlapping boxes of whole figures.
+- The print layout for 4 rows of 12, and printing in dark mode.
+- An album of 100 pictures from 1895 to 1954, with 3,000 figures and 750 people, most figures confirmed and linked. Opening took under 3 seconds, a change about 1, and a typed letter 0.1. Find in another picture reached every picture.
+
+Not tried: other browsers, a real touch screen, and a screen reader.
