@@ -1,0 +1,89 @@
+// Whatever is pressed in a tab, and whichever of its saves fail, another tab's saved work stays.
+// The only exception is work that was on show when a Replace was asked about.
+import json
+import random
+import test_tabs { BrowserTab, css, open_tab }
+import ./rules/album { Album }
+import ./rules/fixtures { add_figure, add_person, add_photo, suggest }
+import ./state/archive { read_album }
+
+with test_tabs
+
+type Press = add_box | remove_box | undo | redo | replace
+
+// Each piece of the other tab's work is a new name for the first box.
+type Trial {
+  tab: BrowserTab,
+  names: Int = 0,
+  // The other tab's names that have to stay saved.
+  owed: List<Text> = [],
+}
+
+fn one_box() -> Album {
+  var album = Album()
+  _ = add_figure(edit album, add_photo(edit album, 1912))
+  album
+}
+
+fn Trial.new() -> Trial {
+  tab = open_tab("/")
+  tab.store(:local, "album", json.encode(one_box()))
+  tab.add_file("one.json", "application/json", "\{\"album\":{json.encode(one_box())}}".bytes)
+  Trial { tab }
+}
+
+fn Trial.saved(self) -> Album {
+  read_album(@tab.stored(:local, "album") else "") else panic("what's saved can't be read")
+}
+
+fn Trial.other_saves(edit self) {
+  @names += 1
+  name = "Name {@names} Lamb"
+  var album = @saved()
+  suggest(edit album, album.figures.keys()[0], add_person(edit album, name))
+  @tab.store(:local, "album", json.encode(album))
+  @owed.push(name)
+}
+
+fn Trial.replace(edit self) {
+  shown = @tab.texts(css(".caption")).join("")
+  @tab.click("Your album")
+  @tab.type(css("input[type=file]"), "one.json")
+  @tab.click("Replace")
+  @owed.retain(name => not shown.contains(name))
+  if @tab.count(css("dialog")) > 0 { @tab.click("Done") }
+}
+
+fn Trial.press(edit self, press: Press) {
+  match press {
+    :add_box => {
+      if @tab.count(css(".hint")) == 0 { @tab.press("b") }
+      @tab.press_in("add a box", "enter")
+    }
+    :remove_box => if @tab.count(css(".box")) > 1 {
+      for key in ["escape", "p", "delete"] { @tab.press(key) }
+    }
+    :undo => @tab.press("ctrl+z")
+    :redo => @tab.press("ctrl+shift+z")
+    :replace => @replace()
+  }
+
+  saved = @saved().people.map((_, person) => "{person.name}")
+  expect @owed.filter(name => not saved.has(name)) == []
+}
+
+test "no run of changes, Undo, Redo and Replace loses what another tab has saved" {
+  set_time_limit(240s)
+  var trial = Trial(), dice = random.new(each(1..=6))
+  for _ in 0..5 {
+    // Storage that's full still takes a smaller album, so a box is added to make a save fail.
+    trial.tab.set_storage_full(dice.below(4) > 0)
+    trial.press(:add_box)
+    for _ in 0..dice.below(3) { trial.press(Press.all[dice.below(Press.all.size)]) }
+    trial.tab.set_storage_full(false)
+
+    trial.other_saves()
+    for _ in 0..3 { trial.press(Press.all[dice.below(Press.all.size)]) }
+    if dice.below(2) == 0 { trial.tab.reload() }
+  }
+}
