@@ -4,7 +4,7 @@ import ./steps { captioned, choose, reject, suggest }
 
 with test_tabs
 
-const refusal = "Another tab has saved work that this one doesn't have. Download a backup of this tab's album, and then reload the page."
+const refusal = "That would overwrite what another tab has saved. Download a backup of this tab's album, and then reload the page."
 
 fn is_warned(tab: BrowserTab) -> Bool { tab.count(css(".unsaved")) == 1 }
 

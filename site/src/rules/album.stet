@@ -134,6 +134,8 @@ pub type Refusal =
   | out_of_ids
   | saved_album_damaged
   | changed_elsewhere
+  // This tab couldn't save, and another has saved since.
+  | overtaken
 
 pub fn Album.new() -> Album { Album {} }
 

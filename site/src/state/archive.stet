@@ -25,6 +25,9 @@ var edition = 0
 // The box that the latest step moved by an arrow key.
 var last_nudged: FigureId? = none
 
+// What was saved when this tab last had no unsaved work.
+var last_read: Text? = none
+
 live store = storage.slot(
   key,
   sample_album(),
@@ -37,6 +40,18 @@ fn take_in_outside_change() {
   // Undoing past another tab's change would erase that tab's work.
   @history.clear()
   drafts.follow_faces(@store.value)
+}
+
+fn read_again() {
+  @store.read_again()
+  if not @is_unsaved { @last_read = Storage.get(:local, key) }
+}
+
+// While it has unsaved work, the slot doesn't take in another tab's. Its `change` won't save over
+// that, but its `set` would.
+fn is_overtaken() -> Bool {
+  read_again()
+  Storage.get(:local, key) is some(saved) and saved != @last_read
 }
 
 pub live album = @store.value
@@ -125,7 +140,7 @@ fn agrees(asking: Asking, was: Album, now: Album) -> Bool {
 
 fn album_to_change() -> Album fails Refusal {
   shown = copy @store.value
-  @store.read_again()
+  read_again()
   if @store.is_unreadable { fail Refusal.saved_album_damaged }
 
   // A tab that was asleep may have missed a write, and the change was meant for what it showed.
@@ -206,17 +221,19 @@ pub fn show_refusal(refusal: Refusal) {
 }
 
 // This is the only way to save over a damaged album, and Undo can't bring that one back.
-pub fn replace(other: Album) {
-  @store.read_again()
+pub fn replace(other: Album) fails Refusal {
+  if is_overtaken() { fail Refusal.overtaken }
   if @store.is_unreadable { return replace_damaged(other) }
   if @store.value != other {
     record_step(copy @store.value, none)
     @edition += 1
   }
 
-  @store.set(other)
+  overwrite(other)
   drafts.forget_all()
 }
+
+fn overwrite(other: Album) { @store.set(other) }
 
 // The slot wouldn't save an album that's the same as the one on show.
 fn replace_damaged(other: Album) {
@@ -226,29 +243,29 @@ fn replace_damaged(other: Album) {
 
   @history.clear()
   drafts.forget_all()
-  @store.read_again()
+  read_again()
 }
 
 // What's saved, if it can't be read as an album.
 pub fn damaged_text() -> Text? {
-  @store.read_again()
+  read_again()
   if @store.is_unreadable { Storage.get(:local, key) } else { none }
 }
 
 pub fn undo_change() {
-  @store.read_again()
+  if is_overtaken() { return show_refusal(:overtaken) }
   var earlier = Version { album: @store.value, edition: @edition }
   if @can_undo and @history.undo(edit earlier) { go_to(earlier) }
 }
 
 pub fn redo_change() {
-  @store.read_again()
+  if is_overtaken() { return show_refusal(:overtaken) }
   var later = Version { album: @store.value, edition: @edition }
   if @can_redo and @history.redo(edit later) { go_to(later) }
 }
 
 fn go_to(version: Version) {
-  @store.set(version.album)
+  overwrite(version.album)
   if version.edition == @edition { drafts.follow_boxes(version.album) } else { drafts.forget_all() }
   @edition = version.edition
 }

@@ -15,6 +15,7 @@ pub view AlbumDialog(on.close) {
   action replace_with(album: Album, question: Text) {
     skip if running
 
+    @problem = ""
     detail = if archive.is_unreadable {
       "It takes the place of the damaged album, which Undo can't bring back. Download that first."
     } else {
@@ -25,8 +26,8 @@ pub view AlbumDialog(on.close) {
       return
     }
 
-    desk.replace_album(album)
-    await on.close()
+    @problem = archive.problem_with(() => desk.replace_album(album))
+    if @problem.is_empty() { await on.close() }
   }
 
   action open_file(file: File) {
