@@ -1,5 +1,8 @@
 // A tab mustn't save over work that it hasn't shown.
+import json
 import test_tabs { BrowserTab, css, open_tab }
+import ./rules/album { Album }
+import ./rules/sample { sample_album }
 import ./steps {
   captioned, choose, erase_source, listed_in_question, listed_sources, merge, reject, school,
   suggest, wedding,
@@ -201,4 +204,56 @@ test "a question about a source that another tab then erases can't change anythi
   for tab in [first, second] { erase_source(tab, "Peter Hale") }
   second.click("Yes, erase")
   expect_refused(first, "Yes, erase")
+}
+
+// This goes as far as the question. The album's dialog has to be showing.
+fn ask_to_replace(tab: BrowserTab, way: Str) {
+  if way != "Open a backup" { return tab.click(way) }
+  tab.add_file("empty.json", "application/json", "\{\"album\":{json.encode(Album())}}".bytes)
+  tab.type(css("input[type=file]"), "empty.json")
+}
+
+test "Replace is refused if another tab has saved since its question, and works when asked again" {
+  set_time_limit(180s)
+  way = each("Start empty", "Restore the sample", "Open a backup")
+  (first, second) = (open_tab("/"), open_tab("/"))
+  first.click("Your album")
+  ask_to_replace(first, way)
+  choose(second, 8)
+  suggest(second, "Bertie Lamb", "Mary Cobb")
+  expect_refused(first, "Replace")
+  for tab in [first, second] { expect captioned(tab, 8) == "possibly Bertie Lamb" }
+  second.click("Undo")
+  expect captioned(first, 8) == "unknown"
+  second.click("Redo")
+
+  ask_to_replace(first, way)
+  first.click("Replace")
+  wanted = if way == "Restore the sample" { sample_album() } else { Album() }
+  expect first.stored(:local, "album") == json.encode(wanted) and first.count(css("dialog")) == 0
+}
+
+test "a tab that was asleep replaces nothing that it missed, before or after its question" {
+  set_time_limit(120s)
+  tab = open_tab("/")
+  tab.click("Your album")
+  is_asked = each(true, false)
+  if is_asked { tab.click("Start empty") }
+  tab.store(:local, "album", others_work(), is_heard: false)
+  if not is_asked { tab.click("Start empty") }
+  expect_refused(tab, "Replace")
+  expect captioned(tab, 8) == "possibly Bertie Lamb"
+}
+
+test "a yes to replacing a sound album isn't one for a damaged album, or the other way round" {
+  set_time_limit(180s)
+  sound = json.encode(sample_album())
+  (asked_about, found) = each((sound, "[1]"), ("[1]", sound), ("[1]", "[2]"))
+  tab = open_tab("/")
+  tab.store(:local, "album", asked_about)
+  for button in ["Your album", "Start empty"] { tab.click(button) }
+  tab.store(:local, "album", found)
+  expect_refused(tab, "Replace")
+  for button in ["Start empty", "Replace"] { tab.click(button) }
+  expect tab.is_visible("The album is empty")
 }
