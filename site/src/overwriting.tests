@@ -1,5 +1,5 @@
-// Whatever is pressed in a tab, and whichever of its saves fail, another tab's saved work stays.
-// The only exception is work that was on show when a Replace was asked about.
+// Whatever is pressed in a tab, whichever of its saves fail and whenever it sleeps, another tab's
+// saved work stays. The only exception is work that was on show when a Replace was asked about.
 import json
 import random
 import test_tabs { BrowserTab, css, open_tab }
@@ -9,11 +9,12 @@ import ./state/archive { read_album }
 
 with test_tabs
 
-type Press = add_box | remove_box | undo | redo | replace
+type Press = add_box | remove_box | undo | redo | replace | replace_slowly
 
 // Each piece of the other tab's work is a new name for the first box.
 type Trial {
   tab: BrowserTab,
+  dice: random.Rng,
   names: Int = 0,
   // The other tab's names that have to stay saved.
   owed: List<Text> = [],
@@ -25,11 +26,11 @@ fn one_box() -> Album {
   album
 }
 
-fn Trial.new() -> Trial {
+fn Trial.new(seed: Int) -> Trial {
   tab = open_tab("/")
   tab.store(:local, "album", json.encode(one_box()))
   tab.add_file("one.json", "application/json", "\{\"album\":{json.encode(one_box())}}".bytes)
-  Trial { tab }
+  Trial { tab, dice: random.new(seed) }
 }
 
 fn Trial.saved(self) -> Album {
@@ -41,14 +42,18 @@ fn Trial.other_saves(edit self) {
   name = "Name {@names} Lamb"
   var album = @saved()
   suggest(edit album, album.figures.keys()[0], add_person(edit album, name))
-  @tab.store(:local, "album", json.encode(album))
+
+  // A tab that's asleep doesn't hear of it.
+  @tab.store(:local, "album", json.encode(album), is_heard: @dice.below(2) == 0)
   @owed.push(name)
 }
 
-fn Trial.replace(edit self) {
+// If she's slow, the other tab saves while the question is open.
+fn Trial.replace(edit self, is_slow: Bool) {
   shown = @tab.texts(css(".caption")).join("")
   @tab.click("Your album")
   @tab.type(css("input[type=file]"), "one.json")
+  if is_slow { @other_saves() }
   @tab.click("Replace")
   @owed.retain(name => not shown.contains(name))
   if @tab.count(css("dialog")) > 0 { @tab.click("Done") }
@@ -65,25 +70,27 @@ fn Trial.press(edit self, press: Press) {
     }
     :undo => @tab.press("ctrl+z")
     :redo => @tab.press("ctrl+shift+z")
-    :replace => @replace()
+    :replace | :replace_slowly => @replace(press == :replace_slowly)
   }
 
   saved = @saved().people.map((_, person) => "{person.name}")
   expect @owed.filter(name => not saved.has(name)) == []
 }
 
+fn Trial.press_any(edit self) { @press(Press.all[@dice.below(Press.all.size)]) }
+
 test "no run of changes, Undo, Redo and Replace loses what another tab has saved" {
   set_time_limit(240s)
-  var trial = Trial(), dice = random.new(each(1..=6))
+  var trial = Trial(each(1..=8))
   for _ in 0..5 {
     // Storage that's full still takes a smaller album, so a box is added to make a save fail.
-    trial.tab.set_storage_full(dice.below(4) > 0)
+    trial.tab.set_storage_full(trial.dice.below(4) > 0)
     trial.press(:add_box)
-    for _ in 0..dice.below(3) { trial.press(Press.all[dice.below(Press.all.size)]) }
+    for _ in 0..trial.dice.below(3) { trial.press_any() }
     trial.tab.set_storage_full(false)
 
     trial.other_saves()
-    for _ in 0..3 { trial.press(Press.all[dice.below(Press.all.size)]) }
-    if dice.below(2) == 0 { trial.tab.reload() }
+    for _ in 0..3 { trial.press_any() }
+    if trial.dice.below(2) == 0 { trial.tab.reload() }
   }
 }
