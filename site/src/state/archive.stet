@@ -220,9 +220,26 @@ pub fn show_refusal(refusal: Refusal) {
   toasts.show(explain(@album, refusal), kind: :error, duration: 8s)
 }
 
-// This is the only way to save over a damaged album, and Undo can't bring that one back.
-pub fn replace(other: Album) fails Refusal {
+// Puts another album in this one's place. Returns false after a no.
+pub fn replace_if_agreed(other: Album, question: Str, detail: Str) -> Bool fails Refusal {
+  asked_about = at_stake()
+  if not await dialog.confirm(question, detail: detail, accept: "Replace", is_destructive: true) {
+    return false
+  }
+
   if is_overtaken() { fail Refusal.overtaken }
+  if at_stake() != asked_about { fail Refusal.changed_elsewhere }
+  replace(other)
+  true
+}
+
+// The album on show, and what's saved if that's damaged.
+fn at_stake() -> (Album, Text?) {
+  (@album, if @is_unreadable { Storage.get(:local, key) } else { none })
+}
+
+// This is the only way to save over a damaged album, and Undo can't bring that one back.
+fn replace(other: Album) {
   if @store.is_unreadable { return replace_damaged(other) }
   if @store.value != other {
     record_step(copy @store.value, none)

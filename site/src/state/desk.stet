@@ -71,8 +71,7 @@ pub fn nudge_box(id: FigureId, frame: Frame) {
   if archive.attempt(album => album.move_figure(id, frame), nudged: id) { open_figure(id) }
 }
 
-pub fn replace_album(other: Album) {
-  archive.replace(other)
+pub fn open_first_photo() {
   @chosen_photo = none
   show(:pictures)
 }

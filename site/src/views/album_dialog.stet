@@ -6,6 +6,7 @@ import uploads { FileButton }
 import widgets/dialog { Dialog }
 import ../rules/album { Album }
 import ../rules/sample { sample_album }
+import ../rules/wording { explain }
 import ../state/archive
 import ../state/desk
 
@@ -22,12 +23,14 @@ pub view AlbumDialog(on.close) {
       "It takes the place of every picture, name and rejection here, so download a backup first. Undo brings them back only until you close or reload the page, change the album in another tab, or make {archive.most_undo_steps} more changes."
     }
 
-    if not await dialog.confirm(question, detail: detail, accept: "Replace", is_destructive: true) {
-      return
+    is_replaced = await archive.replace_if_agreed(album, question, detail) catch refusal {
+      @problem = explain(archive.album, refusal)
+      false
     }
 
-    @problem = archive.problem_with(() => desk.replace_album(album))
-    if @problem.is_empty() { await on.close() }
+    if not is_replaced { return }
+    desk.open_first_photo()
+    await on.close()
   }
 
   action open_file(file: File) {
