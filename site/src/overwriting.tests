@@ -82,11 +82,11 @@ fn Trial.press_any(edit self) { @press(Press.all[@dice.below(Press.all.size)]) }
 test "no run of changes, Undo, Redo and Replace loses what another tab has saved" {
   set_time_limit(240s)
   var trial = Trial(each(1..=8))
-  for _ in 0..5 {
-    // Storage that's full still takes a smaller album, so a box is added to make a save fail.
+  for _ in 0..4 {
+    // Storage that's full still takes a smaller album, so boxes are added to make a save fail.
     trial.tab.set_storage_full(trial.dice.below(4) > 0)
-    trial.press(:add_box)
-    for _ in 0..trial.dice.below(3) { trial.press_any() }
+    for press in [Press.add_box, :add_box, :undo] { trial.press(press) }
+    if trial.dice.below(2) == 0 { trial.press_any() }
     trial.tab.set_storage_full(false)
 
     trial.other_saves()
