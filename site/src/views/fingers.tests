@@ -1,4 +1,5 @@
 // Boxing on a phone, where one finger draws and two zoom.
+import random
 import test_tabs { BrowserTab, css, open_blank_tab }
 import ../steps { caption_rows }
 
@@ -65,4 +66,70 @@ test "it zooms just as it does when she isn't boxing" {
 
   expect looking[0] > 1000.0
   for at in 0..3 { expect (boxing[at] - looking[at]).abs() < 1.0 }
+}
+
+type Landing = box | corner | bare | zoom_button | off_picture
+
+// The chosen box has to be Sidney's, and the picture not zoomed, for these to be where they say.
+fn land(tab: BrowserTab, finger: Int, landing: Landing) {
+  match landing {
+    :box => put_down(tab, finger, sidney)
+    :corner => put_down(tab, finger, (126.0, 113.0))
+    :bare => put_down(tab, finger, wall)
+    :zoom_button => put_down(tab, finger, (266.0, 219.0))
+    :off_picture => tab.finger_down(css(".hint"), 4.0, 4.0, finger: finger)
+  }
+}
+
+// Fingers come, go and slide at random until none is left.
+fn play_out(tab: BrowserTab, edit dice: random.Rng, landings: [Landing]) {
+  var down = List<(Int, Landing)>()
+  for at, landing in landings {
+    land(tab, at + 1, landing)
+    down.push((at + 1, landing))
+    if at == 0 and landing is not :off_picture and dice.below(2) == 0 {
+      slide_any(tab, edit dice, 1)
+    }
+  }
+
+  var next = landings.size + 1
+  while not down.is_empty() {
+    at = dice.below(down.size)
+    (finger, landing) = down[at]
+    match dice.below(4) {
+      0 if next <= 4 => {
+        land(tab, next, :bare)
+        down.push((next, :bare))
+        next += 1
+      }
+      1 | 2 if landing is not :off_picture => slide_any(tab, edit dice, finger)
+      else => tab.finger_up(finger: down.remove(at).0)
+    }
+  }
+}
+
+fn slide_any(tab: BrowserTab, edit dice: random.Rng, finger: Int) {
+  slide(tab, finger, (10.0 + 340.0 * dice.float(), 10.0 + 220.0 * dice.float()))
+}
+
+test "wherever two fingers land, no box changes until all have gone, and one finger then draws" {
+  set_time_limit(240s)
+  first = each(Landing.all)
+  var dice = random.new(Int(first))
+  tab = open_on_phone()
+  tab.tap("Box figures")
+  put_down(tab, 1, sidney)
+  tab.finger_up()
+  saved = tab.stored(:local, "album")
+  for second in Landing.all {
+    play_out(tab, edit dice, [first, second])
+    expect tab.stored(:local, "album") == saved
+    tab.press_in("Show all", "enter")
+  }
+
+  boxes = tab.count(css(".box"))
+  put_down(tab, 1, wall)
+  slide(tab, 1, (80.0, 230.0))
+  tab.finger_up()
+  expect tab.count(css(".box")) == boxes + 1
 }
