@@ -51,8 +51,8 @@ claim never uses Storage.set except [
   archive.redo_change,
 ]
 
-// Those three write a whole album, and only after finding that no other tab has saved work that this
-// one can't take in.
+// Those three write a whole album, and only after finding that no other tab has saved work that
+// this one can't take in.
 claim before archive.overwrite(_) { archive.is_overtaken returned false }
 claim before archive.replace_damaged(_) { archive.is_overtaken returned false }
 claim never uses Storage.set except [archive.save, archive.overwrite, archive.replace_damaged]

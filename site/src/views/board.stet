@@ -1,4 +1,5 @@
 // The open picture, with a numbered box round each figure.
+import extra/gestures { Motion }
 import ../drawing/print { Print }
 import ../rules/captions { name_in_caption }
 import ../rules/frames { Frame, picture_height, picture_width }
@@ -10,14 +11,14 @@ import ../state/desk
 import ./outline { Outline }
 import ./sketch { Sketch }
 
-pub view Board(photo: Photo, survey: Survey) {
+pub view Board(photo: Photo, survey: Survey, on.pinch: Motion) {
   <div class="board">
     <Print scene={photo.scene}/>
     <Threads survey={survey}/>
     for entry in survey.entries() key entry.boxed.id {
       <FigureBox survey={survey} entry={entry}/>
     }
-    if desk.is_boxing { <Sketch scene={photo.scene} survey={survey}/> }
+    if desk.is_boxing { <Sketch scene={photo.scene} survey={survey} on.pinch={on.pinch(value)}/> }
   </div>
 }
 

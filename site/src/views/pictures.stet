@@ -1,6 +1,9 @@
 // The main screen: the pictures, the open one with its caption, and what's known about it.
 import icons { Icon }
+import page
+import extra/gestures { Motion }
 import extra/zoomable { Zoomable }
+import extra/zoomable/zoom { Extent, Zoom }
 import ../rules/captions { caption_text }
 import ../rules/survey { Standing, Survey }
 import ../state/archive
@@ -41,8 +44,22 @@ pub view Pictures() {
   </div>
 }
 
+const most_zoom = 5.0
+
 view OpenPicture(survey: Survey) {
   var is_editing = false
+  var zoomed = Zoom.new()
+
+  // While she's boxing, the frame doesn't hear the fingers itself.
+  fn pinch(motion: Motion) {
+    frame = page.rect(".picture .zoomable-frame") else return
+    @zoomed.follow(
+      Motion { ..motion, x: motion.x - frame.x, y: motion.y - frame.y },
+      Extent.new(frame.width, frame.width),
+      Extent.new(frame.height, frame.height),
+      most_zoom,
+    )
+  }
 
   photo = archive.album.photos.get(survey.photo) else return
   rows = captions.caption(archive.album, survey)
@@ -56,7 +73,9 @@ view OpenPicture(survey: Survey) {
       <BoxingButton/>
     </header>
     <div class="mount">
-      <Zoomable label="The picture" most={5.0}><Board photo={photo} survey={survey}/></Zoomable>
+      <Zoomable label="The picture" most={most_zoom} zoom={edit @zoomed}>
+        <Board photo={photo} survey={survey} on.pinch={pinch(value)}/>
+      </Zoomable>
     </div>
     if desk.is_boxing { <BoxingHint id={survey.photo} photo={photo}/> }
     <Legend survey={survey}/>
