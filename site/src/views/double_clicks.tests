@@ -1,6 +1,9 @@
 // A dialog goes at the first click on its button, so a second one lands on the picture behind it.
-import test_tabs { BrowserTab, css, open_tab }
-import ../steps { caption_rows }
+import test_tabs { BoundingBox, BrowserTab, css, open_tab, wait }
+import ../rules/records { Figure }
+import ../rules/sample { sample_album }
+import ../state/archive { read_album }
+import ../steps { caption_rows, choose }
 
 with test_tabs
 
@@ -34,4 +37,93 @@ test "nor does one on Save or Cancel, but quick clicks on two faces then box bot
   }
 
   expect tab.count(css(".box")) == 2
+}
+
+// These are the ways in which a second press comes.
+type Doubling = double_click | triple_click | slipping_click | double_tap
+
+// Opens a dialog over a picture that's being boxed.
+fn open_dialog(buttons: Str) -> BrowserTab {
+  tab = open_tab("/")
+  tab.resize(1536, 730)
+  for button in buttons.split('|') {
+    match button {
+      "infants" => tab.click("Open The infants' class")
+      "Sidney" => {
+        choose(tab, 9)
+        tab.click("Box figures")
+      }
+      "new picture" => for (field, text) in [("Title", "The fete"), ("Year taken", "1920")] {
+        tab.type(field, text)
+      }
+      else => tab.click(button)
+    }
+  }
+
+  tab
+}
+
+// The middle of where a button was, from the corner of the sketch.
+fn behind(tab: BrowserTab, button: BoundingBox) -> (F64, F64) {
+  sketch = tab.bounding_box(css(".sketch"))
+  (button.x + button.width / 2.0 - sketch.x, button.y + button.height / 2.0 - sketch.y)
+}
+
+fn press_twice(tab: BrowserTab, button: Str, doubling: Doubling) {
+  place = tab.bounding_box(button)
+  match doubling {
+    :double_click | :triple_click => tab.double_click(button)
+    :slipping_click => tab.click(button)
+    :double_tap => tab.tap(button)
+  }
+
+  // This fails unless the picture is really behind the button.
+  (x, y) = behind(tab, place)
+  tab.point_at(css(".sketch"), x + 3.0, y - 3.0)
+  wait(200ms)
+  match doubling {
+    :double_click => {}
+    :triple_click | :slipping_click => {
+      tab.pointer_down()
+      if doubling == :slipping_click { tab.point_at(css(".sketch"), x - 40.0, y - 40.0) }
+      tab.pointer_up()
+    }
+    :double_tap => {
+      tab.finger_down(css(".sketch"), x - 12.0, y - 12.0)
+      tab.finger_up()
+    }
+  }
+}
+
+// Each box in the album, wherever it is. The saved album is then thrown away.
+fn take_boxes(tab: BrowserTab) -> List<Figure> {
+  album = read_album(tab.stored(:local, "album") else "") else sample_album()
+  tab.store(:local, "album", none)
+  tab.close()
+  album.figures.values()
+}
+
+test "however any dialog's button is pressed twice, the boxes are as one press leaves them" {
+  set_time_limit(300s)
+  (opening, button) = each(
+    ("infants|Title and date", "Save"),
+    ("infants|Title and date", "Cancel"),
+    ("infants|Title and date", "Remove picture"),
+    ("infants|Add a picture|new picture", "Add picture"),
+    ("Sidney|Add a picture", "Cancel"),
+    ("Sidney|Your album", "Done"),
+    ("Sidney|Keys", "Done"),
+    ("Sidney|Unlink this figure", "Yes, unlink"),
+    ("Sidney|Remove box", "Yes, remove"),
+    ("Sidney|Remove box", "No"),
+  )
+
+  once = open_dialog(opening)
+  once.click(button)
+  wanted = take_boxes(once)
+  for doubling in Doubling.all {
+    tab = open_dialog(opening)
+    press_twice(tab, button, doubling)
+    expect take_boxes(tab) == wanted
+  }
 }
