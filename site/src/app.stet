@@ -8,6 +8,7 @@ import ./rules/sources { is_erasure }
 import ./rules/warnings { needs_no_warning }
 import ./state/archive
 import ./state/desk { Screen }
+import ./state/presses
 import ./views/album_dialog { DamageWarning, UnsavedWarning }
 import ./views/keys
 import ./views/meeting { Meeting }
@@ -61,7 +62,7 @@ claim never uses archive.undo_change except [UndoButtons, keys.press]
 claim never uses archive.redo_change except [UndoButtons, keys.press]
 
 view Page() {
-  <div class="page" on.keydown={keys.press(event)}>
+  <div class="page" on.keydown={keys.press(event)} on.pointerup={presses.note(event)}>
     <header id="top" class="masthead">
       <h1>"Names for Old Photographs"</h1>
       <tabs.Tabs

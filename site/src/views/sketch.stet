@@ -8,6 +8,7 @@ import ../rules/scenes { Scene }
 import ../rules/strokes { Stroke }
 import ../rules/survey { Survey }
 import ../state/desk
+import ../state/presses
 import ./outline { Outline }
 
 // Two fingers draw nothing. Their motion goes to `on.pinch`, in pixels from the window's corner.
@@ -44,6 +45,9 @@ pub view Sketch(scene: Scene, survey: Survey, on.pinch: Motion) {
 
     is_other_pointer = @stroke is not none and event.id != @pointer
     if event.button != 0 or is_other_pointer { return }
+
+    // It's noted in turn, in case a third press follows.
+    if presses.is_repeat(event) { return presses.note(event) }
     boxes = survey.entries().map(entry => entry.boxed)
     @stroke = Stroke.begin(point_of(event), boxes, desk.entry?.boxed.id)
     @pointer = event.id
@@ -64,10 +68,13 @@ pub view Sketch(scene: Scene, survey: Survey, on.pinch: Motion) {
   }
 
   fn let_go(event: PointerEvent) {
+    // Otherwise the page would note it, as it does a press anywhere else.
+    event.stop_propagation()
     @fingers.lift(in_window(event))
     if event.id != @pointer { return }
     finished = copy (@outcome else return)
     @stroke = none
+    presses.forget()
     match finished {
       :add(frame) => desk.add_box(survey.photo, frame)
       :reshape(id, frame) => desk.reshape_box(id, frame)
@@ -80,6 +87,7 @@ pub view Sketch(scene: Scene, survey: Survey, on.pinch: Motion) {
   <div
     class="sketch"
     on.pointerdown={press(event)}
+    on.mousedown={if presses.is_repeat(event) { @stroke = none }}
     on.pointermove={follow(event)}
     on.pointerup={let_go(event)}
     on.pointercancel={cancel(event)}
