@@ -2,7 +2,8 @@
 import json
 import test_tabs { BoundingBox, BrowserTab, css, open_tab }
 import ../rules/album { Album }
-import ../rules/frames { Frame }
+import ../rules/fixtures { add_person, suggest }
+import ../rules/frames { Frame, least_side, picture_height, picture_width }
 import ../rules/sample { sample_album }
 
 with test_tabs
@@ -42,10 +43,17 @@ fn expect_numbers_show_everywhere(tab: BrowserTab, count: Int) {
   }
 }
 
-fn open_infants_with(frames: [Frame]) -> BrowserTab {
+// A suggestion puts a sign after a number, which makes it wider.
+fn open_infants_with(frames: [Frame], are_named: Bool = false) -> BrowserTab {
   var album = sample_album()
   infants = album.photos.keys().last() else panic("the sample has pictures")
-  for frame in frames { _ = album.add_figure(infants, frame) }
+  for at, frame in frames {
+    figure = album.add_figure(infants, frame)
+    if are_named {
+      suggest(edit album, figure, add_person(edit album, "Child {at}"))
+    }
+  }
+
   tab = open_tab("/")
   tab.store(:local, "album", json.encode(album))
   tab.click("Open The infants' class")
@@ -64,4 +72,33 @@ test "boxes at the bottom edge, near it and in each corner all keep their number
   }
 
   expect_numbers_show_everywhere(open_infants_with(frames), 6)
+}
+
+// Where a side of some length may start: at each edge, at gaps from it, and half way.
+fn starts(length: Int, whole: Int) -> List<Int> {
+  room = whole - length
+  gaps = [0, 5, 15, 30, 50].filter(gap => gap <= room)
+  gaps + [room / 2] + gaps.map(gap => room - gap)
+}
+
+test "wherever a box is, and whatever its size, its number shows, and the box is where it was drawn" {
+  set_time_limit(240s)
+  (width, height) = each((least_side, least_side), (95, 114), (least_side, 800), (1200, 790))
+  frames = starts(width, picture_width).flat_map(left => {
+    starts(height, picture_height).map(top => {
+      Frame { left, top, right: left + width, bottom: top + height }
+    })
+  })
+
+  tab = open_infants_with(frames, are_named: true)
+  picture = tab.bounding_box(css(".board"))
+  scale = F64(picture_width) / picture.width
+  drawn = tab.bounding_boxes(css(".box")).map(box => {
+    [box.x - picture.x, box.y - picture.y, box.width, box.height].map(pixels => {
+      (pixels * scale).round().to_int() else panic("it's a few hundred")
+    })
+  })
+
+  expect drawn.sorted() == frames.map(it => [it.left, it.top, width, height].list()).sorted()
+  expect_numbers_show_everywhere(tab, frames.size)
 }
