@@ -31,11 +31,14 @@
 .box:hover { background: #fff2 }
 .box[aria-pressed="true"] { z-index: 1; box-shadow: 0 0 0 3px #fff, 0 0 0 200cqi #2a1a0a40 }
 
+/* A number hangs under the middle of its box, and slides in just as far as an edge makes it. */
 .tag {
   position: absolute;
   inset-block-start: 100%;
   inset-inline-start: 50%;
-  translate: -50% -12%;
+  translate:
+    clamp(2px - var(--room-left), -50%, var(--room-right) - 100% - 2px)
+    min(-12%, var(--room-below) - 100% - 2px);
   font-size: clamp(0.5rem, 1.75cqi, 0.85rem);
 }
 

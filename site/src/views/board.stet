@@ -18,7 +18,9 @@ pub view Board(photo: Photo, survey: Survey, on.pinch: Motion) {
     for entry in survey.entries() key entry.boxed.id {
       <FigureBox survey={survey} entry={entry}/>
     }
-    if desk.is_boxing { <Sketch scene={photo.scene} survey={survey} on.pinch={on.pinch(value)}/> }
+    if desk.is_boxing {
+      <Sketch scene={photo.scene} survey={survey} on.pinch={on.pinch(value)}/>
+    }
   </div>
 }
 
@@ -42,8 +44,9 @@ fn thread(from: Frame, to: Frame) -> Text {
 view FigureBox(survey: Survey, entry: Entry) {
   id = entry.boxed.id
   number = survey.number_of(id)
+  frame = entry.boxed.figure.frame
 
-  <Outline frame={entry.boxed.figure.frame}>
+  <Outline frame={frame}>
     <button
       id="box-{Int(id)}"
       class="plain box"
@@ -53,10 +56,20 @@ view FigureBox(survey: Survey, entry: Entry) {
       on.click={desk.open_figure(id)}
       on.keydown={if desk.is_boxing { nudge(entry.boxed, event) }}
     >
-      <span class="tag">"{number}"</span>
+      <span
+        class="tag"
+        style.--room-left="{in_cqi(frame.middle().x)}cqi"
+        style.--room-right="{in_cqi(picture_width - frame.middle().x)}cqi"
+        style.--room-below="{in_cqi(picture_height - frame.bottom)}cqi"
+      >
+        "{number}"
+      </span>
     </button>
   </Outline>
 }
+
+// A cqi is a hundredth of the picture's width, however large that's drawn.
+fn in_cqi(units: Int) -> F64 { 100.0 * F64(units) / F64(picture_width) }
 
 table arrow(key: Str) -> (Int, Int)? {
   "ArrowLeft"  => (-10, 0)

@@ -1,7 +1,6 @@
 // Where each box's number is drawn.
 import json
 import test_tabs { BoundingBox, BrowserTab, css, open_tab }
-import ../rules/album { Album }
 import ../rules/fixtures { add_person, suggest }
 import ../rules/frames { Frame, least_side, picture_height, picture_width }
 import ../rules/sample { sample_album }

@@ -76,7 +76,7 @@ fn land(tab: BrowserTab, finger: Int, landing: Landing) {
     :box => put_down(tab, finger, sidney)
     :corner => put_down(tab, finger, (126.0, 113.0))
     :bare => put_down(tab, finger, wall)
-    :zoom_button => put_down(tab, finger, (266.0, 219.0))
+    :zoom_button => tab.finger_down("Zoom in", 16.0, 16.0, finger: finger)
     :off_picture => tab.finger_down(css(".hint"), 4.0, 4.0, finger: finger)
   }
 }

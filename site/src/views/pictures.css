@@ -8,6 +8,10 @@
 .picture { display: grid; gap: 0.7rem; min-inline-size: 0 }
 .picture > header { display: flex; flex-wrap: wrap; align-items: center; gap: 0.4rem }
 .picture h2 { margin: 0 auto 0 0; font-size: 1.45rem; overflow-wrap: anywhere }
+
+/* These go under the picture, since they'd cover the number of a box in its corner. */
+.mount :global(.zoomable-buttons) { position: static; justify-content: end; margin-block-start: clamp(4px, 0.6vw, 8px) }
+
 .date { color: var(--muted-foreground); font-weight: 400; white-space: nowrap }
 
 .empty { grid-column: span 2; padding-block: 5rem }
