@@ -1,8 +1,12 @@
+import json
 import test_tabs { BrowserTab, css, open_tab }
+import ../rules/album { Album }
+import ../rules/fixtures
+import ../rules/records { Sureness }
 import ../rules/sample { sample_album }
 import ../steps {
-  captioned, captioned_in, choose, erase_source, harvest, listed_in_question, listed_sources,
-  open_picture, school, suggest, wedding,
+  caption_rows, captioned, captioned_in, choose, erase_source, harvest, listed_in_question,
+  listed_sources, open_picture, school, suggest, wedding,
 }
 
 with test_tabs
@@ -180,4 +184,40 @@ test "a source's rejection stays on record, and then there's nothing more to era
   expect tab.is_visible(
     "There's nothing to erase, since rejected suggestions have to stay on record."
   )
+}
+
+// The form wouldn't record the second spelling, but an older backup may have it.
+fn open_with_two_spellings(second: Sureness) -> BrowserTab {
+  var album = Album()
+  figure = fixtures.add_figure(edit album, fixtures.add_photo(edit album, 1912))
+  tom = fixtures.add_person(edit album, "Tom Hale")
+  ada = fixtures.add_person(edit album, "Ada Finch")
+  fixtures.suggest(edit album, figure, tom, source: "Peter", sureness: :guess)
+  fixtures.suggest(edit album, figure, ada, source: "Mary Cobb", sureness: :guess)
+  fixtures.suggest(edit album, figure, ada, source: "mary cobb", sureness: second)
+
+  tab = open_tab("/")
+  tab.click("Your album")
+  tab.add_file("older.json", "application/json", "\{\"album\":{json.encode(album)}}".bytes)
+  tab.type(css("input[type=file]"), "older.json")
+  tab.click("Replace")
+  expect tab.stored(:local, "album") == json.encode(album)
+  tab
+}
+
+test "one source under two spellings is one voice, in the caption and on the sheet" {
+  tab = open_with_two_spellings(:guess)
+  expect caption_rows(tab) == ["Left to right: (1) possibly Tom Hale or Ada Finch."]
+  tab.click("Meeting sheet")
+  expect tab.texts(css(".questions strong"))[0] == "Is no. 1 Tom Hale or Ada Finch?"
+  expect tab.is_visible("No. 1 as Ada Finch: Mary Cobb is only guessing.")
+  expect listed_sources(tab) == ["Mary Cobb 2 suggestions", "Peter 1 suggestion"]
+}
+
+test "the surer of the two counts, and is put down to the spelling that People shows" {
+  tab = open_with_two_spellings(:fairly_sure)
+  expect captioned(tab, 1) == "possibly Ada Finch or Tom Hale"
+  tab.click("Meeting sheet")
+  expect tab.texts(css(".questions small")).filter(note => note.contains("obb"))
+    == ["No. 1 as Ada Finch: Mary Cobb is only guessing and Mary Cobb is fairly sure."]
 }
