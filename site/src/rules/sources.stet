@@ -1,6 +1,7 @@
 // Who the suggestions came from. A source is only a name on them, and has no record of its own.
 import text_search
 import ./album { Album }
+import ./names { is_same_name }
 import ./records { FigureId, Suggestion, SuggestionId, Words }
 import ./warnings { lost_names }
 
@@ -41,6 +42,20 @@ pub fn sources(album: Album) -> List<Source> {
   }
 
   found.values().sorted_by(source => text_search.fold(source.id))
+}
+
+// How People shows a source that's spelled in this way. One that isn't listed stays as it is.
+pub fn listed_spelling(album: Album, source: Words) -> Words {
+  // Thousands of suggestions share a few spellings, and comparing names is slow.
+  var tried = Set<Str>()
+  for _, said in album.suggestions {
+    recorded = said.testimony.source
+    if tried.has(recorded) { continue }
+    if is_same_name(recorded, source) { return recorded }
+    tried.add(recorded)
+  }
+
+  source
 }
 
 // Such as "5 suggestions, 1 rejected".

@@ -183,13 +183,14 @@ fn outlook(album: Album, person: PersonId, chain: Chain) -> Outlook {
 pub fn Candidate.can_confirm(self) -> Bool { @outlook is :possible }
 pub fn Candidate.is_ruled_out(self) -> Bool { @outlook is :ruled_out(_) }
 
-// Someone who gives the same name twice, or for two linked figures, is counted once.
+// Someone who gives the same name twice, or for two linked figures, is counted once, however their
+// own is spelled.
 fn Candidate.support(self, album: Album) -> Int {
   var weights = Map<Text, Int>()
   for id in @suggestions {
-    testimony = album.suggestions[id].testimony
-    edit weight = weights.get_or_insert(testimony.source, 0)
-    weight = max(weight, testimony.sureness.weight)
+    said = album.suggestions[id]
+    edit weight = weights.get_or_insert(said.source_key(), 0)
+    weight = max(weight, said.testimony.sureness.weight)
   }
 
   weights.values().sum()

@@ -5,7 +5,7 @@ import ./album { Album }
 import ./names { is_same_name, name_key }
 import ./records { OtherName, PersonId, Words }
 import ./scenes { RowSize, most_rows }
-import ./sources { sources }
+import ./sources { listed_spelling, sources }
 import ./years { Lifetime, Period, Year, is_in_order }
 
 // How many lines a list shows under a field.
@@ -94,10 +94,5 @@ pub fn sources_like(album: Album, typed: Str) -> List<Text> {
 
 // A source that's already in the album keeps the capitals that it has there.
 pub fn read_source(album: Album, text: Str) -> Words {
-  typed = read_words(text, "Say who offered the name, or where it's written.")
-  for _, said in album.suggestions {
-    if is_same_name(said.testimony.source, typed) { return said.testimony.source }
-  }
-
-  typed
+  listed_spelling(album, read_words(text, "Say who offered the name, or where it's written."))
 }

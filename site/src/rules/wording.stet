@@ -3,6 +3,7 @@ import ./album { Album, Refusal }
 import ./names { is_same_name }
 import ./records { FigureId, NameFault, Person, PersonId, PhotoId, Suggestion, SuggestionId }
 import ./rows { ordinal, row_name }
+import ./sources { listed_spelling }
 import ./survey { Survey }
 
 pub const overruled_note = "Confirmed in spite of this."
@@ -67,7 +68,7 @@ pub fn who_says(album: Album, suggestions: [SuggestionId]) -> Text {
   var voices = List<Text>()
   for id in suggestions {
     testimony = album.suggestions[id].testimony
-    voices.push_unique("{testimony.source} {testimony.sureness.verb}")
+    voices.push_unique("{listed_spelling(album, testimony.source)} {testimony.sureness.verb}")
   }
 
   listed(voices, "and")
