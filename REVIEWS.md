@@ -1,5 +1,7 @@
 # Reviews
 
+Bugs 1 to 5 below have since been fixed. The owner has left the page as it is on each question.
+
 ## 2027-01-09, at 77bdfab
 
 Two bugs, both with two tabs open. Each was seen in the built page in Chromium, starting from the sample village.

@@ -250,6 +250,7 @@ fn replace(other: Album) {
   drafts.forget_all()
 }
 
+// The claim in app.stet has each caller check `is_overtaken` first.
 fn overwrite(other: Album) { @store.set(other) }
 
 // The slot wouldn't save an album that's the same as the one on show.

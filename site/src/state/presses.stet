@@ -9,7 +9,7 @@ const finger_slack = 30.0
 
 data Press { x: F64, y: F64, time: F64 }
 
-// The latest press that wasn't meant for the picture, until a stroke has been made since.
+// The latest press that wasn't meant for the picture. It's forgotten once a stroke has been made.
 var earlier: Press? = none
 
 pub fn note(event: PointerEvent) {
