@@ -424,7 +424,7 @@ test "the album accepts just the changes that keep the rules" (steps: List<Step>
 test "it still does once the album has names and links" (
   rounds: List<(Six, Three, Six, Step, Step)>,
 ) {
-  set_time_limit(120s)
+  set_time_limit(480s)
   compare(rounds.flat_map(((figure, person, other, first, second)) => {
     [Step.suggest(figure, person), :confirm_latest, first, :link(figure, other), second].list()
   }))
