@@ -1,5 +1,4 @@
 // An album of the size that a society might reach after some years.
-import json
 import test_tabs { css, open_tab, wait }
 import ./rules/album { Album }
 import ./rules/fixtures { add_name, add_person, confirm_as, suggest }
@@ -7,7 +6,8 @@ import ./rules/records { FigureId, Photo }
 import ./rules/scenes { Scene }
 import ./rules/years { Period }
 import ./steps {
-  captioned, captioned_in, choose, listed_in_question, listed_sources, merge, refusal,
+  captioned, captioned_in, choose, listed_in_question, listed_sources, merge, open_with, refusal,
+  store_album,
 }
 
 // There are 30 pictures of 24 pupils, and each pupil is in two of them. Half are confirmed.
@@ -41,8 +41,7 @@ fn large_album() -> Album {
 
 test "an album of 720 figures can be opened and worked on" with test_tabs {
   set_time_limit(180s)
-  tab = open_tab("/")
-  tab.store(:local, "album", json.encode(large_album()))
+  tab = open_with(large_album())
   tab.reload()
   choose(tab, 2)
   tab.click("Confirm Pupil 1900-2")
@@ -78,8 +77,7 @@ fn large_album_with_names() -> Album {
 
 test "and in one with 1,080 names, two records can be found and merged" with test_tabs {
   set_time_limit(240s)
-  tab = open_tab("/")
-  tab.store(:local, "album", json.encode(large_album_with_names()))
+  tab = open_with(large_album_with_names())
   tab.click("People")
   tab.type("Search people", "little 1928-23")
   merge(tab, "Pupil 1928-23", "Mrs 1928-21", ["Pupil 1928-23"])
@@ -99,7 +97,7 @@ test "the sources can be reached below 360 people, and one that named 360 figure
   set_time_limit(240s)
   tab = open_tab("/")
   tab.resize(each(1280, 390), 800)
-  tab.store(:local, "album", json.encode(large_album()))
+  store_album(tab, large_album())
   expect listed_sources(tab) == ["Joan 180 suggestions", "Peter 360 suggestions"]
   tab.click("Go to sources")
   wait(1s)

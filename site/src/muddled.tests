@@ -1,5 +1,4 @@
 // Reads the page back, for albums that are far more muddled than the sample.
-import json
 import random
 import test_tabs { BrowserTab, css, open_tab }
 import ./rules/album { Album }
@@ -8,7 +7,7 @@ import ./rules/records { FigureId, PersonId, SuggestionId, Sureness }
 import ./rules/sample { sample_album }
 import ./rules/survey { Survey }
 import ./rules/wording { name_of }
-import ./steps { caption_rows }
+import ./steps { caption_rows, open_with, saved_album }
 
 with test_tabs
 
@@ -35,12 +34,6 @@ fn muddled_album(seed: Int) -> Album {
   }
 
   album
-}
-
-fn open_with(album: Album) -> BrowserTab {
-  tab = open_tab("/")
-  tab.store(:local, "album", json.encode(album))
-  tab
 }
 
 fn copied(tab: BrowserTab, button: Str) -> Text {
@@ -155,10 +148,6 @@ test "Confirm is disabled just when the album would refuse, and otherwise confir
   }
 
   expect outcomes.size == 2
-}
-
-fn saved_album(tab: BrowserTab) -> Album {
-  json.decode<Album>(tab.stored(:local, "album") else panic("nothing was saved"))
 }
 
 // Such as "No. 3 in “The Pryce wedding”".

@@ -1,11 +1,10 @@
 // Whatever is pressed in a tab, whichever of its saves fail and whenever it sleeps, another tab's
 // saved work stays. The only exception is work that was on show when a Replace was asked about.
-import json
 import random
 import test_tabs { BrowserTab, css, open_tab }
 import ./rules/album { Album }
 import ./rules/fixtures { add_figure, add_person, add_photo, suggest }
-import ./state/archive { read_album }
+import ./steps { backup_of, open_backup, open_with, saved_album, store_album }
 
 with test_tabs
 
@@ -26,25 +25,15 @@ fn one_box() -> Album {
   album
 }
 
-fn Trial.new(seed: Int) -> Trial {
-  tab = open_tab("/")
-  tab.store(:local, "album", json.encode(one_box()))
-  tab.add_file("one.json", "application/json", "\{\"album\":{json.encode(one_box())}}".bytes)
-  Trial { tab, dice: random.new(seed) }
-}
-
-fn Trial.saved(self) -> Album {
-  read_album(@tab.stored(:local, "album") else "") else panic("what's saved can't be read")
-}
+fn Trial.new(seed: Int) -> Trial { Trial { tab: open_with(one_box()), dice: random.new(seed) } }
 
 fn Trial.other_saves(edit self) {
   @names += 1
   name = "Name {@names} Lamb"
-  var album = @saved()
+  var album = saved_album(@tab)
   suggest(edit album, album.figures.keys()[0], add_person(edit album, name))
 
-  // A tab that's asleep doesn't hear of it.
-  @tab.store(:local, "album", json.encode(album), is_heard: @dice.below(2) == 0)
+  store_album(@tab, album, is_heard: @dice.below(2) == 0)
   @owed.push(name)
 }
 
@@ -52,7 +41,7 @@ fn Trial.other_saves(edit self) {
 fn Trial.replace(edit self, is_slow: Bool) {
   shown = @tab.texts(css(".caption")).join("")
   @tab.click("Your album")
-  @tab.type(css("input[type=file]"), "one.json")
+  open_backup(@tab, backup_of(one_box()))
   if is_slow { @other_saves() }
   @tab.click("Replace")
   @owed.retain(name => not shown.contains(name))
@@ -73,7 +62,7 @@ fn Trial.press(edit self, press: Press) {
     :replace | :replace_slowly => @replace(press == :replace_slowly)
   }
 
-  saved = @saved().people.map((_, person) => "{person.name}")
+  saved = saved_album(@tab).people.map((_, person) => "{person.name}")
   expect @owed.filter(name => not saved.has(name)) == []
 }
 

@@ -1,5 +1,8 @@
 // Steps and questions that the page's tests share.
-import test_tabs { BrowserTab, css, role }
+import json
+import test_tabs { BrowserTab, css, open_tab, role }
+import ./rules/album { Album }
+import ./state/archive { read_album }
 
 // The caption's rows, without the spaces that keep a number beside its name.
 pub fn caption_rows(tab: BrowserTab) -> List<Text> {
@@ -80,4 +83,36 @@ pub fn listed_sources(tab: BrowserTab) -> List<Text> {
 // This goes as far as the question, or the refusal.
 pub fn erase_source(tab: BrowserTab, source: Str) {
   for button in ["People", "Erase suggestions from {source}"] { tab.click(button) }
+}
+
+// What's saved in this tab's browser. It's none until the sample has been changed.
+pub fn saved_text(tab: BrowserTab) -> Text? { tab.stored(:local, "album") }
+
+pub fn saved_album(tab: BrowserTab) -> Album {
+  read_album(saved_text(tab) else panic("nothing was saved"))
+    else panic("what's saved can't be read")
+}
+
+// The page takes this for another tab's work. A tab that's asleep doesn't hear of it.
+pub fn store_text(tab: BrowserTab, text: Str?, is_heard: Bool = true) {
+  tab.store(:local, "album", text, is_heard: is_heard)
+}
+
+pub fn store_album(tab: BrowserTab, album: Album, is_heard: Bool = true) {
+  store_text(tab, json.encode(album), is_heard: is_heard)
+}
+
+pub fn open_with(album: Album) -> BrowserTab {
+  tab = open_tab("/")
+  store_album(tab, album)
+  tab
+}
+
+// This is spelled out, so that the tests would notice if the page changed a backup's form.
+pub fn backup_of(album: Album) -> Text { "\{\"album\":{json.encode(album)}}" }
+
+// This goes as far as the question, or the refusal. The album's dialog has to be showing.
+pub fn open_backup(tab: BrowserTab, contents: [u8]) {
+  tab.add_file("backup.json", "application/json", contents)
+  tab.type(css("input[type=file]"), "backup.json")
 }

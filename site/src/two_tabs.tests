@@ -4,8 +4,8 @@ import test_tabs { BrowserTab, css, open_tab }
 import ./rules/album { Album }
 import ./rules/sample { sample_album }
 import ./steps {
-  captioned, choose, erase_source, listed_in_question, listed_sources, merge, reject, school,
-  suggest, wedding,
+  backup_of, captioned, choose, erase_source, listed_in_question, listed_sources, merge,
+  open_backup, reject, saved_text, school, store_text, suggest, wedding,
 }
 
 with test_tabs
@@ -30,13 +30,13 @@ fn others_work() -> Text {
   other = open_tab("/", browser: "other")
   choose(other, 8)
   suggest(other, "Bertie Lamb", "Alan Reeve")
-  other.stored(:local, "album") else panic("nothing was saved")
+  saved_text(other) else panic("nothing was saved")
 }
 
 test "a tab that was asleep doesn't remove a box that has been named meanwhile" {
   tab = open_tab("/")
   choose(tab, 8)
-  tab.store(:local, "album", others_work(), is_heard: false)
+  store_text(tab, others_work(), is_heard: false)
   tab.click("Remove box")
   expect captioned(tab, 8) == "possibly Bertie Lamb"
 }
@@ -45,9 +45,9 @@ const refusal =
   "Another tab has changed the album, so this wasn't saved. Open it again, and check it first."
 
 fn expect_refused(tab: BrowserTab, button: Str) {
-  saved = tab.stored(:local, "album")
+  saved = saved_text(tab)
   tab.click(button)
-  expect tab.stored(:local, "album") == saved
+  expect saved_text(tab) == saved
   expect tab.is_visible(refusal)
 }
 
@@ -77,7 +77,7 @@ test "a dialog still saves if the other tab's change was to something else" {
   tab = open_tab("/")
   tab.click("Title and date")
   tab.type("Title", "Ashby")
-  tab.store(:local, "album", others_work())
+  store_text(tab, others_work())
   tab.click("Save")
   expect tab.texts(css(".picture h2")) == ["Ashby 1912"]
   expect captioned(tab, 8) == "possibly Bertie Lamb"
@@ -96,11 +96,11 @@ test "no button acts on an album that the tab hasn't shown, and each works once 
   tab = open_tab("/")
   choose(tab, number)
   unseen = others_work()
-  tab.store(:local, "album", unseen, is_heard: false)
+  store_text(tab, unseen, is_heard: false)
   expect_refused(tab, button)
   tab.press_in(button, "enter")
   if button == "Unlink this figure" { tab.click("Yes, unlink") }
-  expect tab.stored(:local, "album") != unseen and captioned(tab, 8) == "possibly Bertie Lamb"
+  expect saved_text(tab) != unseen and captioned(tab, 8) == "possibly Bertie Lamb"
 }
 
 test "a yes does nothing if another tab has saved since the question was asked" {
@@ -115,7 +115,7 @@ test "a yes does nothing if another tab has saved since the question was asked" 
   tab.click("Open The Pryce wedding")
   choose(tab, 8)
   for button in buttons.split('|') { tab.click(button) }
-  tab.store(:local, "album", others_work(), is_heard: each(true, false))
+  store_text(tab, others_work(), is_heard: each(true, false))
   expect_refused(tab, yes)
 }
 
@@ -160,7 +160,7 @@ test "a yes doesn't merge if another tab has saved since the question was asked"
   set_time_limit(120s)
   tab = open_tab("/")
   merge(tab, "George Reeve", "Tom Hale", ["Tom Hale"])
-  tab.store(:local, "album", others_work(), is_heard: each(true, false))
+  store_text(tab, others_work(), is_heard: each(true, false))
   expect_refused(tab, "Yes, merge")
 }
 
@@ -194,7 +194,7 @@ test "a tab that was asleep erases no source, before or after its question" {
   tab.click("People")
   is_asked = each(true, false)
   if is_asked { tab.click(button) }
-  tab.store(:local, "album", others_work(), is_heard: false)
+  store_text(tab, others_work(), is_heard: false)
   expect_refused(tab, if is_asked { "Yes, erase" } else { button })
 }
 
@@ -208,9 +208,7 @@ test "a question about a source that another tab then erases can't change anythi
 
 // This goes as far as the question. The album's dialog has to be showing.
 fn ask_to_replace(tab: BrowserTab, way: Str) {
-  if way != "Open a backup" { return tab.click(way) }
-  tab.add_file("empty.json", "application/json", "\{\"album\":{json.encode(Album())}}".bytes)
-  tab.type(css("input[type=file]"), "empty.json")
+  if way == "Open a backup" { open_backup(tab, backup_of(Album())) } else { tab.click(way) }
 }
 
 test "Replace is refused if another tab has saved since its question, and works when asked again" {
@@ -230,7 +228,7 @@ test "Replace is refused if another tab has saved since its question, and works 
   ask_to_replace(first, way)
   first.click("Replace")
   wanted = if way == "Restore the sample" { sample_album() } else { Album() }
-  expect first.stored(:local, "album") == json.encode(wanted) and first.count(css("dialog")) == 0
+  expect saved_text(first) == json.encode(wanted) and first.count(css("dialog")) == 0
 }
 
 test "a tab that was asleep replaces nothing that it missed, before or after its question" {
@@ -239,7 +237,7 @@ test "a tab that was asleep replaces nothing that it missed, before or after its
   tab.click("Your album")
   is_asked = each(true, false)
   if is_asked { tab.click("Start empty") }
-  tab.store(:local, "album", others_work(), is_heard: false)
+  store_text(tab, others_work(), is_heard: false)
   if not is_asked { tab.click("Start empty") }
   expect_refused(tab, "Replace")
   expect captioned(tab, 8) == "possibly Bertie Lamb"
@@ -250,9 +248,9 @@ test "a yes to replacing a sound album isn't one for a damaged album, or the oth
   sound = json.encode(sample_album())
   (asked_about, found) = each((sound, "[1]"), ("[1]", sound), ("[1]", "[2]"))
   tab = open_tab("/")
-  tab.store(:local, "album", asked_about)
+  store_text(tab, asked_about)
   for button in ["Your album", "Start empty"] { tab.click(button) }
-  tab.store(:local, "album", found)
+  store_text(tab, found)
   expect_refused(tab, "Replace")
   for button in ["Start empty", "Replace"] { tab.click(button) }
   expect tab.is_visible("The album is empty")

@@ -1,6 +1,6 @@
 // A tab that couldn't save, and has then been overtaken by one that could.
 import test_tabs { BrowserTab, css, open_tab }
-import ./steps { captioned, choose, reject, suggest }
+import ./steps { captioned, choose, reject, saved_text, store_text, suggest }
 
 with test_tabs
 
@@ -97,9 +97,9 @@ test "a tab that takes back its unsaved work by hand catches up, and has nothing
 test "if no other tab has saved, Undo and Replace save again, even if storage was cleared" {
   set_time_limit(120s)
   (first, second) = fail_to_save()
-  if each(false, true) { first.store(:local, "album", none) }
+  if each(false, true) { store_text(first, none) }
   buttons = each("Undo|Undo", "Your album|Restore the sample|Replace")
   for button in buttons.split('|') { first.click(button) }
-  expect not is_warned(first) and first.stored(:local, "album") is not none
+  expect not is_warned(first) and saved_text(first) is not none
   expect captioned(second, 14) == "possibly Lily Marsh"
 }

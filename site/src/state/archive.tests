@@ -1,6 +1,6 @@
 import json
 import test_tabs { BrowserTab, css, open_tab }
-import ../steps { captioned, choose }
+import ../steps { captioned, choose, open_backup, saved_text, store_text }
 
 with test_tabs
 
@@ -20,10 +20,10 @@ test "two tabs can't confirm one person twice, or undo each other's work" {
 test "a saved album that breaks a rule isn't opened" {
   tab = open_tab("/")
   saved = json.encode(sample_album())
-  tab.store(:local, "album", saved.replace("Josiah", "Jonah"))
+  store_text(tab, saved.replace("Josiah", "Jonah"))
   expect captioned(tab, 1) == "Jonah Wren" and tab.count(css(".alert")) == 0
 
-  tab.store(:local, "album", saved.replace("1934", "1911"))
+  store_text(tab, saved.replace("1934", "1911"))
   tab.reload()
   expect tab.is_visible("The album that's saved in this browser is damaged, so this is the sample.")
 }
@@ -31,7 +31,7 @@ test "a saved album that breaks a rule isn't opened" {
 test "nor is one with a damaged field's name, which would lose its rejections" {
   tab = open_tab("/")
   field = each("suggestions", "verdict")
-  tab.store(:local, "album", json.encode(sample_album()).replace(field, "{field}x"))
+  store_text(tab, json.encode(sample_album()).replace(field, "{field}x"))
   tab.reload()
   expect tab.is_visible("The album that's saved in this browser is damaged, so this is the sample.")
 }
@@ -40,7 +40,7 @@ test "nor is one that has lost its suggestions" {
   tab = open_tab("/")
   var saved = json.parse(json.encode(sample_album())).root().tree()
   _ = saved.remove("suggestions")
-  tab.store(:local, "album", saved.json())
+  store_text(tab, saved.json())
   tab.reload()
   expect tab.is_visible("The album that's saved in this browser is damaged, so this is the sample.")
 }
@@ -85,7 +85,7 @@ test "the only field that the sample can do without is a year, which may not be 
 // The schoolmaster is confirmed in a picture from after his death.
 fn damage(tab: BrowserTab) -> Text {
   damaged = json.encode(sample_album()).replace("1934", "1911")
-  tab.store(:local, "album", damaged)
+  store_text(tab, damaged)
   damaged
 }
 
@@ -104,7 +104,7 @@ test "no change overwrites a damaged album, and the warning stays" {
   tab.type("Title", "Ashby")
   tab.click("Save")
   expect tab.has_text(css(".problem"), "That would overwrite the damaged album.")
-  expect tab.stored(:local, "album") == damaged and tab.count(css(".alert")) == 1
+  expect saved_text(tab) == damaged and tab.count(css(".alert")) == 1
 }
 
 test "Undo and Redo don't overwrite an album that's damaged while the page is open" {
@@ -119,14 +119,14 @@ test "Undo and Redo don't overwrite an album that's damaged while the page is op
   expect tab.is_disabled("Undo") and tab.is_disabled("Redo")
   choose(tab, 1)
   for keys in ["ctrl+z", "ctrl+shift+z"] { tab.press(keys) }
-  expect tab.stored(:local, "album") == damaged
+  expect saved_text(tab) == damaged
 }
 
 test "the last sound album stays on show if that happens, and can be backed up" {
   tab = open_tab("/")
   choose(tab, 14)
   tab.click("Confirm Lily Marsh")
-  sound = tab.stored(:local, "album") else panic("nothing was saved")
+  sound = saved_text(tab) else panic("nothing was saved")
   _ = damage(tab)
   expect tab.is_visible(
     "The album that's saved in this browser is damaged, so this is how it stood before."
@@ -145,8 +145,7 @@ test "a damaged album can be downloaded, mended and opened again" {
   [first, second] = tab.downloads() else panic("there should be two downloads")
   expect first.body == second.body and first.body.contains("1911")
 
-  tab.add_file("mended.json", "application/json", first.body.replace("1911", "1935"))
-  tab.type(css("input[type=file]"), "mended.json")
+  open_backup(tab, first.body.replace("1911", "1935"))
   tab.click("Replace")
   choose(tab, 1)
   expect tab.texts(css(".candidate h4")) == ["Josiah Wren 1861–1935, aged 51"]
@@ -162,13 +161,13 @@ test "replacing a damaged album says that it can't be undone, and waits for a ye
     "It takes the place of the damaged album, which Undo can't bring back. Download that first."
   )
   tab.click("Cancel")
-  expect tab.stored(:local, "album") == damaged
+  expect saved_text(tab) == damaged
 
   tab.set_storage_full(true)
   tab.click("Restore the sample")
   tab.click("Replace")
   expect tab.is_visible("That couldn't be saved, so the damaged album is still here.")
-  expect tab.stored(:local, "album") == damaged
+  expect saved_text(tab) == damaged
 
   tab.set_storage_full(false)
   tab.click("replace it")
@@ -220,7 +219,7 @@ test "whichever way of saving fails, there's a warning until one works" {
   expect is_warned(tab)
 
   tab.click("Download a backup")
-  expect not tab.downloads()[0].body.contains(tab.stored(:local, "album") else "")
+  expect not tab.downloads()[0].body.contains(saved_text(tab) else "")
   tab.set_storage_full(false)
   tab.click(if buttons == "Undo" { "Redo" } else { "Undo" })
   expect not is_warned(tab)

@@ -1,10 +1,9 @@
 // A half-filled suggestion stays for its own figure, goes when it should, and shows for no other.
-import json
 import test_tabs { BrowserTab, css, open_tab }
 import ../rules/album { Album }
 import ../rules/fixtures { add_figure, add_person }
 import ../rules/sample { sample_album }
-import ../steps { captioned, choose, suggest }
+import ../steps { backup_of, captioned, choose, open_backup, open_with, store_album, suggest }
 
 with test_tabs
 
@@ -86,7 +85,7 @@ test "it goes once it's recorded, and not if that's refused" {
   choose_guest(tab)
   fill_in(tab)
   tab.type("Died", "1980")
-  tab.store(:local, "album", json.encode(with_infant(left: 100)), is_heard: false)
+  store_album(tab, with_infant(left: 100), is_heard: false)
   tab.click("Record suggestion")
   expect captioned(tab, 1) == "possibly Rose Tanner"
   tab.press_in("Record suggestion", "enter")
@@ -100,8 +99,7 @@ test "each figure has its own, and it remembers which namesake was picked" {
   set_time_limit(120s)
   var album = sample_album()
   _ = add_person(edit album, "Tom Hale", born: 1904)
-  tab = open_tab("/")
-  tab.store(:local, "album", json.encode(album))
+  tab = open_with(album)
   choose(tab, 15)
   fill_in(tab)
   choose(tab, 8)
@@ -131,8 +129,7 @@ fn fill_in_for_infant(tab: BrowserTab) {
 
 test "it follows its box however far that's moved, and moved back" {
   set_time_limit(180s)
-  tab = open_tab("/")
-  tab.store(:local, "album", json.encode(with_infant(left: 100)))
+  tab = open_with(with_infant(left: 100))
   fill_in_for_infant(tab)
   tab.click("Box figures")
   for _ in 0..9 { tab.press_in(css(".box"), "right") }
@@ -142,7 +139,7 @@ test "it follows its box however far that's moved, and moved back" {
   }
 
   // This is as if another tab had nudged it once more.
-  tab.store(:local, "album", json.encode(with_infant(left: 200)))
+  store_album(tab, with_infant(left: 200))
   expect_kept(tab)
 }
 
@@ -157,15 +154,9 @@ test "it isn't shown for a new box that gets the id of one that was undone" {
 
 test "nor for another face with its id, in an album that Undo brings back" {
   set_time_limit(120s)
-  tab = open_tab("/")
-  tab.store(:local, "album", json.encode(with_infant(left: 100)))
+  tab = open_with(with_infant(left: 100))
   tab.click("Your album")
-  tab.add_file(
-    "other.json",
-    "application/json",
-    "\{\"album\":{json.encode(with_infant(left: 600))}}".bytes,
-  )
-  tab.type(css("input[type=file]"), "other.json")
+  open_backup(tab, backup_of(with_infant(left: 600)))
   tab.click("Replace")
   fill_in_for_infant(tab)
   for button in ["Undo", "Redo"] {
@@ -177,12 +168,11 @@ test "nor for another face with its id, in an album that Undo brings back" {
 
 test "nor in one that another tab has saved, even while this tab was asleep" {
   set_time_limit(180s)
-  tab = open_tab("/")
-  tab.store(:local, "album", json.encode(with_infant(left: 100)))
+  tab = open_with(with_infant(left: 100))
   fill_in_for_infant(tab)
   tab.type("Died", "1980")
   is_heard = each(true, false)
-  tab.store(:local, "album", json.encode(with_infant(left: 600)), is_heard: is_heard)
+  store_album(tab, with_infant(left: 600), is_heard: is_heard)
   if not is_heard { tab.click("Record suggestion") }
   expect_blank(tab)
   expect captioned(tab, 1) == "unknown"

@@ -1,12 +1,7 @@
 import test_tabs { BrowserTab, css, open_tab }
-import ../steps { captioned, choose, reject, suggest }
+import ../steps { captioned, choose, open_backup, reject, saved_text, store_text, suggest }
 
 with test_tabs
-
-fn open_backup(tab: BrowserTab, contents: [u8]) {
-  tab.add_file("backup.json", "application/json", contents)
-  tab.type(css("input[type=file]"), "backup.json")
-}
 
 test "a backup takes the names, links and rejections to another browser" {
   tab = open_tab("/")
@@ -74,7 +69,7 @@ fn open_with_next_id(next_id: Int) -> BrowserTab {
   tab.click("Your album")
   open_backup(tab, "\{\"album\":{album.json()}}".bytes)
   tab.click("Replace")
-  expect (tab.stored(:local, "album") else "").contains("\"next_id\":{next_id}")
+  expect (saved_text(tab) else "").contains("\"next_id\":{next_id}")
   tab
 }
 
@@ -82,13 +77,13 @@ fn expect_out_of_ids(tab: BrowserTab, saved: Text?) {
   expect tab.is_visible(
     "This album has run out of numbers for new records, so nothing can be added or unlinked."
   )
-  expect tab.stored(:local, "album") == saved
+  expect saved_text(tab) == saved
 }
 
 test "a backup that has used up its ids refuses each change that needs one, in a sentence" {
   set_time_limit(180s)
   tab = open_with_next_id(9223372036854775807)
-  saved = tab.stored(:local, "album")
+  saved = saved_text(tab)
   match each("suggestion", "box", "person", "picture", "unlink") {
     "suggestion" => {
       choose(tab, 8)
@@ -117,7 +112,7 @@ test "a backup that has used up its ids refuses each change that needs one, in a
 test "the last id can be used, but not for half of a change" {
   set_time_limit(120s)
   tab = open_with_next_id(9223372036854775806)
-  saved = tab.stored(:local, "album")
+  saved = saved_text(tab)
   choose(tab, 8)
   suggest(tab, "Bertie Lamb", "Joan Pryce")
   expect_out_of_ids(tab, saved)
@@ -144,7 +139,7 @@ test "an older backup, or an older album in the browser, has the captions and sh
     open_backup(tab, older_backup.bytes)
     tab.click("Replace")
   } else {
-    tab.store(:local, "album", json.parse(older_backup).at("album").json())
+    store_text(tab, json.parse(older_backup).at("album").json())
     tab.reload()
   }
 

@@ -1,9 +1,9 @@
 // Where each box's number is drawn.
-import json
 import test_tabs { BoundingBox, BrowserTab, css, open_tab }
 import ../rules/fixtures { add_person, suggest }
 import ../rules/frames { Frame, least_side, picture_height, picture_width }
 import ../rules/sample { sample_album }
+import ../steps { open_with }
 
 with test_tabs
 
@@ -53,8 +53,7 @@ fn open_infants_with(frames: [Frame], are_named: Bool = false) -> BrowserTab {
     }
   }
 
-  tab = open_tab("/")
-  tab.store(:local, "album", json.encode(album))
+  tab = open_with(album)
   tab.click("Open The infants' class")
   tab
 }

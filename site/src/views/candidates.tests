@@ -1,5 +1,5 @@
 import test_tabs { BrowserTab, css, open_tab }
-import ../steps { captioned, choose, listed_in_question, reject, standings, suggest }
+import ../steps { captioned, choose, listed_in_question, reject, saved_text, standings, suggest }
 
 with test_tabs
 
@@ -113,12 +113,12 @@ fn link_tom_hales(tab: BrowserTab) {
 test "a name can be rejected for a wrongly linked figure, and stay on offer for the other" {
   tab = open_tab("/")
   link_tom_hales(tab)
-  linked = tab.stored(:local, "album")
+  linked = saved_text(tab)
   tab.click("Reject Tom Hale")
   expect tab.texts(css(".elsewhere li")) == ["No. 5 in “Ashby village school”, from Peter Hale"]
   tab.click("Unlink and reject only here")
   expect tab.is_visible("Give a reason, so that the name isn't argued over again.")
-  expect tab.stored(:local, "album") == linked
+  expect saved_text(tab) == linked
 
   tab.type("Why isn't it Tom Hale?", "He died in 1917")
   tab.click("Unlink and reject only here")
@@ -129,7 +129,7 @@ test "a name can be rejected for a wrongly linked figure, and stay on offer for 
   expect captioned(tab, 5) == "possibly Tom Hale" and tab.count(css(".rejections li")) == 0
 
   tab.click("Undo")
-  expect tab.stored(:local, "album") == linked and tab.count(css(".voice")) == 2
+  expect saved_text(tab) == linked and tab.count(css(".voice")) == 2
 }
 
 test "rejecting only here asks first, if unlinking takes a confirmed name from another picture" {
@@ -138,13 +138,13 @@ test "rejecting only here asks first, if unlinking takes a confirmed name from a
   tab.click("Suggest a name")
   suggest(tab, "Ada Finch", "Mary Cobb")
   tab.click("See in The Pryce wedding")
-  linked = tab.stored(:local, "album")
+  linked = saved_text(tab)
   tab.click("Reject Ada Finch")
   tab.type("Why isn't it Ada Finch?", "That's her sister")
   tab.click("Unlink and reject only here")
   expect listed_in_question(tab) == ["No. 4 in “Ashby village school” as Ada Finch"]
   tab.click("No")
-  expect tab.stored(:local, "album") == linked
+  expect saved_text(tab) == linked
 
   tab.click("Unlink and reject only here")
   tab.click("Yes, unlink")

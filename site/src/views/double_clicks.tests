@@ -2,8 +2,7 @@
 import test_tabs { BoundingBox, BrowserTab, css, open_tab, wait }
 import ../rules/records { Figure }
 import ../rules/sample { sample_album }
-import ../state/archive { read_album }
-import ../steps { caption_rows, choose }
+import ../steps { caption_rows, choose, saved_album, saved_text, store_text }
 
 with test_tabs
 
@@ -97,8 +96,8 @@ fn press_twice(tab: BrowserTab, button: Str, doubling: Doubling) {
 
 // Each box in the album, wherever it is. The saved album is then thrown away.
 fn take_boxes(tab: BrowserTab) -> List<Figure> {
-  album = read_album(tab.stored(:local, "album") else "") else sample_album()
-  tab.store(:local, "album", none)
+  album = if saved_text(tab) is none { sample_album() } else { saved_album(tab) }
+  store_text(tab, none)
   tab.close()
   album.figures.values()
 }

@@ -1,7 +1,7 @@
 // Boxing on a phone, where one finger draws and two zoom.
 import random
 import test_tabs { BrowserTab, css, open_blank_tab }
-import ../steps { caption_rows }
+import ../steps { caption_rows, saved_text }
 
 with test_tabs
 
@@ -120,10 +120,10 @@ test "wherever two fingers land, no box changes until all have gone, and one fin
   tab.tap("Box figures")
   put_down(tab, 1, sidney)
   tab.finger_up()
-  saved = tab.stored(:local, "album")
+  saved = saved_text(tab)
   for second in Landing.all {
     play_out(tab, edit dice, [first, second])
-    expect tab.stored(:local, "album") == saved
+    expect saved_text(tab) == saved
     tab.press_in("Show all", "enter")
   }
 

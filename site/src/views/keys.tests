@@ -1,5 +1,5 @@
 import test_tabs { BrowserTab, css, open_tab }
-import ../steps { choose }
+import ../steps { choose, saved_text }
 
 with test_tabs
 
@@ -54,11 +54,11 @@ test "no shortcut runs from any button of a form" {
   tab.click("Undo")
 
   tab.click(each("Suggest a name", "Reject Lily Marsh"))
-  before = (tab.stored(:local, "album"), tab.texts(css("h2, .hint, .who, form")))
+  before = (saved_text(tab), tab.texts(css("h2, .hint, .who, form")))
   for label in tab.texts(css("form button")) {
     for keys in ["n", "p", "b", "delete", "ctrl+z", "ctrl+shift+z", "?"] {
       tab.press_in(css("form button", text: label), keys)
-      expect (tab.stored(:local, "album"), tab.texts(css("h2, .hint, .who, form"))) == before
+      expect (saved_text(tab), tab.texts(css("h2, .hint, .who, form"))) == before
     }
   }
 

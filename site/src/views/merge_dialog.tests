@@ -1,7 +1,7 @@
 import test_tabs { BrowserTab, css, open_tab, role }
 import ../steps {
-  captioned, captioned_in, choose, give_name, harvest, merge, open_picture, refusal, school,
-  suggest, wedding,
+  captioned, captioned_in, choose, give_name, harvest, merge, open_backup, open_picture, refusal,
+  saved_text, school, suggest, wedding,
 }
 
 with test_tabs
@@ -32,7 +32,7 @@ test "two spellings become one person with one card, and one Undo parts them" {
   tab.click("Certain")
   suggest(tab, "Nell Cobb", "Joan Pryce")
   expect captioned(tab, 6) == "possibly Nell Cobb or Nellie Cobb or Rose Tanner"
-  before = tab.stored(:local, "album")
+  before = saved_text(tab)
 
   merge(tab, "Nell Cobb", "Nellie Cobb", ["Nellie Cobb", "Born 1901"])
   expect question(tab) == "They'll be one person: Nellie Cobb (1901–1979) Other name: Nell Cobb"
@@ -49,7 +49,7 @@ test "two spellings become one person with one card, and one Undo parts them" {
   ]
 
   tab.click("Undo")
-  expect tab.stored(:local, "album") == before
+  expect saved_text(tab) == before
 }
 
 test "the other record, the main name and each disputed year have to be chosen" {
@@ -74,7 +74,7 @@ test "the other record, the main name and each disputed year have to be chosen" 
   tab.click("No")
   tab.type("Is the same person as", "George Reeve")
   expect tab.texts(css("legend")) == ["Which main name stays?"]
-  expect not tab.is_checked(role(:radio, "Lily Marsh")) and tab.stored(:local, "album") is none
+  expect not tab.is_checked(role(:radio, "Lily Marsh")) and saved_text(tab) is none
 }
 
 test "a merge waits until one of two figures in a picture is taken back" {
@@ -102,14 +102,14 @@ test "a merge can't confirm a man at a wedding after his death, whichever name i
   set_time_limit(120s)
   tab = open_tab("/")
   confirm_newcomer(tab, wedding, 6, "Thomas Hale")
-  before = tab.stored(:local, "album")
+  before = saved_text(tab)
   for kept in ["Thomas Hale", "Tom Hale"] {
     merge(tab, "Thomas Hale", "Tom Hale", [kept])
     expect refusal(tab)
       == "They can't be merged, since they'd be confirmed as no. 6 in “{wedding}” (1926), which may be from outside their lifetime (1899–1917)."
   }
 
-  expect tab.stored(:local, "album") == before
+  expect saved_text(tab) == before
 }
 
 const because = "Reason: Mary Cobb says that Nellie was the tallest girl, and always at the back"
@@ -130,7 +130,7 @@ test "a merge shows the rejection that it would overrule, which outlasts a reloa
   set_time_limit(180s)
   tab = open_tab("/")
   confirm_newcomer(tab, school, 11, "Nell Cobb")
-  before = tab.stored(:local, "album")
+  before = saved_text(tab)
   for (kept, gone, note) in [
     ("Nellie Cobb", "Nell Cobb", ""),
     ("Nell Cobb", "Nellie Cobb", ", offered as Nellie Cobb"),
@@ -139,7 +139,7 @@ test "a merge shows the rejection that it would overrule, which outlasts a reloa
     expect question(tab)
       == "They'll be one person: {kept} (1901–1979) Other name: {gone} This would confirm a name that was rejected: • No. 11 in “{school}” as {kept}{note}, from Alan Reeve. {because}"
     for button in ["No", "Cancel"] { tab.click(button) }
-    expect tab.stored(:local, "album") == before
+    expect saved_text(tab) == before
   }
 
   merge(tab, "Nellie Cobb", "Nell Cobb", ["Nell Cobb"])
@@ -151,8 +151,7 @@ test "a merge shows the rejection that it would overrule, which outlasts a reloa
   for button in ["Your album", "Download a backup"] { tab.click(button) }
   other = open_tab("/", browser: "laptop")
   other.click("Your album")
-  other.add_file("backup.json", "application/json", tab.downloads()[0].body)
-  other.type(css("input[type=file]"), "backup.json")
+  open_backup(other, tab.downloads()[0].body)
   other.click("Replace")
   expect_overruled(other)
 }

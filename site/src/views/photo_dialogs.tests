@@ -1,5 +1,5 @@
 import test_tabs { css, open_tab }
-import ../steps { captioned, choose, listed_in_question }
+import ../steps { captioned, choose, listed_in_question, saved_text }
 
 with test_tabs
 
@@ -83,7 +83,7 @@ test "removing a picture first lists the names that other pictures would lose" {
   ]
 
   tab.click("No")
-  expect tab.count(css(".thumbnail")) == 4 and tab.stored(:local, "album") is none
+  expect tab.count(css(".thumbnail")) == 4 and saved_text(tab) is none
 
   tab.click("Remove picture")
   tab.click("Yes, remove")

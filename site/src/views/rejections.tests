@@ -1,5 +1,5 @@
 import test_tabs { BrowserTab, css, open_tab }
-import ../steps { captioned, choose, listed_in_question, suggest }
+import ../steps { captioned, choose, listed_in_question, saved_text, suggest }
 
 with test_tabs
 
@@ -36,11 +36,11 @@ test "a link asks before it overrules a rejection, which is marked while the nam
   set_time_limit(120s)
   tab = open_tab("/")
   confirm_nellie_at_the_wedding(tab)
-  unlinked = tab.stored(:local, "album")
+  unlinked = saved_text(tab)
   pick_to_link(tab, "No. 11 in Ashby village school")
   expect listed_in_question(tab) == [nellie_rejected]
   tab.click("No")
-  expect tab.stored(:local, "album") == unlinked
+  expect saved_text(tab) == unlinked
 
   tab.click("Link them")
   tab.click("Yes, link them")

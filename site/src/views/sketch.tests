@@ -1,5 +1,5 @@
 import test_tabs { BrowserTab, css, open_tab }
-import ../steps { caption_rows, captioned, choose }
+import ../steps { caption_rows, captioned, choose, saved_text }
 
 with test_tabs
 
@@ -107,7 +107,7 @@ test "a run of arrow presses on one box is one step, whatever comes before or af
   tab = open_tab("/")
   tab.click("Box figures")
   tab.click("add a box")
-  var stages = [tab.stored(:local, "album")].list()
+  var stages = [saved_text(tab)].list()
   for step in ["10", each("12", "add a box", "replace", "undo"), "10"] {
     match step {
       "add a box" => tab.click(step)
@@ -122,12 +122,12 @@ test "a run of arrow presses on one box is one step, whatever comes before or af
       else => for key in ["left", "shift+down", "up"] { tab.press_in(css(".box", text: step), key) }
     }
 
-    stages.push(tab.stored(:local, "album"))
+    stages.push(saved_text(tab))
   }
 
   for stage in reverse stages[..stages.size - 1] {
     tab.press("ctrl+z")
-    expect tab.stored(:local, "album") == stage
+    expect saved_text(tab) == stage
   }
 }
 

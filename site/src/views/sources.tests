@@ -5,8 +5,9 @@ import ../rules/fixtures
 import ../rules/records { Sureness }
 import ../rules/sample { sample_album }
 import ../steps {
-  caption_rows, captioned, captioned_in, choose, erase_source, harvest, listed_in_question,
-  listed_sources, open_picture, school, suggest, wedding,
+  backup_of, caption_rows, captioned, captioned_in, choose, erase_source, harvest,
+  listed_in_question, listed_sources, open_backup, open_picture, saved_album, saved_text, school,
+  suggest, wedding,
 }
 
 with test_tabs
@@ -71,7 +72,7 @@ test "a no erases nothing, and nor does Escape" {
   expect listed_in_question(tab).is_empty()
   if each(true, false) { tab.click("No") } else { tab.press("escape") }
   expect listed_sources(tab) == sample_sources
-  expect tab.stored(:local, "album") is none and tab.is_disabled("Undo")
+  expect saved_text(tab) is none and tab.is_disabled("Undo")
 }
 
 test "a yes erases them in every picture, and one Undo brings them all back" {
@@ -93,7 +94,7 @@ test "a yes erases them in every picture, and one Undo brings them all back" {
   tab.click("Undo")
   expect tab.is_disabled("Undo") and listed_sources(tab) == sample_sources
   expect meeting_sheet(tab) == sheet
-  expect archive.read_album(tab.stored(:local, "album") else "") == sample_album()
+  expect saved_album(tab) == sample_album()
 }
 
 test "the keyboard's Undo works once the button has gone" {
@@ -198,10 +199,9 @@ fn open_with_two_spellings(second: Sureness) -> BrowserTab {
 
   tab = open_tab("/")
   tab.click("Your album")
-  tab.add_file("older.json", "application/json", "\{\"album\":{json.encode(album)}}".bytes)
-  tab.type(css("input[type=file]"), "older.json")
+  open_backup(tab, backup_of(album))
   tab.click("Replace")
-  expect tab.stored(:local, "album") == json.encode(album)
+  expect saved_text(tab) == json.encode(album)
   tab
 }
 
