@@ -5,10 +5,7 @@ import ./rules/fixtures { add_name, add_person, confirm_as, suggest }
 import ./rules/records { FigureId, Photo }
 import ./rules/scenes { Scene }
 import ./rules/years { Period }
-import ./steps {
-  captioned, captioned_in, choose, listed_in_question, listed_sources, merge, open_with, refusal,
-  store_album,
-}
+import ./steps { captioned, captioned_in, choose, listed_in_question, listed_sources, merge, open_with, refusal, store_album }
 
 // There are 30 pictures of 24 pupils, and each pupil is in two of them. Half are confirmed.
 fn large_album() -> Album {

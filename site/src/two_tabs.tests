@@ -1,14 +1,28 @@
-// A tab mustn't save over work that it hasn't shown.
+// A tab mustn't save over work that it hasn't shown. Here every save works, and failed_saves.tests
+// has those that don't.
 import json
 import test_tabs { BrowserTab, css, open_tab }
 import ./rules/album { Album }
 import ./rules/sample { sample_album }
 import ./steps {
-  backup_of, captioned, choose, erase_source, listed_in_question, listed_sources, merge,
-  open_backup, reject, saved_text, school, store_text, suggest, wedding,
+  backup_of, captioned, choose, erase_source, give_name, listed_in_question, listed_sources, merge,
+  open_backup, refusal, reject, saved_text, school, store_text, suggest, wedding,
 }
 
 with test_tabs
+
+test "two tabs can't confirm one person twice, or undo each other's work" {
+  (first, second) = (open_tab("/"), open_tab("/"))
+  choose(first, 14)
+  first.click("Confirm Lily Marsh")
+  choose(first, 3)
+  choose(second, 5)
+  second.click("Confirm Tom Hale")
+  expect first.is_disabled("Confirm Tom Hale") and first.is_disabled("Undo")
+
+  second.click("Undo")
+  expect (captioned(first, 5), captioned(first, 14)) == ("possibly Tom Hale", "Lily Marsh")
+}
 
 test "correcting a name doesn't erase a date that another tab has added" {
   (first, second) = (open_tab("/"), open_tab("/"))
@@ -23,6 +37,16 @@ test "correcting a name doesn't erase a date that another tab has added" {
   first.click("Save")
   second.type("Search people", "ros")
   expect second.texts(css("tbody td"))[2] == "1920"
+}
+
+test "correcting a date doesn't erase a name that another tab has added" {
+  (first, second) = (open_tab("/"), open_tab("/"))
+  for button in ["People", "Change Ada Finch"] { first.click(button) }
+  give_name(second, "Ada Finch", "Addie")
+  first.type("Born", "1902")
+  first.click("Save")
+  expect refusal(first).starts_with("Another tab has changed the album")
+  expect first.texts(css(".other-name")) == ["Addie"]
 }
 
 // What another tab saves once it has a name for no. 8.
@@ -41,14 +65,14 @@ test "a tab that was asleep doesn't remove a box that has been named meanwhile" 
   expect captioned(tab, 8) == "possibly Bertie Lamb"
 }
 
-const refusal =
+const changed_elsewhere =
   "Another tab has changed the album, so this wasn't saved. Open it again, and check it first."
 
 fn expect_refused(tab: BrowserTab, button: Str) {
   saved = saved_text(tab)
   tab.click(button)
   expect saved_text(tab) == saved
-  expect tab.is_visible(refusal)
+  expect tab.is_visible(changed_elsewhere)
 }
 
 test "no dialog saves or removes a record whose field was changed after it opened" {

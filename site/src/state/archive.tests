@@ -1,21 +1,9 @@
+// A saved album that's damaged. two_tabs.tests and failed_saves.tests have the rest of saving.
 import json
 import test_tabs { BrowserTab, css, open_tab }
 import ../steps { captioned, choose, open_backup, saved_text, store_text }
 
 with test_tabs
-
-test "two tabs can't confirm one person twice, or undo each other's work" {
-  (first, second) = (open_tab("/"), open_tab("/"))
-  choose(first, 14)
-  first.click("Confirm Lily Marsh")
-  choose(first, 3)
-  choose(second, 5)
-  second.click("Confirm Tom Hale")
-  expect first.is_disabled("Confirm Tom Hale") and first.is_disabled("Undo")
-
-  second.click("Undo")
-  expect (captioned(first, 5), captioned(first, 14)) == ("possibly Tom Hale", "Lily Marsh")
-}
 
 test "a saved album that breaks a rule isn't opened" {
   tab = open_tab("/")
@@ -177,50 +165,4 @@ test "replacing a damaged album says that it can't be undone, and waits for a ye
   choose(tab, 14)
   tab.click("Confirm Lily Marsh")
   expect captioned(tab, 14) == "Lily Marsh"
-}
-
-test "a change that can't be saved is reported" {
-  tab = open_tab("/")
-  tab.set_storage_full(true)
-  choose(tab, 14)
-  tab.click("Confirm Lily Marsh")
-  expect tab.has_text(css("body"), "couldn't be saved")
-}
-
-test "so is the next one, even if every notice has been dismissed" {
-  tab = open_tab("/")
-  tab.set_storage_full(true)
-  for (number, name) in [(14, "Lily Marsh"), (5, "Tom Hale")] {
-    if tab.is_visible("Dismiss") { tab.click("Dismiss") }
-    choose(tab, number)
-    tab.click("Confirm {name}")
-    expect tab.has_text(css("body"), "couldn't be saved")
-  }
-}
-
-fn is_warned(tab: BrowserTab) -> Bool {
-  if tab.is_visible("Dismiss") { tab.click("Dismiss") }
-  tab.has_text(css("body"), "couldn't be saved")
-}
-
-test "whichever way of saving fails, there's a warning until one works" {
-  set_time_limit(120s)
-  buttons = each("Confirm Lily Marsh", "Undo", "Redo", "Your album|Start empty|Replace")
-  tab = open_tab("/")
-  for (number, name) in [(12, "George Reeve"), (14, "Lily Marsh")] {
-    choose(tab, number)
-    tab.click("Confirm {name}")
-  }
-
-  tab.press("ctrl+z")
-  expect not is_warned(tab)
-  tab.set_storage_full(true)
-  for button in buttons.split('|') { tab.click(button) }
-  expect is_warned(tab)
-
-  tab.click("Download a backup")
-  expect not tab.downloads()[0].body.contains(saved_text(tab) else "")
-  tab.set_storage_full(false)
-  tab.click(if buttons == "Undo" { "Redo" } else { "Undo" })
-  expect not is_warned(tab)
 }

@@ -1,8 +1,5 @@
 import test_tabs { BrowserTab, css, open_tab, role }
-import ../steps {
-  captioned, captioned_in, choose, give_name, harvest, merge, open_backup, open_picture, refusal,
-  saved_text, school, suggest, wedding,
-}
+import ../steps { captioned, captioned_in, choose, give_name, harvest, merge, open_backup, open_picture, refusal, saved_text, school, suggest, wedding }
 
 with test_tabs
 

@@ -72,16 +72,6 @@ test "a shared name's refusal mentions merging just if both people are in the al
   expect refusal(tab) == "{known} If that's who this is, suggest that name instead. {otherwise}"
 }
 
-test "correcting a date doesn't erase a name that another tab has added" {
-  (first, second) = (open_tab("/"), open_tab("/"))
-  for button in ["People", "Change Ada Finch"] { first.click(button) }
-  give_name(second, "Ada Finch", "Addie")
-  first.type("Born", "1902")
-  first.click("Save")
-  expect refusal(first).starts_with("Another tab has changed the album")
-  expect first.texts(css(".other-name")) == ["Addie"]
-}
-
 test "each caption gives Ada the name that she had then, on the sheet too" {
   set_time_limit(120s)
   tab = open_tab("/")

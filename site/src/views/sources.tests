@@ -4,11 +4,7 @@ import ../rules/album { Album }
 import ../rules/fixtures
 import ../rules/records { Sureness }
 import ../rules/sample { sample_album }
-import ../steps {
-  backup_of, caption_rows, captioned, captioned_in, choose, erase_source, harvest,
-  listed_in_question, listed_sources, open_backup, open_picture, saved_album, saved_text, school,
-  suggest, wedding,
-}
+import ../steps { backup_of, caption_rows, captioned, captioned_in, choose, erase_source, harvest, listed_in_question, listed_sources, open_backup, open_picture, saved_album, saved_text, school, suggest, wedding }
 
 with test_tabs
 
