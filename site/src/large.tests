@@ -5,7 +5,10 @@ import ./rules/fixtures { add_name, add_person, confirm_as, suggest }
 import ./rules/records { FigureId, Photo }
 import ./rules/scenes { Scene }
 import ./rules/years { Period }
-import ./steps { captioned, captioned_in, choose, listed_in_question, listed_sources, merge, open_with, refusal, store_album }
+import ./steps {
+  cancel_refused, captioned, captioned_in, choose, listed_in_question, listed_sources, merge,
+  open_with, store_album,
+}
 
 // There are 30 pictures of 24 pupils, and each pupil is in two of them. Half are confirmed.
 fn large_album() -> Album {
@@ -78,9 +81,9 @@ test "and in one with 1,080 names, two records can be found and merged" with tes
   tab.click("People")
   tab.type("Search people", "little 1928-23")
   merge(tab, "Pupil 1928-23", "Mrs 1928-21", ["Pupil 1928-23"])
-  expect refusal(tab).ends_with("“Class 1928”, as nos. 21 and 23.")
+  expect cancel_refused(tab).ends_with("“Class 1928”, as nos. 21 and 23.")
   merge(tab, "Pupil 1928-23", "Mrs 1928-24", ["Pupil 1928-23"])
-  expect refusal(tab) == "One person can't have two names from 1945."
+  expect cancel_refused(tab) == "One person can't have two names from 1945."
 
   for button in ["Change Pupil 1928-23", "Remove other name 2", "Save"] { tab.click(button) }
   merge(tab, "Pupil 1928-23", "Mrs 1928-24", ["Pupil 1928-23"])

@@ -31,7 +31,12 @@ pub fn suggest(tab: BrowserTab, name: Str, source: Str) {
   tab.click("Record suggestion")
 }
 
-// The items in the question that's waiting for a yes or a no. There are none if nothing is asked.
+// The question that's waiting for a yes or a no, from its heading to where its list begins.
+pub fn question(tab: BrowserTab) -> Text {
+  "{tab.texts(css(".confirm :is(h2, p)")).join(" ").cut_text(" • ").0}"
+}
+
+// The items in that list. There are none if nothing is asked.
 pub fn listed_in_question(tab: BrowserTab) -> List<Text> {
   tab.texts(css(".confirm p"))
     .flat_map(text => text.split_text(" • ").list()[1..].map(it => "{it}"))
@@ -46,8 +51,8 @@ pub fn give_name(tab: BrowserTab, person: Str, name: Str, since: Str = "") {
   tab.click("Save")
 }
 
-// Why a dialog's change was refused. The dialog is then cancelled.
-pub fn refusal(tab: BrowserTab) -> Text {
+// Cancels a dialog whose change was refused, and returns the sentence that said why.
+pub fn cancel_refused(tab: BrowserTab) -> Text {
   problem = tab.texts(css("dialog .problem")).join(" ")
   tab.click("Cancel")
   problem

@@ -5,8 +5,8 @@ import test_tabs { BrowserTab, css, open_tab }
 import ./rules/album { Album }
 import ./rules/sample { sample_album }
 import ./steps {
-  backup_of, captioned, choose, erase_source, give_name, listed_in_question, listed_sources, merge,
-  open_backup, refusal, reject, saved_text, school, store_text, suggest, wedding,
+  backup_of, cancel_refused, captioned, choose, erase_source, give_name, listed_in_question,
+  listed_sources, merge, open_backup, reject, saved_text, school, store_text, suggest, wedding,
 }
 
 with test_tabs
@@ -45,7 +45,7 @@ test "correcting a date doesn't erase a name that another tab has added" {
   give_name(second, "Ada Finch", "Addie")
   first.type("Born", "1902")
   first.click("Save")
-  expect refusal(first).starts_with("Another tab has changed the album")
+  expect cancel_refused(first).starts_with("Another tab has changed the album")
   expect first.texts(css(".other-name")) == ["Addie"]
 }
 

@@ -1,7 +1,12 @@
 import test_tabs { BrowserTab, css, open_tab, role }
-import ../steps { captioned, captioned_in, choose, give_name, harvest, merge, open_backup, open_picture, refusal, saved_text, school, suggest, wedding }
+import ../steps {
+  cancel_refused, captioned, captioned_in, choose, give_name, harvest, listed_in_question, merge,
+  open_backup, open_picture, question, saved_text, school, suggest, wedding,
+}
 
 with test_tabs
+
+const merge_question = "Merge these two records? They'll be one person:"
 
 fn confirm_newcomer(tab: BrowserTab, title: Str, number: Int, name: Str) {
   open_picture(tab, title)
@@ -9,8 +14,6 @@ fn confirm_newcomer(tab: BrowserTab, title: Str, number: Int, name: Str) {
   suggest(tab, name, "Joan Pryce")
   tab.click("Confirm {name}")
 }
-
-fn question(tab: BrowserTab) -> Text { tab.texts(css(".confirm p")).join(" ") }
 
 // The names and dates in each row that the search finds.
 fn rows_like(tab: BrowserTab, words: Str) -> List<Text> {
@@ -32,7 +35,8 @@ test "two spellings become one person with one card, and one Undo parts them" {
   before = saved_text(tab)
 
   merge(tab, "Nell Cobb", "Nellie Cobb", ["Nellie Cobb", "Born 1901"])
-  expect question(tab) == "They'll be one person: Nellie Cobb (1901–1979) Other name: Nell Cobb"
+  expect question(tab) == "{merge_question} Nellie Cobb (1901–1979) Other name: Nell Cobb"
+  expect listed_in_question(tab).is_empty()
   tab.click("Yes, merge")
   expect tab.count(css("dialog")) == 0
   expect rows_like(tab, "nell") == ["Nellie Cobb Nell Cobb|1901|1979"]
@@ -67,7 +71,8 @@ test "the other record, the main name and each disputed year have to be chosen" 
   }
 
   tab.click("Merge…")
-  expect question(tab) == "They'll be one person: Lily Marsh (1901–1999) Other name: Nellie Cobb"
+  expect question(tab) == "{merge_question} Lily Marsh (1901–1999) Other name: Nellie Cobb"
+  expect listed_in_question(tab).is_empty()
   tab.click("No")
   tab.type("Is the same person as", "George Reeve")
   expect tab.texts(css("legend")) == ["Which main name stays?"]
@@ -79,9 +84,9 @@ test "a merge waits until one of two figures in a picture is taken back" {
   tab = open_tab("/")
   confirm_newcomer(tab, harvest, 1, "Wally Pryce")
   give_name(tab, "Walter Pryce", "Wally Pryce")
-  expect refusal(tab).contains("try merging the two records")
+  expect cancel_refused(tab).contains("try merging the two records")
   merge(tab, "Walter Pryce", "Wally Pryce", ["Walter Pryce"])
-  expect refusal(tab)
+  expect cancel_refused(tab)
     == "They can't be merged, since one person would be confirmed twice in “{harvest}”, as nos. 1 and 4."
 
   open_picture(tab, harvest)
@@ -102,7 +107,7 @@ test "a merge can't confirm a man at a wedding after his death, whichever name i
   before = saved_text(tab)
   for kept in ["Thomas Hale", "Tom Hale"] {
     merge(tab, "Thomas Hale", "Tom Hale", [kept])
-    expect refusal(tab)
+    expect cancel_refused(tab)
       == "They can't be merged, since they'd be confirmed as no. 6 in “{wedding}” (1926), which may be from outside their lifetime (1899–1917)."
   }
 
@@ -134,7 +139,9 @@ test "a merge shows the rejection that it would overrule, which outlasts a reloa
   ] {
     merge(tab, "Nell Cobb", "Nellie Cobb", [kept])
     expect question(tab)
-      == "They'll be one person: {kept} (1901–1979) Other name: {gone} This would confirm a name that was rejected: • No. 11 in “{school}” as {kept}{note}, from Alan Reeve. {because}"
+      == "{merge_question} {kept} (1901–1979) Other name: {gone} This would confirm a name that was rejected:"
+    expect listed_in_question(tab)
+      == ["No. 11 in “{school}” as {kept}{note}, from Alan Reeve. {because}"]
     for button in ["No", "Cancel"] { tab.click(button) }
     expect saved_text(tab) == before
   }

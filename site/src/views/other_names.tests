@@ -1,7 +1,7 @@
 import test_tabs { BrowserTab, css, open_tab }
 import ../steps {
-  captioned, captioned_in, choose, give_name, harvest, listed_in_question, open_picture, refusal,
-  reject, school, suggest, wedding,
+  cancel_refused, captioned, captioned_in, choose, give_name, harvest, listed_in_question,
+  open_picture, reject, school, suggest, wedding,
 }
 
 with test_tabs
@@ -44,7 +44,7 @@ test "a name's year has to be its own and within the lifetime, and the search fi
     (" ", "1950", "Give the name that goes with each year."),
   ] {
     give_name(tab, "Ada Finch", name, since: since)
-    expect refusal(tab) == why
+    expect cancel_refused(tab) == why
   }
 
   give_name(tab, "Ada Finch", "Ada Marsh", since: "1950")
@@ -54,7 +54,7 @@ test "a name's year has to be its own and within the lifetime, and the search fi
   tab.click("Change Ada Finch")
   tab.type("Died", "1949")
   tab.click("Save")
-  expect refusal(tab)
+  expect cancel_refused(tab)
     == "The name Ada Marsh can't be from 1950, which is outside their lifetime (1903–1949)."
 }
 
@@ -64,12 +64,14 @@ test "a shared name's refusal mentions merging just if both people are in the al
   known = "Martha Finch (1876–1950) is already in the album, with the other name Mattie."
   otherwise = "If not, give a year or a fuller name that tells them apart."
   give_name(tab, "George Reeve", "Mattie")
-  expect refusal(tab) == "{known} If they're one person, try merging the two records. {otherwise}"
+  expect cancel_refused(tab)
+    == "{known} If they're one person, try merging the two records. {otherwise}"
 
   tab.click("Add a person")
   tab.type("Name", "Mattie")
   tab.click("Save")
-  expect refusal(tab) == "{known} If that's who this is, suggest that name instead. {otherwise}"
+  expect cancel_refused(tab)
+    == "{known} If that's who this is, suggest that name instead. {otherwise}"
 }
 
 test "each caption gives Ada the name that she had then, on the sheet too" {
@@ -103,7 +105,7 @@ test "a namesake of Martha's married name adds her dates only where that name is
   expect captioned_in(tab, wedding, 10) == "Martha Reeve (formerly Martha Finch)"
 
   add_martha_reeve(tab, "")
-  expect refusal(tab).starts_with("Martha Finch (1876–1950) is already in the album")
+  expect cancel_refused(tab).starts_with("Martha Finch (1876–1950) is already in the album")
   add_martha_reeve(tab, "1930")
   expect captioned_in(tab, harvest, 3) == "possibly Martha Finch (later Martha Reeve)"
   expect captioned_in(tab, wedding, 10) == "Martha Reeve (1876–1950, formerly Martha Finch)"

@@ -4,7 +4,11 @@ import ../rules/album { Album }
 import ../rules/fixtures
 import ../rules/records { Sureness }
 import ../rules/sample { sample_album }
-import ../steps { backup_of, caption_rows, captioned, captioned_in, choose, erase_source, harvest, listed_in_question, listed_sources, open_backup, open_picture, saved_album, saved_text, school, suggest, wedding }
+import ../steps {
+  backup_of, caption_rows, captioned, captioned_in, choose, erase_source, harvest,
+  listed_in_question, listed_sources, open_backup, open_picture, question, saved_album, saved_text,
+  school, suggest, wedding,
+}
 
 with test_tabs
 
@@ -33,11 +37,6 @@ test "each source is listed once, in order, with its number of suggestions" {
   for button in ["Your album", "Start empty", "Replace"] { tab.click(button) }
   expect listed_sources(tab).is_empty()
   expect tab.is_visible("There are no sources, since the album has no suggestions.")
-}
-
-// Without its list of figures.
-fn question(tab: BrowserTab) -> Text {
-  "{tab.texts(css(".confirm :is(h2, p)")).join(" ").cut_text(" • ").0}"
 }
 
 fn offered_sources(tab: BrowserTab, typed: Str) -> List<Text> {
