@@ -82,7 +82,7 @@ fn expect_own_backup(tab: BrowserTab) {
   expect tab.downloads()[0].body.contains("Bertie Lamb")
 }
 
-test "Undo and Redo don't save over the other tab's work" {
+test "after a failed save, Undo and Redo don't save over another tab's work" {
   set_time_limit(120s)
   (first, second) = fail_to_save()
   overtake(second)
@@ -94,7 +94,7 @@ test "Undo and Redo don't save over the other tab's work" {
   expect_own_backup(first)
 }
 
-test "nor does Redo of a step that was undone before the other tab saved" {
+test "after a failed save, Redo of a step undone before another tab saved keeps that tab's work" {
   set_time_limit(120s)
   (first, second) = fail_to_save()
   first.set_storage_full(true)
@@ -106,7 +106,7 @@ test "nor does Redo of a step that was undone before the other tab saved" {
   expect is_warned(first) and first.is_visible(overtaken)
 }
 
-test "Replace is refused until the tab has been reloaded" {
+test "after a failed save and another tab's work, Replace is refused until a reload" {
   set_time_limit(120s)
   (first, second) = fail_to_save()
   overtake(second)
@@ -137,7 +137,7 @@ test "a tab that takes back its unsaved work by hand catches up, and has nothing
   expect not is_warned(first) and first.is_disabled("Undo")
 }
 
-test "if no other tab has saved, Undo and Replace save again, even if storage was cleared" {
+test "after a failed save, Undo and Replace save if no other tab has, even to cleared storage" {
   set_time_limit(120s)
   (first, second) = fail_to_save()
   if each(false, true) { store_text(first, none) }

@@ -75,7 +75,7 @@ fn large_album_with_names() -> Album {
   album
 }
 
-test "and in one with 1,080 names, two records can be found and merged" with test_tabs {
+test "in an album of 1,080 names, two records can be found and merged" with test_tabs {
   set_time_limit(240s)
   tab = open_with(large_album_with_names())
   tab.click("People")

@@ -16,7 +16,7 @@ fn names_of(person: Person) -> Text {
   "{person.name}: {person.other_names.map(it => it.label()).join("; ")}"
 }
 
-test "the remaining names become other names, once each, with a year if either gives one" {
+test "a merge keeps the remaining names as other names, once each, with a year if either gives one" {
   var album = Album()
   (kept, gone) =
     (add_person(edit album, "Finch", born: 1903), add_person(edit album, "Pryce", born: 1904))
@@ -32,7 +32,7 @@ test "the remaining names become other names, once each, with a year if either g
     == ["Finch: pryce, from 1926; Marsh, from 1950; Addie; Ad"]
 }
 
-test "each record fills in a year that the other lacks, and the rest are as chosen" {
+test "in a merge, each record fills in a year that the other lacks, and the rest are as chosen" {
   var album = Album()
   both = add_person(edit album, "Ada", born: 1903, died: 1991)
   (born, died) =
@@ -119,7 +119,7 @@ test "a suggestion keeps the name that it was made under, through one merge afte
   expect album.merge(Merge { kept: people[2], gone: people[0] }) fails :missing
 }
 
-test "whichever name is kept, a rejection is newly overruled only if it wasn't already" {
+test "whichever name a merge keeps, a rejection is newly overruled only if it wasn't already" {
   var album = Album()
   (nell, nellie) = (add_person(edit album, "Nell"), add_person(edit album, "Nellie"))
   figure = add_figure(edit album, add_photo(edit album, 1912))

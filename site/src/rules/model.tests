@@ -421,7 +421,7 @@ fn compare(steps: [Step]) {
 test "the album accepts just the changes that keep the rules" (steps: List<Step>) { compare(steps) }
 
 // Few steps are refused until some names have been confirmed, so each of these rounds tries one.
-test "it still does once the album has names and links" (
+test "the album agrees with the model once it has names and links" (
   rounds: List<(Six, Three, Six, Step, Step)>,
 ) {
   set_time_limit(480s)
@@ -433,7 +433,7 @@ test "it still does once the album has names and links" (
 type FewRounds = List<(Six, Six, Three, Step)> where it.size <= 5
 
 // Few steps overrule a rejection until a rejected name has been offered again.
-test "and once rejected names are on offer again" (rounds: FewRounds) {
+test "the album agrees with the model once rejected names are on offer again" (rounds: FewRounds) {
   set_time_limit(120s)
   compare(rounds.flat_map(((figure, other, person, step)) => {
     [
@@ -451,7 +451,7 @@ type FewMerges = List<(Six, Three, Six, Three, Step, Bool, Bool)> where it.size 
 
 // Few merges are refused, or overrule anything, until the two records meet at a figure or a
 // picture.
-test "and when records with rejections and confirmed names are merged" (rounds: FewMerges) {
+test "the album agrees with the model on merging rejected and confirmed names" (rounds: FewMerges) {
   set_time_limit(120s)
   compare(rounds.flat_map(((figure, rejected, other, named, step, keeps_named, takes_birth)) => {
     (kept, gone) = if keeps_named { (named, rejected) } else { (rejected, named) }
@@ -471,7 +471,9 @@ test "and when records with rejections and confirmed names are merged" (rounds: 
 type FewErasures = List<(Six, Six, Three, Step, Three)> where it.size <= 4
 
 // Few names rest on two sources' words until two confirmed figures are linked.
-test "and when a source is erased from under confirmed names" (rounds: FewErasures) {
+test "the album agrees with the model on erasing the source of confirmed names" (
+  rounds: FewErasures,
+) {
   set_time_limit(120s)
   compare(rounds.flat_map(((figure, other, person, step, witness)) => {
     [

@@ -16,7 +16,7 @@ const pieces: List<Text> = [
 
 fn name_from(choices: [u8]) -> Text { choices.map(it => pieces[it % pieces.size]).join("") }
 
-test "the quick comparison agrees with the keys" (start: List<u8>, end: List<u8>) {
+test "the quick comparison of two names agrees with their keys" (start: List<u8>, end: List<u8>) {
   for one in pieces {
     for other in pieces {
       (before, after) = (name_from(start), name_from(end))

@@ -41,7 +41,7 @@ test "boxing each head of an invented scene gives back its rows" (
   expect_rows_back(scene, scene.poses().map(pose => scene.head_box(pose.face_point())), seed)
 }
 
-test "so do boxes of any size, if each top is off by at most a seventh of the usual width" (
+test "boxes of any size give back the rows, if each top is within a seventh of a head's width" (
   setting: Setting,
   first: RowSize,
   others: List<RowSize>,

@@ -13,7 +13,7 @@ fn album_from(names: [Str]) -> Album {
   album
 }
 
-test "the order is alphabetical, whatever the capitals, accents and marks that can't be seen" {
+test "sources are in alphabetical order, whatever their capitals, accents and unseen marks" {
   album = album_from(["Zoë", "\u{feff}Bert", "Émile", "aunt May", "Fred"])
   expect sources(album).map(it => "{it.name}")
     == ["aunt May", "\u{feff}Bert", "Émile", "Fred", "Zoë"]

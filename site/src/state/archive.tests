@@ -16,7 +16,7 @@ test "a saved album that breaks a rule isn't opened" {
   expect tab.is_visible("The album that's saved in this browser is damaged, so this is the sample.")
 }
 
-test "nor is one with a damaged field's name, which would lose its rejections" {
+test "a saved album with a misspelled field isn't opened, since it would lose its rejections" {
   tab = open_tab("/")
   field = each("suggestions", "verdict")
   store_text(tab, json.encode(sample_album()).replace(field, "{field}x"))
@@ -24,7 +24,7 @@ test "nor is one with a damaged field's name, which would lose its rejections" {
   expect tab.is_visible("The album that's saved in this browser is damaged, so this is the sample.")
 }
 
-test "nor is one that has lost its suggestions" {
+test "a saved album that has lost its suggestions isn't opened" {
   tab = open_tab("/")
   var saved = json.parse(json.encode(sample_album())).root().tree()
   _ = saved.remove("suggestions")
@@ -110,7 +110,7 @@ test "Undo and Redo don't overwrite an album that's damaged while the page is op
   expect saved_text(tab) == damaged
 }
 
-test "the last sound album stays on show if that happens, and can be backed up" {
+test "the last sound album stays on show when the saved one is damaged, and can be backed up" {
   tab = open_tab("/")
   choose(tab, 14)
   tab.click("Confirm Lily Marsh")

@@ -45,7 +45,7 @@ fn press_all(tab: BrowserTab, buttons: Str) {
   }
 }
 
-test "it's still there, and open, after anything else that's done in its tab" {
+test "a draft is still there, and open, after anything else that's done in its tab" {
   set_time_limit(300s)
   tab = open_tab("/")
   choose_guest(tab)
@@ -61,7 +61,7 @@ test "it's still there, and open, after anything else that's done in its tab" {
   }
 }
 
-test "it goes when it's cancelled, or with its box, its album or the page" {
+test "a draft goes when it's cancelled, or with its box, its album or the page" {
   set_time_limit(300s)
   tab = open_tab("/")
   for buttons in [
@@ -79,7 +79,7 @@ test "it goes when it's cancelled, or with its box, its album or the page" {
   }
 }
 
-test "it goes once it's recorded, and not if that's refused" {
+test "a draft goes once it's recorded, and not if that's refused" {
   set_time_limit(120s)
   tab = open_tab("/")
   choose_guest(tab)
@@ -95,7 +95,7 @@ test "it goes once it's recorded, and not if that's refused" {
   expect_blank(tab)
 }
 
-test "each figure has its own, and it remembers which namesake was picked" {
+test "each figure has its own draft, which remembers the namesake who was picked" {
   set_time_limit(120s)
   var album = sample_album()
   _ = add_person(edit album, "Tom Hale", born: 1904)
@@ -127,7 +127,7 @@ fn fill_in_for_infant(tab: BrowserTab) {
   fill_in(tab)
 }
 
-test "it follows its box however far that's moved, and moved back" {
+test "a draft follows its box however far that's moved, and moved back" {
   set_time_limit(180s)
   tab = open_with(with_infant(left: 100))
   fill_in_for_infant(tab)
@@ -143,7 +143,7 @@ test "it follows its box however far that's moved, and moved back" {
   expect_kept(tab)
 }
 
-test "it isn't shown for a new box that gets the id of one that was undone" {
+test "a draft isn't shown for a new box that gets the id of one that was undone" {
   set_time_limit(120s)
   tab = open_tab("/")
   press_all(tab, "Open The infants' class|add a box")
@@ -152,7 +152,7 @@ test "it isn't shown for a new box that gets the id of one that was undone" {
   expect_blank(tab)
 }
 
-test "nor for another face with its id, in an album that Undo brings back" {
+test "a draft isn't shown for another face with its id, in an album that Undo brings back" {
   set_time_limit(120s)
   tab = open_with(with_infant(left: 100))
   tab.click("Your album")
@@ -166,7 +166,7 @@ test "nor for another face with its id, in an album that Undo brings back" {
   }
 }
 
-test "nor in one that another tab has saved, even while this tab was asleep" {
+test "a draft isn't shown for another face that another tab saves, even while this one sleeps" {
   set_time_limit(180s)
   tab = open_with(with_infant(left: 100))
   fill_in_for_infant(tab)
@@ -178,7 +178,7 @@ test "nor in one that another tab has saved, even while this tab was asleep" {
   expect captioned(tab, 1) == "unknown"
 }
 
-test "another tab's work leaves it alone, unless that removes its box" {
+test "another tab's work leaves a draft alone, unless it removes the draft's box" {
   set_time_limit(180s)
   (first, second) = (open_tab("/"), open_tab("/"))
   choose_guest(first)

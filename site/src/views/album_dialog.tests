@@ -147,6 +147,6 @@ test "an older backup, or an older album in the browser, has the captions and sh
   expect tab.copied() == older_sheet.trim()
 }
 
-test "the sample is still saved just as it was then" {
+test "the sample is saved just as it was before there were other names" {
   expect json.encode(Backup { album: sample_album() }) == older_backup.trim()
 }

@@ -24,7 +24,7 @@ test "a double click on Remove picture adds no box to the next, and one Undo tak
   expect tab.is_visible("Open The infants' class") and tab.is_disabled("Undo")
 }
 
-test "nor does one on Save or Cancel, but quick clicks on two faces then box both" {
+test "a double click on Save or Cancel adds no box, but quick clicks on two faces then box both" {
   set_time_limit(120s)
   tab = open_title_and_date(1366, 650)
   tab.double_click(each("Save", "Cancel"))

@@ -50,7 +50,7 @@ test "a pinch changes no box, whichever finger is lifted first, and a tap then a
   expect tab.count(css(".box")) == 17
 }
 
-test "it zooms just as it does when she isn't boxing" {
+test "a pinch zooms just as far while boxing as at other times" {
   set_time_limit(120s)
   [looking, boxing] = [false, true].map(is_boxing => {
     tab = open_on_phone()

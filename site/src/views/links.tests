@@ -96,7 +96,7 @@ test "unlinking the groom asks first, since two other pictures would lose his na
   expect walters(tab) == ["Walter Pryce", "unknown", "unknown"]
 }
 
-test "so does removing his box, by its button or by the key" {
+test "removing the groom's box asks first, by its button or by the key" {
   tab = open_tab("/")
   choose_groom(tab)
   tab.click("Remove box")

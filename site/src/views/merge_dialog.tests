@@ -53,7 +53,7 @@ test "two spellings become one person with one card, and one Undo parts them" {
   expect saved_text(tab) == before
 }
 
-test "the other record, the main name and each disputed year have to be chosen" {
+test "a merge needs the other record, the main name and each disputed year to be chosen" {
   set_time_limit(120s)
   tab = open_tab("/")
   merge(tab, "Lily Marsh", "Lily Marsh", [])

@@ -59,7 +59,7 @@ fn person_row(tab: BrowserTab, name: Str) -> List<Text> {
   tab.texts(css("tbody td:nth-child(-n+3)"))
 }
 
-test "a no erases nothing, and nor does Escape" {
+test "a no to erasing a source erases nothing, and nor does Escape" {
   set_time_limit(120s)
   tab = open_tab("/")
   erase_source(tab, "Peter Hale")
@@ -70,7 +70,7 @@ test "a no erases nothing, and nor does Escape" {
   expect saved_text(tab) is none and tab.is_disabled("Undo")
 }
 
-test "a yes erases them in every picture, and one Undo brings them all back" {
+test "a yes erases a source's suggestions in every picture, and one Undo brings them all back" {
   set_time_limit(120s)
   tab = open_tab("/")
   sheet = meeting_sheet(tab)
@@ -92,7 +92,7 @@ test "a yes erases them in every picture, and one Undo brings them all back" {
   expect saved_album(tab) == sample_album()
 }
 
-test "the keyboard's Undo works once the button has gone" {
+test "the keyboard's Undo works once an erased source's button has gone" {
   set_time_limit(120s)
   tab = open_tab("/")
   erase_source(tab, "Peter Hale")
@@ -101,7 +101,7 @@ test "the keyboard's Undo works once the button has gone" {
   expect listed_sources(tab) == sample_sources
 }
 
-test "the question lists each figure that would lose its name, links included" {
+test "erasing a source lists each figure that would lose its name, links included" {
   set_time_limit(120s)
   tab = open_tab("/")
   erase_source(tab, "The parish magazine")
@@ -132,7 +132,7 @@ test "the question lists each figure that would lose its name, links included" {
   expect person_row(tab, "walter") == ["Walter Pryce", "1900", "1972"]
 }
 
-test "a figure that's also confirmed on another's word keeps its name, and isn't listed" {
+test "a figure that's also confirmed on another source's word outlasts an erasure, and isn't listed" {
   set_time_limit(120s)
   tab = open_tab("/")
   open_picture(tab, wedding)
@@ -209,7 +209,7 @@ test "one source under two spellings is one voice, in the caption and on the she
   expect listed_sources(tab) == ["Mary Cobb 2 suggestions", "Peter 1 suggestion"]
 }
 
-test "the surer of the two counts, and is put down to the spelling that People shows" {
+test "the surer of a source's two spellings counts, and is put down to the one that People shows" {
   tab = open_with_two_spellings(:fairly_sure)
   expect captioned(tab, 1) == "possibly Ada Finch or Tom Hale"
   tab.click("Meeting sheet")
