@@ -68,6 +68,25 @@ test "a pinch zooms just as far while boxing as at other times" {
   for at in 0..3 { expect (boxing[at] - looking[at]).abs() < 1.0 }
 }
 
+fn start_dragging(tab: BrowserTab) {
+  put_down(tab, 1, wall)
+  slide(tab, 1, (80.0, 230.0))
+  expect tab.count(css(".pencil")) == 1
+}
+
+test "a touch that the browser cancels leaves no box or outline, and the next one draws" {
+  set_time_limit(120s)
+  tab = open_on_phone()
+  tab.tap("Open The infants' class")
+  start_dragging(tab)
+  tab.cancel_touch()
+  expect tab.count(css(".box, .pencil")) == 0 and tab.is_disabled("Undo")
+
+  start_dragging(tab)
+  tab.finger_up()
+  expect tab.count(css(".box")) == 1
+}
+
 type Landing = box | corner | bare | zoom_button | off_picture
 
 // The chosen box has to be Sidney's, and the picture not zoomed, for these to be where they say.

@@ -1,5 +1,5 @@
 import test_tabs { BrowserTab, css, open_tab }
-import ../steps { captioned, choose, listed_in_question, reject, suggest }
+import ../steps { captioned, choose, harvest, listed_in_question, reject, school, suggest, wedding }
 
 with test_tabs
 
@@ -43,6 +43,18 @@ test "a link that would break a rule can't be made, and the page says why" {
   compare(tab, 5, "No. 5 in The Pryce wedding")
   expect tab.is_visible("Tom Hale died in 1917, before “The Pryce wedding” was taken (1926).")
   expect tab.is_disabled("Link them")
+}
+
+test "the faces are under each picture's title and date, and a better pick clears the problem" {
+  tab = open_tab("/")
+  compare(tab, 8, "No. 4 in Harvest at Glebe Farm")
+  expect tab.texts(css(".choices h3"))
+    == ["Harvest at Glebe Farm, 1915–1923", "The Pryce wedding, 1926"]
+  expect [harvest, wedding].map(title => tab.count(css(".choice[aria-label$='{title}']")))
+    == [7, 11]
+  expect tab.texts(css(".problem")) == ["That would put one person twice in “{school}”."]
+  tab.click("No. 10 in The Pryce wedding")
+  expect tab.count(css(".problem")) == 0 and tab.is_enabled("Link them")
 }
 
 test "linking two unconfirmed figures can turn up a new dispute" {

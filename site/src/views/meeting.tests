@@ -1,5 +1,5 @@
 import test_tabs { css, open_tab }
-import ../steps { choose, reject }
+import ../steps { caption_rows, choose, reject }
 
 with test_tabs
 
@@ -35,6 +35,31 @@ test "a rejected name leaves the questions, and is listed with its source and re
     "No. 3 as Tom Hale, from Joan Pryce. Reason: Too short",
     "No. 11 as Nellie Cobb, from Alan Reeve. Reason: Mary Cobb says that Nellie was the tallest girl, and always at the back",
   ]
+}
+
+// This is README.md's example.
+test "settling who Tom Hale is changes the school's caption and its questions" {
+  tab = open_tab("/")
+  expect tab.texts(css(".dispute h4"))[0] == "Tom Hale can't be both no. 3 and no. 5."
+  choose(tab, 3)
+  reject(tab, "Tom Hale", "He was much shorter")
+  choose(tab, 5)
+  tab.click("Confirm Tom Hale")
+  expect caption_rows(tab)[0]
+    == "Back row, left to right: (1) Josiah Wren; (2) Edith Finch; (3) unknown; (4) Ada Finch; (5) Tom Hale; (6) possibly Nellie Cobb or Rose Tanner; (7) Walter Pryce."
+
+  tab.click("Meeting sheet")
+  expect tab.texts(css(".sheet:first-of-type .questions strong")) == [
+    "Is no. 6 Nellie Cobb or Rose Tanner?",
+    "Could no. 10 be a relative of Doris Tanner, or is a date wrong?",
+    "Can anyone confirm that no. 12 is George Reeve?",
+    "Can anyone confirm that no. 14 is Lily Marsh?",
+    "When was George Reeve born?",
+    "Who are nos. 3, 8, 10, 11, 15 and 16?",
+  ]
+
+  expect tab.texts(css(".rejected li"))[0]
+    == "No. 3 as Tom Hale, from Joan Pryce. Reason: He was much shorter"
 }
 
 test "the sheet is copied as text" {

@@ -93,3 +93,23 @@ test "removing a picture first lists the names that other pictures would lose" {
   tab.click("Open Harvest at Glebe Farm")
   expect captioned(tab, 4) == "unknown"
 }
+
+test "typing clears the reason why a picture can't be removed, and Save then gives its own" {
+  tab = open_tab("/")
+  for button in ["Title and date", "Remove picture"] { tab.click(button) }
+  expect tab.texts(css(".problem"))
+    == ["It can't be removed, since its rejected suggestions have to stay on record."]
+  tab.type("Title", "Ashby")
+  expect tab.count(css(".problem")) == 0
+  tab.type("Title", "")
+  tab.click("Save")
+  expect tab.texts(css(".problem")) == ["Give the picture a title."]
+}
+
+test "a no to removing a picture leaves the form's problem showing" {
+  tab = open_tab("/")
+  for button in ["Open The Pryce wedding", "Title and date"] { tab.click(button) }
+  tab.type("Title", "")
+  for button in ["Save", "Remove picture", "No"] { tab.click(button) }
+  expect tab.texts(css(".problem")) == ["Give the picture a title."]
+}

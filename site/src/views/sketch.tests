@@ -72,6 +72,14 @@ test "a drag that's too thin, or is given up with Escape, draws nothing" {
   expect tab.count(css(".pencil")) == 0 and tab.count(css(".box")) == 0
 }
 
+test "a right click adds no box, and a left click there then does" {
+  tab = open_infants()
+  tab.right_click(css(".sketch"))
+  expect tab.count(css(".box")) == 0 and tab.is_disabled("Undo")
+  tab.click(css(".sketch"))
+  expect tab.count(css(".box")) == 1
+}
+
 test "a box lands under the pointer when the picture is zoomed in" {
   tab = open_infants()
   tab.click("Zoom in")

@@ -1,5 +1,5 @@
 import test_tabs { css, open_tab }
-import ../steps { captioned, choose, suggest }
+import ../steps { captioned, choose, store_text, suggest }
 
 with test_tabs
 
@@ -101,4 +101,13 @@ test "a half-filled suggestion is kept for its figure until it's cancelled" {
   tab.click("Cancel")
   tab.click("Suggest a name")
   expect (tab.value("Name"), tab.value("Anything else they said")) == ("", "")
+}
+
+test "a suggestion that's refused is reported in a toast, and not in its form" {
+  tab = open_tab("/")
+  store_text(tab, "[1]")
+  choose(tab, 8)
+  suggest(tab, "Bertie Lamb", "Joan Pryce")
+  expect tab.has_text(css(".toast"), "That would overwrite the damaged album.")
+  expect tab.count(css(".problem")) == 0 and tab.value("Name") == "Bertie Lamb"
 }
