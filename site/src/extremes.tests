@@ -2,11 +2,11 @@
 import json
 import ./rules/agenda { agenda_text, sheets }
 import ./rules/album { Album }
+import ./rules/backups { read_album }
 import ./rules/fixtures { add_figure, add_name, add_person, add_photo, confirm_as, suggest }
 import ./rules/merging { Merge }
 import ./rules/register { Timeline }
 import ./rules/survey { survey_all }
-import ./state/archive { read_album }
 
 // It has one of everything that's saved.
 fn small_album() -> Album {

@@ -2,7 +2,7 @@
 import json
 import test_tabs { BrowserTab, css, open_tab, role }
 import ./rules/album { Album }
-import ./state/archive { read_album }
+import ./rules/backups { read_album }
 
 // The caption's rows, without the spaces that keep a number beside its name.
 pub fn caption_rows(tab: BrowserTab) -> List<Text> {

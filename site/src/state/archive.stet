@@ -1,10 +1,11 @@
 // The album that's open, which is saved in the browser at every change.
-import json { Json, RawJson }
+import json
 import storage
 import extra/undo
 import widgets/dialog
 import widgets/toasts
 import ../rules/album { Album, Refusal }
+import ../rules/backups { read_album }
 import ../rules/records { FigureId }
 import ../rules/sample { sample_album }
 import ../rules/survey { survey_all }
@@ -64,25 +65,6 @@ pub live is_stand_in = @store.found is none
 pub live is_untouched_sample = @is_stand_in and not @is_unreadable
 pub live can_undo = @history.can_undo() and not @is_unreadable
 pub live can_redo = @history.can_redo() and not @is_unreadable
-
-// These fields are always saved, but have defaults that would hide their loss. A field that's added
-// later doesn't belong here, since older albums lack it.
-data WholeAlbum is Json {
-  people: List<(Int, WholePerson)>,
-  photos: RawJson,
-  figures: RawJson,
-  suggestions: List<(Int, WholeSuggestion)>,
-}
-
-data WholePerson { life: RawJson }
-data WholeSuggestion { testimony: WholeTestimony, verdict: RawJson }
-data WholeTestimony { remark: RawJson }
-
-// A field that's missing or misspelled would otherwise be skipped, and take its rejections with it.
-pub fn read_album(text: Str) -> Album? {
-  _ = try json.try_decode<WholeAlbum>(text)
-  json.decode_strict<Album>(text) catch _ { none }
-}
 
 // Makes a change as one step that can be undone. If any of it is refused, none of it is made.
 pub fn change<R: Owned>(

@@ -1,10 +1,10 @@
 // Where the album is kept, and how to copy it to a file or replace it.
 import browser
 import icons { Icon }
-import json { Json }
 import uploads { FileButton }
 import widgets/dialog { Dialog }
 import ../rules/album { Album }
+import ../rules/backups { backup_text, damaged_backup_text, read_backup }
 import ../rules/sample { sample_album }
 import ../rules/wording { explain }
 import ../state/archive
@@ -102,26 +102,13 @@ pub view UnsavedWarning() {
   </div>
 }
 
-// The field is required, so that some other JSON file isn't taken for an empty album.
-data Backup { album: Album }
-Backup is Json { is_saved = true }
-
-// Its album has to pass the same checks as one that's saved in the browser.
-fn read_backup(text: Str) -> Album? {
-  _ = json.decode_strict<Backup>(text) catch _ { return none }
-  archive.read_album(json.parse(text).at("album").json()) catch _ { none }
-}
-
 fn download() {
   // The sample that stands in for a damaged album mustn't pass for a backup of it.
   if archive.is_unreadable and archive.is_stand_in { return download_damaged() }
-  Files.download(
-    File([json.encode(Backup { album: archive.album })], "names-for-old-photographs.json")
-  )
+  Files.download(File([backup_text(archive.album)], "names-for-old-photographs.json"))
 }
 
-// It's given just as it's saved, in the form of a backup, so it can be opened once it's mended.
 fn download_damaged() {
   text = archive.damaged_text() else return
-  Files.download(File(["\{\"album\":{text}}"], "damaged-album.json"))
+  Files.download(File([damaged_backup_text(text)], "damaged-album.json"))
 }

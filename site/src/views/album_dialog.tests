@@ -1,3 +1,4 @@
+import json
 import test_tabs { BrowserTab, css, open_tab }
 import ../steps { captioned, choose, open_backup, reject, saved_text, store_text, suggest }
 
@@ -22,8 +23,8 @@ test "a backup takes the names, links and rejections to another browser" {
 test "a file that isn't a sound album is turned away" {
   tab = open_tab("/")
   tab.click("Your album")
-  all_confirmed = json.encode(Backup { album: sample_album() }).replace(`"open"`, `"confirmed"`)
-  misspelled = json.encode(Backup { album: sample_album() }).replace("verdict", "verdicz")
+  all_confirmed = backup_text(sample_album()).replace(`"open"`, `"confirmed"`)
+  misspelled = backup_text(sample_album()).replace("verdict", "verdicz")
   for contents in ["Dear Joan", "\{}", `{"album":{}}`, all_confirmed[..], misspelled[..]] {
     open_backup(tab, contents.bytes)
     expect tab.texts(css(".problem"))
@@ -148,5 +149,5 @@ test "an older backup, or an older album in the browser, has the captions and sh
 }
 
 test "the sample is saved just as it was before there were other names" {
-  expect json.encode(Backup { album: sample_album() }) == older_backup.trim()
+  expect backup_text(sample_album()) == older_backup.trim()
 }
