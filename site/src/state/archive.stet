@@ -9,7 +9,6 @@ import ../rules/backups { read_album }
 import ../rules/records { FigureId }
 import ../rules/sample { sample_album }
 import ../rules/survey { survey_all }
-import ../rules/typed { Mistake }
 import ../rules/warnings { needs_no_warning, warning }
 import ../rules/wording { explain }
 import ./drafts
@@ -185,18 +184,6 @@ fn apply<R: Owned>(edit album: Album, make_change: pure fn(edit Album) -> R fail
 
 // This does nothing. It marks the moment that the claim in app.stet is about.
 fn about_to_save(_: ProofOnly<Album>, _: Album) {}
-
-// Does a form's work, and returns what went wrong in words, or "" if nothing did.
-pub fn problem_with(work: fn() fails Mistake | Refusal) -> Text {
-  work() catch problem {
-    return match problem {
-      Mistake(mistake) => mistake.message
-      Refusal(refusal) => explain(@album, refusal)
-    }
-  }
-
-  ""
-}
 
 pub fn show_refusal(refusal: Refusal) {
   toasts.show(explain(@album, refusal), kind: :error, duration: 8s)

@@ -6,42 +6,37 @@ import widgets/dialog { Dialog }
 import ../rules/album { Album }
 import ../rules/backups { backup_text, damaged_backup_text, read_backup }
 import ../rules/sample { sample_album }
-import ../rules/wording { explain }
+import ../rules/typed { Mistake }
 import ../state/archive
 import ../state/desk
+import ../state/problems
+import ./problem { Problem }
 
 pub view AlbumDialog(on.close) {
-  var problem = ""
+  live problem = problems.in_form()
 
   action replace_with(album: Album, question: Text) {
     skip if running
 
-    @problem = ""
+    @problem.clear()
     detail = if archive.is_unreadable {
       "It takes the place of the damaged album, which Undo can't bring back. Download that first."
     } else {
       "It takes the place of every picture, name and rejection here, so download a backup first. Undo brings them back only until you close or reload the page, change the album in another tab, or make {archive.most_undo_steps} more changes."
     }
 
-    is_replaced = await archive.replace_if_agreed(album, question, detail) catch refusal {
-      @problem = explain(archive.album, refusal)
-      false
-    }
-
-    if not is_replaced { return }
-    desk.open_first_photo()
-    await on.close()
+    await @problem.attempt(() => {
+      if not await archive.replace_if_agreed(album, question, detail) { return }
+      desk.open_first_photo()
+      await on.close()
+    })
   }
 
   action open_file(file: File) {
     restart if running
 
-    @problem = ""
-    if await Files.read_text(file) is some(text) and read_backup(text) is some(album) {
-      replace_with(album, "Open “{Files.name(file)}”?")
-    } else {
-      @problem = "That file isn't a backup of an album, or it breaks an album's rules."
-    }
+    @problem.clear()
+    await @problem.attempt(() => replace_with(await album_in(file), "Open “{Files.name(file)}”?"))
   }
 
   <Dialog aria-label="Your album" on.close={on.close()}>
@@ -62,7 +57,7 @@ pub view AlbumDialog(on.close) {
           <Icon name={icons.folder_open}/>"Open a backup"
         </FileButton>
       </div>
-      if not @problem.is_empty() { <p class="problem" role="alert">{@problem}</p> }
+      <Problem sentence={@problem.sentence}/>
     </div>
     <footer>
       <button class="ghost" on.click={replace_with(Album(), "Start an empty album?")}>
@@ -74,6 +69,11 @@ pub view AlbumDialog(on.close) {
       <button on.click={on.close()}>"Done"</button>
     </footer>
   </Dialog>
+}
+
+fn album_in(file: File) -> Album {
+  if await Files.read_text(file) is some(text) and read_backup(text) is some(album) { return album }
+  fail Mistake { message: "That file isn't a backup of an album, or it breaks an album's rules." }
 }
 
 pub view DamageWarning() {

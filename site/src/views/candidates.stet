@@ -9,6 +9,7 @@ import ../rules/records { FigureId, SuggestionId, Words }
 import ../rules/survey { Candidate, Entry, Survey }
 import ../rules/wording { life_at, name_of, offered_note, title_of, which_figure }
 import ../state/archive { Asking }
+import ./problem { Problem }
 
 pub view CandidateCard(survey: Survey, entry: Entry, candidate: Candidate) {
   var is_rejecting = false
@@ -123,7 +124,7 @@ view RejectForm(name: Str, figure: FigureId, candidate: Candidate, on.close) {
   >
     <label>"Why isn't it {name}?" <input autofocus value={edit @reason}/></label>
     if @was_sent and unicode.trim(@reason).is_empty() {
-      <p class="problem" role="alert">"Give a reason, so that the name isn't argued over again."</p>
+      <Problem sentence="Give a reason, so that the name isn't argued over again."/>
     }
     if not @elsewhere.is_empty() { <Elsewhere suggestions={@elsewhere}/> }
     <div class="row">

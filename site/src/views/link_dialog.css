@@ -5,7 +5,7 @@
 .comparison { --face-width: clamp(4rem, 14vw, 6.5rem); display: flex; flex-wrap: wrap; align-items: center; gap: 0.7rem }
 .words { flex: 1 1 15rem; margin-inline-start: 0.5rem }
 .words h2 { margin: 0 0 0.2rem; font-size: 1.35rem }
-.words p { margin: 0; min-block-size: 2.8em; font-size: 0.9rem; line-height: 1.4 }
+.words :global(p) { margin: 0; min-block-size: 2.8em; font-size: 0.9rem; line-height: 1.4 }
 
 .blank {
   display: grid;

@@ -8,6 +8,7 @@ import ../rules/survey { Survey }
 import ../rules/wording { explain }
 import ../state/archive { Asking }
 import ./face { Face }
+import ./problem { Problem }
 
 pub view LinkDialog(boxed: Boxed, on.close) {
   var picked: FigureId? = none
@@ -15,7 +16,7 @@ pub view LinkDialog(boxed: Boxed, on.close) {
   live pictures =
     archive.surveys.filter(it => it.photo != boxed.figure.photo and not it.rows.is_empty())
   live other = if @picked is some(id) and archive.album.figures.has(id) { id } else { none }
-  live problem = if @other is some(id) { problem_with(boxed, id) } else { none }
+  live problem = if @other is some(id) { objection_to_link(boxed, id) } else { none }
 
   fn link() {
     (one, two) = (boxed.id, @other else return)
@@ -30,9 +31,8 @@ pub view LinkDialog(boxed: Boxed, on.close) {
       if @other is some(id) { <Face figure={id}/> } else { <span class="blank">"?"</span> }
       <div class="words">
         <h2>"Which is the same person?"</h2>
-        if @problem is some(why) {
-          <p class="problem" role="alert">{why}</p>
-        } else {
+        <Problem sentence={@problem}/>
+        if @problem is none {
           <p class="muted">"Linked figures share their suggestions and their confirmed name."</p>
         }
       </div>
@@ -56,7 +56,7 @@ pub view LinkDialog(boxed: Boxed, on.close) {
   </Dialog>
 }
 
-fn problem_with(boxed: Boxed, other: FigureId) -> Text? {
+fn objection_to_link(boxed: Boxed, other: FigureId) -> Text? {
   (own, theirs) = (boxed.figure.chain, archive.album.figures[other].chain)
   if own == theirs { return "These two are already linked." }
   explain(archive.album, try archive.album.link_objection(own, theirs))
@@ -71,7 +71,7 @@ view Faces(survey: Survey, boxed: Boxed, picked: FigureId?, on.pick: FigureId) {
       for index, entry in survey.entries() key entry.boxed.id {
         <button
           class="plain choice"
-          class.unlikely={problem_with(boxed, entry.boxed.id) is not none}
+          class.unlikely={objection_to_link(boxed, entry.boxed.id) is not none}
           aria-label="No. {index + 1} in {photo.title}"
           aria-pressed={picked == entry.boxed.id}
           on.click={on.pick(entry.boxed.id)}

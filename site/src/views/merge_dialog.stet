@@ -7,6 +7,8 @@ import ../rules/records { Person, PersonId }
 import ../rules/typed { KnownName, Mistake, most_offered, names_like, people_named }
 import ../rules/wording { explain, in_full, whose_name }
 import ../state/archive { Asking }
+import ../state/problems
+import ./problem { Problem }
 
 // What two records may disagree about.
 table Point | legend: Str                     | if_unchosen: Str {
@@ -33,8 +35,8 @@ pub view MergeDialog(id: PersonId, on.close) {
   var typed = ""
   var picked: PersonId? = none
   var chosen = Map<Point, PersonId>()
-  var problem = ""
 
+  live problem = problems.in_form()
   live names = names_like(archive.album, @typed).filter(it => it.person != id)
   live namesakes = people_named(archive.album, @typed).filter(it => it != id)
   live other = match @namesakes {
@@ -43,7 +45,8 @@ pub view MergeDialog(id: PersonId, on.close) {
   }
 
   fn type_name(name: Str, person: PersonId?) {
-    (@typed, @picked, @problem) = (name, person, "")
+    (@typed, @picked) = (name, person)
+    @problem.clear()
     @chosen.clear()
   }
 
@@ -67,21 +70,11 @@ pub view MergeDialog(id: PersonId, on.close) {
   }
 
   fn submit() {
-    merge = read_merge() catch mistake {
-      @problem = mistake.message
-      return
-    }
-
-    is_merged = await merge_if_agreed(merge) catch refusal {
-      @problem = explain(archive.album, refusal)
-      return
-    }
-
-    if is_merged { await on.close() }
+    if await merge_if_agreed(read_merge()) { await on.close() }
   }
 
   <AlertDialog aria-label="Merge two records" on.close={on.close()}>
-    <form on.submit={await submit()} on.input={@problem = ""}>
+    <form on.submit={await @problem.attempt(() => await submit())} on.input={@problem.clear()}>
       <h2>"Merge two records"</h2>
       <Record id={id}/>
       <label>
@@ -108,7 +101,7 @@ pub view MergeDialog(id: PersonId, on.close) {
           />
         }
       }
-      if not @problem.is_empty() { <p class="problem" role="alert">{@problem}</p> }
+      <Problem sentence={@problem.sentence}/>
       <footer>
         <button type="button" class="ghost" on.click={on.close()}>"Cancel"</button>
         <button class="primary">"Merge…"</button>

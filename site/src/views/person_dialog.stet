@@ -4,8 +4,10 @@ import ../rules/album { Refusal }
 import ../rules/records { Person, PersonId }
 import ../rules/typed { read_lifetime, read_other_name, read_words }
 import ../state/archive
+import ../state/problems
 import ./life_fields { LifeFields }
 import ./other_names { NameLine, OtherNameFields }
+import ./problem { Problem }
 
 // The id is none for someone new.
 pub view PersonDialog(id: PersonId?, on.close) {
@@ -16,7 +18,8 @@ pub view PersonDialog(id: PersonId?, on.close) {
   var born = @as_opened?.life.born.map(year => "{year}") else ""
   var died = @as_opened?.life.died.map(year => "{year}") else ""
   var lines: List<NameLine> = @as_opened?.other_names.map(it => NameLine.of(it)) else []
-  var problem = ""
+
+  live problem = problems.in_form()
 
   // The fields don't follow the album, so they may be out of date.
   fn check_unchanged() {
@@ -48,18 +51,18 @@ pub view PersonDialog(id: PersonId?, on.close) {
   }
 
   <AlertDialog aria-label={@title} on.close={on.close()}>
-    <form on.submit={@problem = archive.problem_with(() => save())} on.input={@problem = ""}>
+    <form on.submit={@problem.attempt(() => save())} on.input={@problem.clear()}>
       <h2>{@title}</h2>
       <label>"Name" <input autofocus value={edit @name}/></label>
       <LifeFields born={@born} died={@died} on.born={@born = value} on.died={@died = value}/>
       <OtherNameFields lines={edit @lines}/>
-      if not @problem.is_empty() { <p class="problem" role="alert">{@problem}</p> }
+      <Problem sentence={@problem.sentence}/>
       <footer>
         if id is some(known) {
           <button
             type="button"
             class="ghost remove"
-            on.click={@problem = archive.problem_with(() => remove(known))}
+            on.click={@problem.attempt(() => remove(known))}
           >
             "Remove person"
           </button>

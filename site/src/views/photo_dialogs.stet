@@ -7,9 +7,10 @@ import ../rules/album { Refusal }
 import ../rules/records { Photo, PhotoId }
 import ../rules/scenes { Scene, Setting, most_in_a_row, most_rows }
 import ../rules/typed { Mistake, read_period, read_row_sizes, read_words }
-import ../rules/wording { explain }
 import ../state/archive { Asking }
 import ../state/desk
+import ../state/problems
+import ./problem { Problem }
 
 data Details { title: Text = "", first: Text = "", last: Text = "" }
 
@@ -44,8 +45,8 @@ pub view NewPhotoDialog(on.close) {
   var setting = Setting.school
   var rows = "6, 5"
   var seed = fresh_seed()
-  var problem = ""
 
+  live problem = problems.in_form()
   live scene = if read_row_sizes(@rows) is some(sizes) {
     Scene.invent(@setting, sizes, @seed)
   } else {
@@ -59,7 +60,7 @@ pub view NewPhotoDialog(on.close) {
   }
 
   <AlertDialog aria-label="Add a picture" on.close={on.close()}>
-    <form on.submit={@problem = archive.problem_with(() => add())} on.input={@problem = ""}>
+    <form on.submit={@problem.attempt(() => add())} on.input={@problem.clear()}>
       <h2>"Add a picture"</h2>
       <DetailFields details={edit @details}/>
       <div class="pair">
@@ -81,7 +82,7 @@ pub view NewPhotoDialog(on.close) {
           <p class="muted">{rows_rule}</p>
         }
       </div>
-      if not @problem.is_empty() { <p class="problem" role="alert">{@problem}</p> }
+      <Problem sentence={@problem.sentence}/>
       <footer>
         <button type="button" class="ghost" on.click={on.close()}>"Cancel"</button>
         <button class="primary">"Add picture"</button>
@@ -95,7 +96,8 @@ fn fresh_seed() -> u32 { u32(Random.below(1_000_000)) }
 pub view EditPhotoDialog(id: PhotoId, photo: Photo, on.close) {
   var as_opened = photo
   var details = Details.of(photo)
-  var problem = ""
+
+  live problem = problems.in_form()
 
   // The fields don't follow the album, so they may be out of date.
   fn check_unchanged() {
@@ -111,21 +113,21 @@ pub view EditPhotoDialog(id: PhotoId, photo: Photo, on.close) {
   }
 
   fn remove() {
-    {
-      check_unchanged()
-      await remove_photo(id)
-    } catch refusal {
-      @problem = explain(archive.album, refusal)
-    }
+    check_unchanged()
+    await remove_photo(id)
   }
 
   <AlertDialog aria-label="Title and date" on.close={on.close()}>
-    <form on.submit={@problem = archive.problem_with(() => save())} on.input={@problem = ""}>
+    <form on.submit={@problem.attempt(() => save())} on.input={@problem.clear()}>
       <h2>"Title and date"</h2>
       <DetailFields details={edit @details}/>
-      if not @problem.is_empty() { <p class="problem" role="alert">{@problem}</p> }
+      <Problem sentence={@problem.sentence}/>
       <footer>
-        <button type="button" class="ghost remove" on.click={await remove()}>
+        <button
+          type="button"
+          class="ghost remove"
+          on.click={await @problem.attempt(() => await remove())}
+        >
           "Remove picture"
         </button>
         <button type="button" class="ghost" on.click={on.close()}>"Cancel"</button>

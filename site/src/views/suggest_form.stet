@@ -8,7 +8,9 @@ import ../rules/typed {
 import ../rules/wording { life_at, whose_name }
 import ../state/archive
 import ../state/drafts { Draft }
+import ../state/problems
 import ./life_fields { LifeFields }
+import ./problem { Problem }
 
 // One villager often goes through a whole picture, so the next form starts with the same source.
 var last_source = ""
@@ -16,8 +18,7 @@ var last_source = ""
 type Subject = known(PersonId, offered_as: Words?) | new(Person)
 
 pub view SuggestForm(figure: FigureId, photo: PhotoId, on.close) {
-  var problem = ""
-
+  live problem = problems.in_form()
   live draft = drafts.of(figure) else Draft { source: @last_source }
   live namesakes = people_named(archive.album, @draft.name)
   live matches = if @draft.picked is some(id) and @namesakes.has(id) { [id] } else { @namesakes }
@@ -38,25 +39,22 @@ pub view SuggestForm(figure: FigureId, photo: PhotoId, on.close) {
   }
 
   fn submit() {
-    (subject, offered_by) = (
-      read_subject(),
-      read_source(archive.album, @draft.source),
-    ) catch mistake {
-      @problem = mistake.message
-      return
-    }
-
-    if record(figure, subject, Testimony {
-      source: offered_by,
+    subject = read_subject()
+    testimony = Testimony {
+      source: read_source(archive.album, @draft.source),
       sureness: @draft.sureness,
       remark: tidy(@draft.remark),
-    }) {
-      on.close()
     }
+
+    if record(figure, subject, testimony) { on.close() }
   }
 
   // The page's shortcuts would throw away what has been typed.
-  <form on.submit={submit()} on.input={@problem = ""} on.keydown={event.stop_propagation()}>
+  <form
+    on.submit={@problem.attempt(() => submit())}
+    on.input={@problem.clear()}
+    on.keydown={event.stop_propagation()}
+  >
     <label>
       "Name"
       <Combobox
@@ -100,7 +98,7 @@ pub view SuggestForm(figure: FigureId, photo: PhotoId, on.close) {
       "Anything else they said"
       <input value={@draft.remark} on.input={keep(Draft { ..@draft, remark: value })}/>
     </label>
-    if not @problem.is_empty() { <p class="problem" role="alert">{@problem}</p> }
+    <Problem sentence={@problem.sentence}/>
     <div class="row">
       <button class="primary">"Record suggestion"</button>
       <button type="button" class="ghost" on.click={on.close()}>"Cancel"</button>
