@@ -7,6 +7,7 @@ import ./rules/merging { is_a_merge }
 import ./rules/sources { is_erasure }
 import ./rules/warnings { needs_no_warning }
 import ./state/archive
+import ./state/asking { agrees }
 import ./state/desk { Screen }
 import ./state/presses
 import ./views/album_dialog { DamageWarning, UnsavedWarning }
@@ -19,7 +20,7 @@ import ./views/toolbar { Toolbar, UndoButtons }
 // Whatever a handler changes, what's saved still has every rejection as it was, unless it's a merge
 // that loses nothing, and that the volunteer has said yes to.
 claim before archive.about_to_save(was, now) {
-  keeps_rejections(was, now) or any archive.agrees(asking, from, to) returned true {
+  keeps_rejections(was, now) or any agrees(asking, from, to) returned true {
     asking.outcome is not none and was == from and identical(now, to) and is_a_merge(from, to)
   }
 }
@@ -28,13 +29,13 @@ claim before archive.about_to_save(was, now) {
 // after a yes to the warning about these very two albums.
 claim before archive.about_to_save(was, now) {
   needs_no_warning(was, now)
-    or any archive.agrees(_, from, to) returned true { was == from and identical(now, to) }
+    or any agrees(_, from, to) returned true { was == from and identical(now, to) }
 }
 
 // Unless their boxes go too, several suggestions are erased at once only after a yes for these very
 // two albums. They're then one source's, and nothing else changes.
 claim before archive.about_to_save(was, now) {
-  erases_one_at_most(was, now) or any archive.agrees(asking, from, to) returned true {
+  erases_one_at_most(was, now) or any agrees(asking, from, to) returned true {
     asking.outcome is not none
       and was == from
       and identical(now, to)

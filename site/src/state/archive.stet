@@ -1,7 +1,6 @@
 // The album that's open, which is saved in the browser at every change.
 import json
 import storage
-import extra/undo
 import widgets/dialog
 import widgets/toasts
 import ../rules/album { Album, Refusal }
@@ -9,21 +8,13 @@ import ../rules/backups { read_album }
 import ../rules/records { FigureId }
 import ../rules/sample { sample_album }
 import ../rules/survey { survey_all }
-import ../rules/warnings { needs_no_warning, warning }
+import ../rules/warnings { warning }
 import ../rules/wording { explain }
+import ./asking { Asking, agrees }
 import ./drafts
+import ./history
 
 const key = "album"
-pub const most_undo_steps = 100
-
-// Each Replace begins an edition, so Undo and Redo can tell when they bring back another album.
-data Version { album: Album, edition: Int }
-
-var history = undo.History<Version>.new(max_steps: most_undo_steps)
-var edition = 0
-
-// The box that the latest step moved by an arrow key.
-var last_nudged: FigureId? = none
 
 // What was saved when this tab last had no unsaved work.
 var last_read: Text? = none
@@ -38,7 +29,7 @@ live store = storage.slot(
 
 fn take_in_outside_change() {
   // Undoing past another tab's change would erase that tab's work.
-  @history.clear()
+  history.clear()
   drafts.follow_faces(@store.value)
 }
 
@@ -62,8 +53,8 @@ pub live is_unsaved = @store.has_failed
 // If the saved album is damaged while the page is open, the last sound one stays on show.
 pub live is_stand_in = @store.found is none
 pub live is_untouched_sample = @is_stand_in and not @is_unreadable
-pub live can_undo = @history.can_undo() and not @is_unreadable
-pub live can_redo = @history.can_redo() and not @is_unreadable
+pub live can_undo = history.can_undo and not @is_unreadable
+pub live can_redo = history.can_redo and not @is_unreadable
 
 // Makes a change as one step that can be undone. If any of it is refused, none of it is made.
 pub fn change<R: Owned>(
@@ -77,10 +68,6 @@ pub fn change<R: Owned>(
     outcome
   })
 }
-
-// A question's heading, and the label of the button that says yes to it. It's asked only if
-// there's a warning, unless it has an outcome to show.
-pub data Asking { question: Text, yes: Text, outcome: Text? = none }
 
 // Use this in place of `change` if the change may call for a warning. It's tried on a copy first,
 // so one that would be refused isn't asked about. Returns false after a no.
@@ -99,26 +86,6 @@ pub fn change_if_agreed(asking: Asking, make_change: pure fn(edit Album) fails R
   true
 }
 
-fn agrees(asking: Asking, was: Album, now: Album) -> Bool {
-  claim not result
-    or (asking.outcome is none and needs_no_warning(was, now))
-    or dialog.confirm returned true
-
-  detail = match (asking.outcome, warning(was, now)) {
-    (none, none) => return true
-    (some(only), none) | (none, some(only)) => only
-    (some(outcome), some(warned)) => "{outcome}\n\n{warned}"
-  }
-
-  await dialog.confirm(
-    asking.question,
-    detail: detail,
-    accept: asking.yes,
-    decline: "No",
-    is_destructive: true,
-  )
-}
-
 fn album_to_change() -> Album fails Refusal {
   shown = copy @store.value
   read_again()
@@ -135,19 +102,9 @@ fn save<R: Owned>(
   make_change: pure fn(edit Album) -> R fails Refusal,
 ) -> R fails Refusal {
   outcome = @store.change(album => apply(edit album, make_change))
-  if @store.value != before { record_step(before, nudged) }
+  if @store.value != before { history.record(before, nudged) }
   drafts.follow_boxes(@store.value)
   outcome
-}
-
-// A run of arrow presses on one box is one step, as a drag is.
-fn record_step(before: Album, nudged: FigureId?) {
-  is_same_run = nudged is not none and nudged == @last_nudged and @can_undo and not @can_redo
-  if not is_same_run {
-    @history.record(Version { album: before, edition: @edition })
-  }
-
-  @last_nudged = nudged
 }
 
 // Like `change`, but a refusal is shown in a toast. Returns whether the change was made.
@@ -210,11 +167,7 @@ fn at_stake() -> (Album, Text?) {
 // This is the only way to save over a damaged album, and Undo can't bring that one back.
 fn replace(other: Album) {
   if @store.is_unreadable { return replace_damaged(other) }
-  if @store.value != other {
-    record_step(copy @store.value, none)
-    @edition += 1
-  }
-
+  if @store.value != other { history.record_replace(@store.value) }
   overwrite(other)
   drafts.forget_all()
 }
@@ -228,7 +181,7 @@ fn replace_damaged(other: Album) {
     return toasts.show("That couldn't be saved, so the damaged album is still here.", kind: :error)
   }
 
-  @history.clear()
+  history.clear()
   drafts.forget_all()
   read_again()
 }
@@ -241,18 +194,15 @@ pub fn damaged_text() -> Text? {
 
 pub fn undo_change() {
   if is_overtaken() { return show_refusal(:overtaken) }
-  var earlier = Version { album: @store.value, edition: @edition }
-  if @can_undo and @history.undo(edit earlier) { go_to(earlier) }
+  if @can_undo and history.back_from(@album) is some(step) { take_step(step) }
 }
 
 pub fn redo_change() {
   if is_overtaken() { return show_refusal(:overtaken) }
-  var later = Version { album: @store.value, edition: @edition }
-  if @can_redo and @history.redo(edit later) { go_to(later) }
+  if @can_redo and history.forward_from(@album) is some(step) { take_step(step) }
 }
 
-fn go_to(version: Version) {
-  overwrite(version.album)
-  if version.edition == @edition { drafts.follow_boxes(version.album) } else { drafts.forget_all() }
-  @edition = version.edition
+fn take_step(step: history.Step) {
+  overwrite(step.album)
+  if step.crosses_replace { drafts.forget_all() } else { drafts.follow_boxes(step.album) }
 }

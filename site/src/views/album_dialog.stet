@@ -9,6 +9,7 @@ import ../rules/sample { sample_album }
 import ../rules/typed { Mistake }
 import ../state/archive
 import ../state/desk
+import ../state/history
 import ../state/problems
 import ./problem { Problem }
 
@@ -22,7 +23,7 @@ pub view AlbumDialog(on.close) {
     detail = if archive.is_unreadable {
       "It takes the place of the damaged album, which Undo can't bring back. Download that first."
     } else {
-      "It takes the place of every picture, name and rejection here, so download a backup first. Undo brings them back only until you close or reload the page, change the album in another tab, or make {archive.most_undo_steps} more changes."
+      "It takes the place of every picture, name and rejection here, so download a backup first. Undo brings them back only until you close or reload the page, change the album in another tab, or make {history.most_steps} more changes."
     }
 
     await @problem.attempt(() => {

@@ -4,7 +4,8 @@ import widgets/toasts
 import ../rules/records { FigureId, Level }
 import ../rules/rows { row_name }
 import ../rules/survey { Entry, Survey }
-import ../state/archive { Asking }
+import ../state/archive
+import ../state/asking { Asking }
 import ../state/desk
 
 pub view BoxSettings(survey: Survey, entry: Entry) {

@@ -8,7 +8,8 @@ import ../rules/disputes { doubts_about }
 import ../rules/records { FigureId, SuggestionId, Words }
 import ../rules/survey { Candidate, Entry, Survey }
 import ../rules/wording { life_at, name_of, offered_note, title_of, which_figure }
-import ../state/archive { Asking }
+import ../state/archive
+import ../state/asking { Asking }
 import ./problem { Problem }
 
 pub view CandidateCard(survey: Survey, entry: Entry, candidate: Candidate) {

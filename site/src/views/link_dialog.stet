@@ -6,7 +6,8 @@ import ../rules/records { FigureId }
 import ../rules/rows { Boxed }
 import ../rules/survey { Survey }
 import ../rules/wording { explain }
-import ../state/archive { Asking }
+import ../state/archive
+import ../state/asking { Asking }
 import ./face { Face }
 import ./problem { Problem }
 

@@ -2,7 +2,8 @@
 import icons { Icon }
 import ../rules/records { FigureId }
 import ../rules/rows { Boxed }
-import ../state/archive { Asking }
+import ../state/archive
+import ../state/asking { Asking }
 import ../state/desk
 import ./face { Face }
 import ./link_dialog { LinkDialog }

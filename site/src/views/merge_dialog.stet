@@ -6,7 +6,8 @@ import ../rules/merging { Merge }
 import ../rules/records { Person, PersonId }
 import ../rules/typed { KnownName, Mistake, most_offered, names_like, people_named }
 import ../rules/wording { explain, in_full, whose_name }
-import ../state/archive { Asking }
+import ../state/archive
+import ../state/asking { Asking }
 import ../state/problems
 import ./problem { Problem }
 

@@ -7,7 +7,8 @@ import ../rules/album { Refusal }
 import ../rules/records { Photo, PhotoId }
 import ../rules/scenes { Scene, Setting, most_in_a_row, most_rows }
 import ../rules/typed { Mistake, read_period, read_row_sizes, read_words }
-import ../state/archive { Asking }
+import ../state/archive
+import ../state/asking { Asking }
 import ../state/desk
 import ../state/problems
 import ./problem { Problem }

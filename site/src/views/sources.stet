@@ -1,7 +1,8 @@
 // Everyone and everything that has offered a name, and a button that erases what each one said.
 import icons { Icon }
 import ../rules/sources { Erasure, Source, sources }
-import ../state/archive { Asking }
+import ../state/archive
+import ../state/asking { Asking }
 
 pub view Sources() {
   live all = sources(archive.album)

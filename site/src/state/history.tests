@@ -1,5 +1,5 @@
 import test_tabs { open_tab }
-import ./steps { captioned, choose }
+import ../steps { captioned, choose }
 
 with test_tabs
 
