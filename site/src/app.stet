@@ -8,6 +8,7 @@ import ./rules/sources { is_erasure }
 import ./rules/warnings { needs_no_warning }
 import ./state/archive
 import ./state/asking { agrees }
+import ./state/changes
 import ./state/desk { Screen }
 import ./state/presses
 import ./views/album_dialog { DamageWarning, UnsavedWarning }
@@ -43,24 +44,23 @@ claim before archive.about_to_save(was, now) {
   }
 }
 
-// The only other ways to save are a Replace that the volunteer has agreed to, and Undo and Redo.
-claim before archive.replace(_) { dialog.confirm returned true }
+// Only these three write. The claims above are about `save`, and the other two write a whole album.
+claim never uses Storage.set except [archive.save, archive.overwrite, archive.overwrite_damaged]
 
-claim never uses Storage.set except [
-  archive.save,
-  archive.replace,
-  archive.undo_change,
-  archive.redo_change,
-]
+// A whole album is written only by Replace, Undo and Redo, and only Replace writes over a damaged
+// one.
+claim never uses archive.overwrite except [changes.replace, changes.undo, changes.redo]
+claim never uses archive.overwrite_damaged except [changes.replace]
 
-// Those three write a whole album, and only after finding that no other tab has saved work that
-// this one can't take in.
-claim before archive.overwrite(_) { archive.is_overtaken returned false }
-claim before archive.replace_damaged(_) { archive.is_overtaken returned false }
-claim never uses Storage.set except [archive.save, archive.overwrite, archive.replace_damaged]
+// Replace comes only after a yes, and Undo and Redo only from their buttons or the keyboard.
+claim before changes.replace(_) { dialog.confirm returned true }
+claim never uses changes.undo except [UndoButtons, keys.press]
+claim never uses changes.redo except [UndoButtons, keys.press]
 
-claim never uses archive.undo_change except [UndoButtons, keys.press]
-claim never uses archive.redo_change except [UndoButtons, keys.press]
+// Nothing is written until it has passed a check for another tab's work.
+claim before archive.save(_) { archive.album_to_change returned _ }
+claim before archive.overwrite(_) { archive.check_not_overtaken returned _ }
+claim before archive.overwrite_damaged(_) { archive.check_not_overtaken returned _ }
 
 view Page() {
   <div class="page" on.keydown={keys.press(event)} on.pointerup={presses.note(event)}>

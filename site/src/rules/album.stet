@@ -108,7 +108,7 @@ pub spec fn enters_nobody_twice(before: Album, after: Album) -> Bool {
   }
 }
 
-// Why a change wasn't made.
+// Why the album refused a change.
 pub type Refusal =
   | missing
   | outside_lifetime(person: PersonId, photo: PhotoId)
@@ -132,10 +132,6 @@ pub type Refusal =
   | two_years(name: Words, one: Year, other: Year)
   | dated_main_name(name: Words, since: Year)
   | out_of_ids
-  | saved_album_damaged
-  | changed_elsewhere
-  // This tab couldn't save, and another has saved since.
-  | overtaken
 
 pub fn Album.new() -> Album { Album {} }
 

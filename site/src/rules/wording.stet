@@ -111,11 +111,6 @@ pub fn explain(album: Album, refusal: Refusal) -> Text {
       "{cant_merge} {name} is a name from {since}, and a main name can't have a year."
     :out_of_ids =>
       "This album has run out of numbers for new records, so nothing can be added or unlinked."
-    :changed_elsewhere =>
-      "Another tab has changed the album, so this wasn't saved. Open it again, and check it first."
-    :overtaken => "That would overwrite what another tab has saved. Download a backup of this tab's album, and then reload the page."
-    :saved_album_damaged =>
-      "That would overwrite the damaged album. Download it, and then replace it under “Your album”."
   }
 }
 

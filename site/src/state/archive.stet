@@ -1,16 +1,10 @@
-// The album that's open, which is saved in the browser at every change.
+// The album that's open, as it's saved in the browser. changes.stet is the way to change it.
 import json
 import storage
-import widgets/dialog
-import widgets/toasts
 import ../rules/album { Album, Refusal }
 import ../rules/backups { read_album }
-import ../rules/records { FigureId }
 import ../rules/sample { sample_album }
 import ../rules/survey { survey_all }
-import ../rules/warnings { warning }
-import ../rules/wording { explain }
-import ./asking { Asking, agrees }
 import ./drafts
 import ./history
 
@@ -27,6 +21,15 @@ live store = storage.slot(
   on.outside_change: take_in_outside_change(),
 )
 
+pub live album = @store.value
+pub live surveys = survey_all(@album)
+pub live is_unreadable = @store.is_unreadable
+pub live is_unsaved = @store.has_failed
+
+// If the saved album is damaged while the page is open, the last sound one stays on show.
+pub live is_stand_in = @store.found is none
+pub live is_untouched_sample = @is_stand_in and not @is_unreadable
+
 fn take_in_outside_change() {
   // Undoing past another tab's change would erase that tab's work.
   history.clear()
@@ -38,171 +41,89 @@ fn read_again() {
   if not @is_unsaved { @last_read = Storage.get(:local, key) }
 }
 
-// While it has unsaved work, the slot doesn't take in another tab's. Its `change` won't save over
-// that, but its `set` would.
-fn is_overtaken() -> Bool {
+// What's saved, if it can't be read as an album.
+pub fn damaged_text() -> Text? {
   read_again()
-  Storage.get(:local, key) is some(saved) and saved != @last_read
+  Sight.now().damaged
 }
 
-pub live album = @store.value
-pub live surveys = survey_all(@album)
-pub live is_unreadable = @store.is_unreadable
-pub live is_unsaved = @store.has_failed
+// Why a change wasn't saved, though it may keep all of the album's rules.
+pub type SaveRefusal =
+  | damaged
+  // Another tab has changed what the volunteer was looking at.
+  | changed_elsewhere
+  // This tab couldn't save, and another has saved since.
+  | overtaken
 
-// If the saved album is damaged while the page is open, the last sound one stays on show.
-pub live is_stand_in = @store.found is none
-pub live is_untouched_sample = @is_stand_in and not @is_unreadable
-pub live can_undo = history.can_undo and not @is_unreadable
-pub live can_redo = history.can_redo and not @is_unreadable
+// These four checks keep this tab from saving over another's work.
+//
+//   This one              guards                 against work that was saved
+//   album_to_change       every change           while this tab was asleep
+//   save_agreed           a yes to a change      while its question was open
+//   check_replace         a yes to Replace       while its question was open, or the tab was asleep
+//   check_not_overtaken   Undo, Redo, Replace    after this tab had failed to save
 
-// Makes a change as one step that can be undone. If any of it is refused, none of it is made.
-pub fn change<R: Owned>(
-  make_change: pure fn(edit Album) -> R fails Refusal,
-  nudged: FigureId? = none,
-) -> R fails Refusal {
-  save(album_to_change(), nudged, album => {
-    was = copy album
-    outcome = make_change(edit album)
-    if warning(was, album) is not none { panic("this change needs `change_if_agreed`") }
-    outcome
-  })
-}
-
-// Use this in place of `change` if the change may call for a warning. It's tried on a copy first,
-// so one that would be refused isn't asked about. Returns false after a no.
-pub fn change_if_agreed(asking: Asking, make_change: pure fn(edit Album) fails Refusal) -> Bool
-    fails Refusal {
-  was = album_to_change()
-  var now = copy was
-  make_change(edit now)
-  if not await agrees(asking, was, now) { return false }
-  save(album_to_change(), none, album => {
-    // The yes was to these two albums, and another tab may have saved while she read the question.
-    if album != was { fail Refusal.changed_elsewhere }
-    album = copy now
-  })
-
-  true
-}
-
-fn album_to_change() -> Album fails Refusal {
+// A tab that was asleep may have missed a write, and the change was meant for what it showed.
+pub fn album_to_change() -> Album fails SaveRefusal {
   shown = copy @store.value
   read_again()
-  if @store.is_unreadable { fail Refusal.saved_album_damaged }
-
-  // A tab that was asleep may have missed a write, and the change was meant for what it showed.
-  if @store.value != shown { fail Refusal.changed_elsewhere }
+  if @is_unreadable { fail SaveRefusal.damaged }
+  if @store.value != shown { fail SaveRefusal.changed_elsewhere }
   shown
 }
 
-fn save<R: Owned>(
-  before: Album,
-  nudged: FigureId?,
-  make_change: pure fn(edit Album) -> R fails Refusal,
-) -> R fails Refusal {
-  outcome = @store.change(album => apply(edit album, make_change))
-  if @store.value != before { history.record(before, nudged) }
-  drafts.follow_boxes(@store.value)
-  outcome
+// The yes was to these two albums. They're compared inside the save, on the very album that it
+// replaces, which is what lets app.stet's claims be proved.
+pub fn save_agreed(was: Album, now: Album) fails Refusal | SaveRefusal {
+  save(album => {
+    if album != was { fail SaveRefusal.changed_elsewhere }
+    album = copy now
+  })
 }
 
-// Like `change`, but a refusal is shown in a toast. Returns whether the change was made.
-pub fn attempt(
-  make_change: pure fn(edit Album) fails Refusal,
-  nudged: FigureId? = none,
-) -> ignorable Bool {
-  change(make_change, nudged: nudged) catch refusal {
-    show_refusal(refusal)
-    return false
-  }
+// What Replace would lose. Unlike a change, it may also save over a damaged album.
+pub type Sight { album: Album, damaged: Text? }
 
-  true
+pub fn Sight.now() -> Sight {
+  Sight { album: @album, damaged: if @is_unreadable { Storage.get(:local, key) } else { none } }
 }
 
-// The same, for `change_if_agreed`.
-pub fn attempt_if_agreed(
-  asking: Asking,
-  make_change: pure fn(edit Album) fails Refusal,
-) -> ignorable Bool {
-  await change_if_agreed(asking, make_change) catch refusal {
-    show_refusal(refusal)
-    false
-  }
+pub fn check_replace(asked_about: Sight) fails SaveRefusal {
+  check_not_overtaken()
+  if Sight.now() != asked_about { fail SaveRefusal.changed_elsewhere }
 }
 
-fn apply<R: Owned>(edit album: Album, make_change: pure fn(edit Album) -> R fails Refusal) -> R
-    fails Refusal {
+// While it has unsaved work, the slot doesn't take in another tab's. Its `change` won't save over
+// that, so `save` needs no such check, but its `set` would.
+pub fn check_not_overtaken() fails SaveRefusal {
+  read_again()
+  if Storage.get(:local, key) is some(saved) and saved != @last_read { fail SaveRefusal.overtaken }
+}
+
+// Below are the three ways to write. The claims in app.stet say what has to come before each.
+
+pub fn save<R: Owned>(make_change: pure fn(edit Album) -> R fails Refusal | SaveRefusal) -> R
+    fails Refusal | SaveRefusal {
+  @store.change(album => apply(edit album, make_change))
+}
+
+// This is apart from `save`, since a closure can't use `proof_only`.
+fn apply<R: Owned, E>(edit album: Album, make_change: pure fn(edit Album) -> R fails E) -> R
+    fails E {
   spec was = album
   outcome = make_change(edit album)
   about_to_save(proof_only(was), album)
   outcome
 }
 
-// This does nothing. It marks the moment that the claim in app.stet is about.
+// This does nothing. It marks the moment that the claims in app.stet are about.
 fn about_to_save(_: ProofOnly<Album>, _: Album) {}
 
-pub fn show_refusal(refusal: Refusal) {
-  toasts.show(explain(@album, refusal), kind: :error, duration: 8s)
-}
+pub fn overwrite(other: Album) { @store.set(other) }
 
-// Puts another album in this one's place. Returns false after a no.
-pub fn replace_if_agreed(other: Album, question: Str, detail: Str) -> Bool fails Refusal {
-  asked_about = at_stake()
-  if not await dialog.confirm(question, detail: detail, accept: "Replace", is_destructive: true) {
-    return false
-  }
-
-  if is_overtaken() { fail Refusal.overtaken }
-  if at_stake() != asked_about { fail Refusal.changed_elsewhere }
-  replace(other)
+// The slot wouldn't save an album that's the same as the one on show. Returns whether it was saved.
+pub fn overwrite_damaged(other: Album) -> Bool {
+  if not Storage.set(:local, key, json.encode(other)) { return false }
+  read_again()
   true
-}
-
-// The album on show, and what's saved if that's damaged.
-fn at_stake() -> (Album, Text?) {
-  (@album, if @is_unreadable { Storage.get(:local, key) } else { none })
-}
-
-// This is the only way to save over a damaged album, and Undo can't bring that one back.
-fn replace(other: Album) {
-  if @store.is_unreadable { return replace_damaged(other) }
-  if @store.value != other { history.record_replace(@store.value) }
-  overwrite(other)
-  drafts.forget_all()
-}
-
-// The claim in app.stet has each caller check `is_overtaken` first.
-fn overwrite(other: Album) { @store.set(other) }
-
-// The slot wouldn't save an album that's the same as the one on show.
-fn replace_damaged(other: Album) {
-  if not Storage.set(:local, key, json.encode(other)) {
-    return toasts.show("That couldn't be saved, so the damaged album is still here.", kind: :error)
-  }
-
-  history.clear()
-  drafts.forget_all()
-  read_again()
-}
-
-// What's saved, if it can't be read as an album.
-pub fn damaged_text() -> Text? {
-  read_again()
-  if @store.is_unreadable { Storage.get(:local, key) } else { none }
-}
-
-pub fn undo_change() {
-  if is_overtaken() { return show_refusal(:overtaken) }
-  if @can_undo and history.back_from(@album) is some(step) { take_step(step) }
-}
-
-pub fn redo_change() {
-  if is_overtaken() { return show_refusal(:overtaken) }
-  if @can_redo and history.forward_from(@album) is some(step) { take_step(step) }
-}
-
-fn take_step(step: history.Step) {
-  overwrite(step.album)
-  if step.crosses_replace { drafts.forget_all() } else { drafts.follow_boxes(step.album) }
 }

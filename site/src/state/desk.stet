@@ -3,6 +3,8 @@ import ../rules/album { Album }
 import ../rules/frames { Frame }
 import ../rules/records { FigureId, PhotoId }
 import ./archive
+import ./changes
+import ./problems
 
 pub table Screen | label: Str {
   pictures       | "Pictures"
@@ -56,19 +58,15 @@ pub fn close_figure() { @chosen_figure = none }
 pub fn set_boxing(is_on: Bool) { @is_boxing = is_on }
 
 pub fn add_box(photo: PhotoId, frame: Frame) {
-  id = archive.change(album => album.add_figure(photo, frame)) catch refusal {
-    return archive.show_refusal(refusal)
-  }
-
-  open_figure(id)
+  problems.in_toast(() => open_figure(changes.make(album => album.add_figure(photo, frame))))
 }
 
 pub fn reshape_box(id: FigureId, frame: Frame) {
-  if archive.attempt(album => album.move_figure(id, frame)) { open_figure(id) }
+  if changes.attempt(album => album.move_figure(id, frame)) { open_figure(id) }
 }
 
 pub fn nudge_box(id: FigureId, frame: Frame) {
-  if archive.attempt(album => album.move_figure(id, frame), nudged: id) { open_figure(id) }
+  if changes.attempt(album => album.move_figure(id, frame), nudged: id) { open_figure(id) }
 }
 
 pub fn open_first_photo() {

@@ -8,6 +8,7 @@ import ../rules/backups { backup_text, damaged_backup_text, read_backup }
 import ../rules/sample { sample_album }
 import ../rules/typed { Mistake }
 import ../state/archive
+import ../state/changes
 import ../state/desk
 import ../state/history
 import ../state/problems
@@ -27,7 +28,7 @@ pub view AlbumDialog(on.close) {
     }
 
     await @problem.attempt(() => {
-      if not await archive.replace_if_agreed(album, question, detail) { return }
+      if not await changes.replace_if_agreed(album, question, detail) { return }
       desk.open_first_photo()
       await on.close()
     })

@@ -6,6 +6,7 @@ import ../rules/rows { row_name }
 import ../rules/survey { Entry, Survey }
 import ../state/archive
 import ../state/asking { Asking }
+import ../state/changes
 import ../state/desk
 
 pub view BoxSettings(survey: Survey, entry: Entry) {
@@ -29,14 +30,14 @@ pub view BoxSettings(survey: Survey, entry: Entry) {
   </footer>
 }
 
-fn set_level(id: FigureId, level: Level?) { archive.attempt(album => album.set_level(id, level)) }
+fn set_level(id: FigureId, level: Level?) { changes.attempt(album => album.set_level(id, level)) }
 
 pub action remove_box(id: FigureId) {
   skip if running
 
   lost = archive.album.suggestions.count((_, said) => said.figure == id)
   asking = Asking { question: "Remove this box?", yes: "Yes, remove" }
-  if not await archive.attempt_if_agreed(asking, album => album.remove_figure(id)) { return }
+  if not await changes.attempt_if_agreed(asking, album => album.remove_figure(id)) { return }
   desk.close_figure()
   if lost > 0 {
     toasts.show(

@@ -10,6 +10,7 @@ import ../rules/survey { Candidate, Entry, Survey }
 import ../rules/wording { life_at, name_of, offered_note, title_of, which_figure }
 import ../state/archive
 import ../state/asking { Asking }
+import ../state/changes
 import ./problem { Problem }
 
 pub view CandidateCard(survey: Survey, entry: Entry, candidate: Candidate) {
@@ -47,7 +48,7 @@ view ConfirmButton(name: Str, figure: FigureId, candidate: Candidate) {
     <span class="badge success">"Confirmed"</span>
     <button
       class="small ghost"
-      on.click={archive.attempt(album => reopen_name(edit album, candidate))}
+      on.click={changes.attempt(album => reopen_name(edit album, candidate))}
     >
       "Take back"
     </button>
@@ -65,7 +66,7 @@ view ConfirmButton(name: Str, figure: FigureId, candidate: Candidate) {
 
 fn confirm(name: Str, figure: FigureId, candidate: Candidate) {
   asking = Asking { question: "Confirm {name}?", yes: "Yes, confirm" }
-  await archive.attempt_if_agreed(asking, album => confirm_name(edit album, figure, candidate))
+  await changes.attempt_if_agreed(asking, album => confirm_name(edit album, figure, candidate))
 }
 
 view Voice(id: SuggestionId, figure: FigureId) {
@@ -86,7 +87,7 @@ view Voice(id: SuggestionId, figure: FigureId) {
       class="ghost icon small"
       aria-label="Erase {testimony.source}'s suggestion of {name_of(archive.album, said.person)}"
       data-tip="Erase, if it was entered by mistake"
-      on.click={archive.attempt(album => album.withdraw(id))}
+      on.click={changes.attempt(album => album.withdraw(id))}
     >
       <Icon name={icons.eraser}/>
     </button>
@@ -106,13 +107,13 @@ view RejectForm(name: Str, figure: FigureId, candidate: Candidate, on.close) {
 
   fn reject() {
     (offer, why) = (candidate, read_reason() else return)
-    archive.attempt(album => reject_name(edit album, offer, why))
+    changes.attempt(album => reject_name(edit album, offer, why))
   }
 
   fn reject_only_here() {
     (id, offer, why) = (figure, candidate, read_reason() else return)
     asking = Asking { question: "Unlink this figure, and reject {name}?", yes: "Yes, unlink" }
-    await archive.attempt_if_agreed(asking, album => unlink_and_reject(edit album, id, offer, why))
+    await changes.attempt_if_agreed(asking, album => unlink_and_reject(edit album, id, offer, why))
   }
 
   <form

@@ -2,6 +2,7 @@
 import widgets/dialog { Dialog }
 import widgets/shortcuts { Command }
 import ../state/archive
+import ../state/changes
 import ../state/desk
 import ./box_settings
 
@@ -38,8 +39,8 @@ pub fn press(event: KeyEvent) {
     :close => desk.close_figure()
     :boxing => desk.set_boxing(not desk.is_boxing)
     :remove => if desk.entry is some(entry) { box_settings.remove_box(entry.boxed.id) }
-    :undo => archive.undo_change()
-    :redo => archive.redo_change()
+    :undo => changes.undo()
+    :redo => changes.redo()
     :help => show_keys()
   }
 }

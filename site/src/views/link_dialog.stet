@@ -8,6 +8,7 @@ import ../rules/survey { Survey }
 import ../rules/wording { explain }
 import ../state/archive
 import ../state/asking { Asking }
+import ../state/changes
 import ./face { Face }
 import ./problem { Problem }
 
@@ -22,7 +23,7 @@ pub view LinkDialog(boxed: Boxed, on.close) {
   fn link() {
     (one, two) = (boxed.id, @other else return)
     asking = Asking { question: "Link these two figures?", yes: "Yes, link them" }
-    if await archive.attempt_if_agreed(asking, album => album.link(one, two)) { await on.close() }
+    if await changes.attempt_if_agreed(asking, album => album.link(one, two)) { await on.close() }
   }
 
   <Dialog class="linking" aria-label="Find in another picture" on.close={on.close()}>

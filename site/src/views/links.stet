@@ -4,6 +4,7 @@ import ../rules/records { FigureId }
 import ../rules/rows { Boxed }
 import ../state/archive
 import ../state/asking { Asking }
+import ../state/changes
 import ../state/desk
 import ./face { Face }
 import ./link_dialog { LinkDialog }
@@ -38,7 +39,7 @@ pub view Links(boxed: Boxed) {
 
 fn unlink(id: FigureId) {
   asking = Asking { question: "Unlink this figure?", yes: "Yes, unlink" }
-  await archive.attempt_if_agreed(asking, album => album.unlink(id))
+  await changes.attempt_if_agreed(asking, album => album.unlink(id))
 }
 
 view Appearance(boxed: Boxed) {

@@ -1,13 +1,13 @@
 // Makes one record of two that are the same person.
 import widgets/combobox { Combobox }
 import widgets/dialog { AlertDialog }
-import ../rules/album { Refusal }
 import ../rules/merging { Merge }
 import ../rules/records { Person, PersonId }
 import ../rules/typed { KnownName, Mistake, most_offered, names_like, people_named }
 import ../rules/wording { explain, in_full, whose_name }
 import ../state/archive
 import ../state/asking { Asking }
+import ../state/changes
 import ../state/problems
 import ./problem { Problem }
 
@@ -111,10 +111,10 @@ pub view MergeDialog(id: PersonId, on.close) {
   </AlertDialog>
 }
 
-fn merge_if_agreed(merge: Merge) -> Bool fails Refusal {
+fn merge_if_agreed(merge: Merge) -> Bool {
   outcome = "They'll be one person:\n{in_full(archive.album.merged_person(merge))}"
   asking = Asking { question: "Merge these two records?", yes: "Yes, merge", outcome }
-  await archive.change_if_agreed(asking, album => album.merge(merge))
+  await changes.make_if_agreed(asking, album => album.merge(merge))
 }
 
 view Record(id: PersonId) {

@@ -1,9 +1,9 @@
 // Adds a person, or corrects or removes one.
 import widgets/dialog { AlertDialog }
-import ../rules/album { Refusal }
 import ../rules/records { Person, PersonId }
 import ../rules/typed { read_lifetime, read_other_name, read_words }
-import ../state/archive
+import ../state/archive { SaveRefusal }
+import ../state/changes
 import ../state/problems
 import ./life_fields { LifeFields }
 import ./other_names { NameLine, OtherNameFields }
@@ -24,7 +24,7 @@ pub view PersonDialog(id: PersonId?, on.close) {
   // The fields don't follow the album, so they may be out of date.
   fn check_unchanged() {
     if id is some(known) and archive.album.people.get(known) != @as_opened {
-      fail Refusal.changed_elsewhere
+      fail SaveRefusal.changed_elsewhere
     }
   }
 
@@ -37,8 +37,8 @@ pub view PersonDialog(id: PersonId?, on.close) {
     }
 
     match copy id {
-      some(known) => archive.change(album => album.change_person(known, person))
-      none => _ = archive.change(album => album.add_person(person))
+      some(known) => changes.make(album => album.change_person(known, person))
+      none => _ = changes.make(album => album.add_person(person))
     }
 
     on.close()
@@ -46,7 +46,7 @@ pub view PersonDialog(id: PersonId?, on.close) {
 
   fn remove(known: PersonId) {
     check_unchanged()
-    archive.change(album => album.remove_person(known))
+    changes.make(album => album.remove_person(known))
     on.close()
   }
 

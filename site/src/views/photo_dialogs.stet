@@ -3,12 +3,12 @@ import icons { Icon }
 import widgets/dialog { AlertDialog }
 import widgets/toasts
 import ../drawing/print { Print }
-import ../rules/album { Refusal }
 import ../rules/records { Photo, PhotoId }
 import ../rules/scenes { Scene, Setting, most_in_a_row, most_rows }
 import ../rules/typed { Mistake, read_period, read_row_sizes, read_words }
-import ../state/archive
+import ../state/archive { SaveRefusal }
 import ../state/asking { Asking }
+import ../state/changes
 import ../state/desk
 import ../state/problems
 import ./problem { Problem }
@@ -56,7 +56,7 @@ pub view NewPhotoDialog(on.close) {
 
   fn add() {
     photo = @details.read(@scene else fail Mistake { message: rows_rule })
-    desk.open_photo(archive.change(album => album.add_photo(photo)))
+    desk.open_photo(changes.make(album => album.add_photo(photo)))
     on.close()
   }
 
@@ -102,13 +102,13 @@ pub view EditPhotoDialog(id: PhotoId, photo: Photo, on.close) {
 
   // The fields don't follow the album, so they may be out of date.
   fn check_unchanged() {
-    if photo != @as_opened { fail Refusal.changed_elsewhere }
+    if photo != @as_opened { fail SaveRefusal.changed_elsewhere }
   }
 
   fn save() {
     check_unchanged()
     (target, changed) = (id, @details.read(photo.scene))
-    archive.change(album => album.change_photo(target, changed))
+    changes.make(album => album.change_photo(target, changed))
     desk.open_photo(target)
     on.close()
   }
@@ -140,6 +140,6 @@ pub view EditPhotoDialog(id: PhotoId, photo: Photo, on.close) {
 
 fn remove_photo(id: PhotoId) {
   asking = Asking { question: "Remove this picture?", yes: "Yes, remove" }
-  if not await archive.change_if_agreed(asking, album => album.remove_photo(id)) { return }
+  if not await changes.make_if_agreed(asking, album => album.remove_photo(id)) { return }
   toasts.show("The picture went with its boxes and suggestions. Undo brings it all back.")
 }

@@ -3,6 +3,8 @@ import icons { Icon }
 import ../rules/sources { Erasure, Source, sources }
 import ../state/archive
 import ../state/asking { Asking }
+import ../state/changes
+import ../state/problems
 
 pub view Sources() {
   live all = sources(archive.album)
@@ -38,12 +40,12 @@ pub view Sources() {
 }
 
 pub fn erase_if_agreed(source: Source) {
-  erasure = Erasure.of(archive.album, source) catch refusal { return archive.show_refusal(refusal) }
+  erasure = problems.in_toast(() => Erasure.of(archive.album, source)) else return
   asking = Asking {
     question: "Erase the suggestions from {source.name}?",
     yes: "Yes, erase",
     outcome: erasure.in_words(archive.album),
   }
 
-  await archive.attempt_if_agreed(asking, album => album.erase_source(source.id))
+  await changes.attempt_if_agreed(asking, album => album.erase_source(source.id))
 }

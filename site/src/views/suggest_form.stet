@@ -7,6 +7,7 @@ import ../rules/typed {
 }
 import ../rules/wording { life_at, whose_name }
 import ../state/archive
+import ../state/changes
 import ../state/drafts { Draft }
 import ../state/problems
 import ./life_fields { LifeFields }
@@ -108,7 +109,7 @@ pub view SuggestForm(figure: FigureId, photo: PhotoId, on.close) {
 
 fn record(figure: FigureId, subject: Subject, testimony: Testimony) -> Bool {
   @last_source = testimony.source
-  archive.attempt(album => {
+  changes.attempt(album => {
     _ = match subject {
       :known(id, name) => album.suggest(figure, id, testimony, offered_as: name)
       :new(newcomer) => album.suggest(figure, album.add_person(newcomer), testimony)

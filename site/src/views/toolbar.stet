@@ -1,5 +1,6 @@
 import icons { Icon }
 import ../state/archive
+import ../state/changes
 import ../state/desk
 import ./album_dialog { AlbumDialog }
 import ./keys
@@ -27,8 +28,8 @@ pub view UndoButtons() {
     class="ghost icon"
     aria-label="Undo"
     data-tip="Undo"
-    disabled={not archive.can_undo}
-    on.click={archive.undo_change()}
+    disabled={not changes.can_undo}
+    on.click={changes.undo()}
   >
     <Icon name={icons.undo_2}/>
   </button>
@@ -36,8 +37,8 @@ pub view UndoButtons() {
     class="ghost icon"
     aria-label="Redo"
     data-tip="Redo"
-    disabled={not archive.can_redo}
-    on.click={archive.redo_change()}
+    disabled={not changes.can_redo}
+    on.click={changes.redo()}
   >
     <Icon name={icons.redo_2}/>
   </button>
