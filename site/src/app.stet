@@ -63,7 +63,7 @@ claim before archive.overwrite(_) { archive.check_not_overtaken returned _ }
 claim before archive.overwrite_damaged(_) { archive.check_not_overtaken returned _ }
 
 view Page() {
-  <div class="page" on.keydown={keys.press(event)} on.pointerup={presses.note(event)}>
+  <div class="page" on.keydown={keys.press(event)} on.pointerup={presses.note_if_elsewhere(event)}>
     <header id="top" class="masthead">
       <h1>"Names for Old Photographs"</h1>
       <tabs.Tabs

@@ -19,7 +19,7 @@ pub view Board(photo: Photo, survey: Survey, on.pinch: Motion) {
       <FigureBox survey={survey} entry={entry}/>
     }
     if desk.is_boxing {
-      <Sketch scene={photo.scene} survey={survey} on.pinch={on.pinch(value)}/>
+      <Sketch key={survey.photo} scene={photo.scene} survey={survey} on.pinch={on.pinch(value)}/>
     }
   </div>
 }

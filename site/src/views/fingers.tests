@@ -87,6 +87,19 @@ test "a touch that the browser cancels leaves no box or outline, and the next on
   expect tab.count(css(".box")) == 1
 }
 
+test "a touch just where a drag ended isn't taken for the rest of a double tap" {
+  set_time_limit(120s)
+  tab = open_on_phone()
+  tab.tap("Open The infants' class")
+  start_dragging(tab)
+  tab.finger_up()
+  width = tab.bounding_box(css(".box")).width
+  put_down(tab, 1, (80.0, 230.0))
+  slide(tab, 1, (110.0, 230.0))
+  tab.finger_up()
+  expect (tab.bounding_box(css(".box")).width - width - 30.0).abs() < 1.0
+}
+
 type Landing = box | corner | bare | zoom_button | off_picture
 
 // The chosen box has to be Sidney's, and the picture not zoomed, for these to be where they say.

@@ -58,6 +58,14 @@ test "a box is moved by its middle and resized by its corner, each as one step" 
   expect chosen_box(tab) == [400, 200, 100, 120] and tab.count(css(".box")) == 1
 }
 
+test "a press just where a drag ended isn't taken for the rest of a double click" {
+  tab = open_infants()
+  drag(tab, (100.0, 100.0), (200.0, 220.0))
+  drag(tab, (200.0, 220.0), (260.0, 300.0))
+  drag(tab, (260.0, 300.0), (300.0, 340.0))
+  expect chosen_box(tab) == [100, 100, 200, 240]
+}
+
 test "a drag that's too thin, or is given up with Escape, draws nothing" {
   tab = open_infants()
   drag(tab, (100.0, 100.0), (400.0, 105.0))
