@@ -1,14 +1,14 @@
 // Makes one record of two that are the same person.
-import widgets/combobox { Combobox }
 import widgets/dialog { AlertDialog }
 import ../rules/merging { Merge }
 import ../rules/records { Person, PersonId }
-import ../rules/typed { KnownName, Mistake, most_offered, names_like, people_named }
-import ../rules/wording { explain, in_full, whose_name }
+import ../rules/typed { Mistake, people_named }
+import ../rules/wording { explain, in_full }
 import ../state/archive
 import ../state/asking { Asking }
 import ../state/changes
 import ../state/problems
+import ./name_field { NameField }
 import ./problem { Problem }
 
 // What two records may disagree about.
@@ -38,7 +38,6 @@ pub view MergeDialog(id: PersonId, on.close) {
   var chosen = Map<Point, PersonId>()
 
   live problem = problems.in_form()
-  live names = names_like(archive.album, @typed).filter(it => it.person != id)
   live namesakes = people_named(archive.album, @typed).filter(it => it != id)
   live other = match @namesakes {
     [only] => some(only)
@@ -80,16 +79,13 @@ pub view MergeDialog(id: PersonId, on.close) {
       <Record id={id}/>
       <label>
         "Is the same person as"
-        <Combobox
+        <NameField
           autofocus
           text={@typed}
-          options={@names[..min(@names.size, most_offered)]}
-          no_options=""
+          without={id}
           on.input={type_name(value, none)}
           on.pick={type_name(value.name, value.person)}
-        >
-          view row(known) { <NameOption known={known}/> }
-        </Combobox>
+        />
       </label>
       if @other is some(second) {
         <Record id={second}/>
@@ -121,13 +117,6 @@ view Record(id: PersonId) {
   <p class="record">
     {archive.album.people.get(id).map(it => in_full(it)) else explain(archive.album, :missing)}
   </p>
-}
-
-view NameOption(known: KnownName) {
-  person = archive.album.people.get(known.person) else return
-  whose = whose_name(archive.album, known.person, known.name)
-
-  <span>{known.name} " " <small class="muted">{whose}{person.life.label()}</small></span>
 }
 
 view Choice(point: Point, sides: [(PersonId, Text)], chosen: PersonId?, on.pick: PersonId) {

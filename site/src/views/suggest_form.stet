@@ -2,8 +2,7 @@
 import widgets/combobox { Combobox }
 import ../rules/records { FigureId, Person, PersonId, PhotoId, Sureness, Testimony, Words }
 import ../rules/typed {
-  KnownName, Mistake, most_offered, names_like, people_named, read_lifetime, read_source,
-  read_words, sources_like, tidy,
+  Mistake, most_offered, people_named, read_lifetime, read_source, read_words, sources_like, tidy,
 }
 import ../rules/wording { life_at, whose_name }
 import ../state/archive
@@ -11,6 +10,7 @@ import ../state/changes
 import ../state/drafts { Draft }
 import ../state/problems
 import ./life_fields { LifeFields }
+import ./name_field { NameField }
 import ./problem { Problem }
 
 // One villager often goes through a whole picture, so the next form starts with the same source.
@@ -23,7 +23,6 @@ pub view SuggestForm(figure: FigureId, photo: PhotoId, on.close) {
   live draft = drafts.of(figure) else Draft { source: @last_source }
   live namesakes = people_named(archive.album, @draft.name)
   live matches = if @draft.picked is some(id) and @namesakes.has(id) { [id] } else { @namesakes }
-  live names = names_like(archive.album, @draft.name)
   live sources = sources_like(archive.album, @draft.source)
 
   fn keep(changed: Draft) { drafts.keep(archive.album, figure, changed) }
@@ -58,16 +57,13 @@ pub view SuggestForm(figure: FigureId, photo: PhotoId, on.close) {
   >
     <label>
       "Name"
-      <Combobox
+      <NameField
         id="suggested-name"
         text={@draft.name}
-        options={@names[..min(@names.size, most_offered)]}
-        no_options=""
+        photo={photo}
         on.input={keep(Draft { ..@draft, name: value, picked: none })}
         on.pick={keep(Draft { ..@draft, name: value.name, picked: value.person })}
-      >
-        view row(known) { <NameOption known={known} photo={photo}/> }
-      </Combobox>
+      />
     </label>
     if @matches is [id] {
       <p class="hint">
@@ -115,17 +111,6 @@ fn record(figure: FigureId, subject: Subject, testimony: Testimony) -> Bool {
       :new(newcomer) => album.suggest(figure, album.add_person(newcomer), testimony)
     }
   })
-}
-
-view NameOption(known: KnownName, photo: PhotoId) {
-  if not archive.album.people.has(known.person) { return }
-
-  whose = whose_name(archive.album, known.person, known.name)
-
-  <span>
-    {known.name} " "
-    <small class="muted">{whose}{life_at(archive.album, known.person, photo)}</small>
-  </span>
 }
 
 view SurenessField(sureness: Sureness, on.pick: Sureness) {

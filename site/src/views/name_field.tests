@@ -1,8 +1,8 @@
 // The names that are offered as one is typed, for a suggestion and for a merge.
 import test_tabs { BrowserTab, css, open_tab }
-import ./rules/album { Album }
-import ./rules/fixtures { add_figure, add_person, add_photo }
-import ./steps { choose, give_name, open_with }
+import ../rules/album { Album }
+import ../rules/fixtures { add_figure, add_person, add_photo }
+import ../steps { choose, give_name, open_with }
 
 with test_tabs
 
