@@ -5,7 +5,7 @@ import ./decisions { Rejection, is_overruled, rejections_for }
 import ./questions { Question, questions }
 import ./records { FigureId, Photo, PhotoId, Suggestion }
 import ./survey { Survey }
-import ./wording { name_of, offered_note, overruled_note }
+import ./wording { overruled_note, rejection_line }
 
 pub data Sheet {
   key id: PhotoId,
@@ -97,18 +97,16 @@ fn rejected_lines(album: Album, survey: Survey) -> List<Text> {
 fn lines_about(album: Album, figure: FigureId, number: Int) -> List<Text> {
   claim tells_all_about(album, figure, result)
 
-  rejections_for(album, figure).map(rejection => rejected_line(album, number, rejection))
+  rejections_for(album, figure).map(rejection => line_on_sheet(album, number, rejection))
 }
 
-fn rejected_line(album: Album, number: Int, rejection: Rejection) -> Text {
+fn line_on_sheet(album: Album, number: Int, rejection: Rejection) -> Text {
   claim if rejection.said.verdict is :rejected(reason)
       and reason == rejection.reason
       and rejection.is_overruled == is_overruled(album, rejection.said) {
     tells_of(album, result, rejection.said)
   }
 
-  (name, source) = (name_of(album, rejection.said.person), rejection.said.testimony.source)
-  offered = offered_note(album, rejection.said)
-  line = "No. {number} as {name}{offered}, from {source}. Reason: {rejection.reason}"
+  line = rejection_line(album, "No. {number}", rejection.said, rejection.reason)
   if rejection.is_overruled { "{line} — {overruled_note}" } else { line }
 }

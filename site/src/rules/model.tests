@@ -1,13 +1,14 @@
 // Compares the album with a slow model that knows only README.md's rules. The proofs show that the
 // album never breaks one, and this shows that it refuses nothing else, and changes nothing else.
 import ./album { Album }
+import ./consequences { warning }
 import ./decisions { confirm_name, reject_name, rejections_for, reopen_name, unlink_and_reject }
 import ./fixtures { add_figure, add_person, add_photo, name_of, suggest }
 import ./merging { Merge }
 import ./records { FigureId, Person, PersonId, Photo, PhotoId, SuggestionId, Verdict, Words }
 import ./sources { Erasure, Source, sources }
 import ./survey { Candidate, Entry, Survey }
-import ./warnings { newly_overruled, stranded, warning }
+import ./warnings { newly_overruled, stranded }
 import ./years { Lifetime, Period, Year }
 
 // There are three people, and three pictures with two figures each, so that steps often collide.

@@ -3,7 +3,6 @@ import text_search
 import ./album { Album }
 import ./names { is_same_name }
 import ./records { FigureId, Suggestion, SuggestionId, Words }
-import ./warnings { lost_names }
 
 // `id` is its suggestions' `source_key`, and `name` is the first spelling that was recorded.
 // `count` includes those that are rejected.
@@ -56,12 +55,6 @@ pub fn listed_spelling(album: Album, source: Words) -> Words {
   }
 
   source
-}
-
-// Such as "5 suggestions, 1 rejected".
-pub fn Source.tally(self) -> Text {
-  all = @count.with_noun("suggestion", "suggestions")
-  if @rejected == 0 { all } else { "{all}, {@rejected} rejected" }
 }
 
 pub spec fn is_erasable(said: Suggestion, source_key: Str) -> Bool {
@@ -153,15 +146,4 @@ pub proof fn only_its_own_names_go(before: Album, after: Album, source_key: Str)
   prove every _, said in after.suggestions {
     not said.is_confirmed() or said.source_key() != source_key
   }
-}
-
-pub fn Erasure.in_words(self, album: Album) -> Text {
-  var words = "{@erased.with_noun("suggestion", "suggestions")} would be erased."
-  if @kept > 0 {
-    words.add(
-      " {@kept.with_noun("rejected suggestion", "rejected suggestions")} would stay on record."
-    )
-  }
-
-  if @unnamed.is_empty() { words } else { "{words}\n\n{lost_names(album, @unnamed)}" }
 }

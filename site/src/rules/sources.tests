@@ -1,6 +1,8 @@
 import ./album { Refusal }
+import ./consequences { erasure_in_words }
 import ./fixtures { add_figure, add_person, add_photo, suggest }
 import ./typed { sources_like }
+import ./wording { tally }
 
 // The form keeps to one spelling of a source, but an older album may have several.
 fn album_from(names: [Str]) -> Album {
@@ -36,9 +38,9 @@ test "a source's rejections stay, and aren't counted as erased" {
   var album = album_from(["Joan", "Joan", "Joan"])
   for id in album.suggestions.keys()[..2] { album.reject(id, "Too tall") }
   joan = sources(album)[0]
-  expect Erasure.of(album, joan).in_words(album)
+  expect erasure_in_words(album, Erasure.of(album, joan))
     == "1 suggestion would be erased. 2 rejected suggestions would stay on record."
   album.erase_source(joan.id)
-  expect sources(album).map(it => it.tally()) == ["2 suggestions, 2 rejected"]
+  expect sources(album).map(it => tally(it)) == ["2 suggestions, 2 rejected"]
   expect album.erase_source(joan.id) fails Refusal.nothing_to_erase
 }

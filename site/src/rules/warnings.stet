@@ -1,9 +1,8 @@
 // What a change would do that the volunteer has to be asked about first. It's found by comparing
-// the album before and after, so it doesn't matter which button made the change.
+// the album before and after, so it doesn't matter which button made the change. consequences.stet
+// puts it into words.
 import ./album { Album }
 import ./records { Chain, FigureId, PersonId, PhotoId, Suggestion, SuggestionId }
-import ./survey { survey_all }
-import ./wording { name_of, offered_note, which_figure }
 
 // Whether a figure stays in its chain, and loses its confirmed name as another leaves. The one that
 // leaves is in another picture, since no chain passes through a picture twice.
@@ -139,39 +138,3 @@ fn confirmed_names(album: Album) -> Set<(Chain, PersonId)> {
 
   named
 }
-
-// What the question has to say, or none if there's nothing to ask.
-pub fn warning(before: Album, after: Album) -> Text? {
-  claim (result is none) == needs_no_warning(before, after)
-
-  (lost, overruled) = (stranded(before, after), newly_overruled(before, after))
-  var parts = List<Text>()
-  if not lost.is_empty() { parts.push(lost_names(before, lost)) }
-  if not overruled.is_empty() {
-    parts.push(bulleted("This would confirm a name that was rejected:", reasons(after, overruled)))
-  }
-
-  if parts.is_empty() { none } else { parts.join("\n\n") }
-}
-
-// They're in the order of the shelf, and then of each caption.
-pub fn lost_names(album: Album, lost: [FigureId]) -> Text {
-  surveys = survey_all(album)
-  entries = surveys.flat_map(survey => survey.entries()).filter(it => lost.has(it.boxed.id))
-  bulleted("A confirmed name would be taken from:", entries.map(entry => {
-    person = entry.confirmed else panic("only a confirmed name can be lost")
-    "{which_figure(album, surveys, entry.boxed.id)} as {name_of(album, person)}"
-  }))
-}
-
-fn reasons(album: Album, rejected: [SuggestionId]) -> List<Text> {
-  surveys = survey_all(album)
-  rejected.map(id => {
-    said = album.suggestions[id]
-    :rejected(reason) = said.verdict else panic("only a rejection can be overruled")
-    (figure, name) = (which_figure(album, surveys, said.figure), name_of(album, said.person))
-    "{figure} as {name}{offered_note(album, said)}, from {said.testimony.source}. Reason: {reason}"
-  })
-}
-
-fn bulleted(lead: Str, items: [Text]) -> Text { "{lead}\n• {items.join("\n• ")}" }

@@ -3,7 +3,7 @@ import ./album { Album, Refusal }
 import ./names { is_same_name }
 import ./records { FigureId, NameFault, Person, PersonId, PhotoId, Suggestion, SuggestionId }
 import ./rows { ordinal, row_name }
-import ./sources { listed_spelling }
+import ./sources { Source, listed_spelling }
 import ./survey { Survey }
 
 pub const overruled_note = "Confirmed in spite of this."
@@ -33,6 +33,12 @@ pub fn has_namesake(album: Album, id: PersonId, name: Str) -> Bool {
 pub fn offered_note(album: Album, said: Suggestion) -> Text {
   name = said.offered_as else return ""
   if is_same_name(name, album.people[said.person].name) { "" } else { ", offered as {name}" }
+}
+
+// Such as "No. 3 as Tom Hale, from Joan Pryce. Reason: Too short", where `figure` is "No. 3".
+pub fn rejection_line(album: Album, figure: Str, said: Suggestion, reason: Str) -> Text {
+  (name, offered) = (name_of(album, said.person), offered_note(album, said))
+  "{figure} as {name}{offered}, from {said.testimony.source}. Reason: {reason}"
 }
 
 // Such as "Ada Finch, ", to go before her dates. It's empty if the name is the main one.
@@ -72,6 +78,12 @@ pub fn who_says(album: Album, suggestions: [SuggestionId]) -> Text {
   }
 
   listed(voices, "and")
+}
+
+// Such as "5 suggestions, 1 rejected".
+pub fn tally(source: Source) -> Text {
+  all = source.count.with_noun("suggestion", "suggestions")
+  if source.rejected == 0 { all } else { "{all}, {source.rejected} rejected" }
 }
 
 pub fn explain(album: Album, refusal: Refusal) -> Text {

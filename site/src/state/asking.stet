@@ -1,7 +1,8 @@
 // The question that comes before a change, if it calls for one.
 import widgets/dialog
 import ../rules/album { Album }
-import ../rules/warnings { needs_no_warning, warning }
+import ../rules/consequences { warning }
+import ../rules/warnings { needs_no_warning }
 
 // A question's heading, and the label of the button that says yes to it. It's asked only if
 // there's a warning, unless it has an outcome to show.

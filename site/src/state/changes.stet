@@ -3,8 +3,8 @@
 import widgets/dialog
 import widgets/toasts
 import ../rules/album { Album, Refusal }
+import ../rules/consequences { warning }
 import ../rules/records { FigureId }
-import ../rules/warnings { warning }
 import ./archive { SaveRefusal, Sight }
 import ./asking { Asking, agrees }
 import ./drafts

@@ -1,6 +1,8 @@
 // Everyone and everything that has offered a name, and a button that erases what each one said.
 import icons { Icon }
+import ../rules/consequences { erasure_in_words }
 import ../rules/sources { Erasure, Source, sources }
+import ../rules/wording { tally }
 import ../state/archive
 import ../state/asking { Asking }
 import ../state/changes
@@ -24,7 +26,7 @@ pub view Sources() {
       <ul class="list">
         for source in @all {
           <li>
-            <div><b>{source.name}</b> " " <small>{source.tally()}</small></div>
+            <div><b>{source.name}</b> " " <small>{tally(source)}</small></div>
             <button
               class="ghost small"
               aria-label="Erase suggestions from {source.name}"
@@ -39,12 +41,12 @@ pub view Sources() {
   </section>
 }
 
-pub fn erase_if_agreed(source: Source) {
+fn erase_if_agreed(source: Source) {
   erasure = problems.in_toast(() => Erasure.of(archive.album, source)) else return
   asking = Asking {
     question: "Erase the suggestions from {source.name}?",
     yes: "Yes, erase",
-    outcome: erasure.in_words(archive.album),
+    outcome: erasure_in_words(archive.album, erasure),
   }
 
   await changes.attempt_if_agreed(asking, album => album.erase_source(source.id))
