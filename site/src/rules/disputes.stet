@@ -58,12 +58,10 @@ fn only_one_of(choices: [Text]) -> Text {
 
 // Why someone wasn't alive for the picture.
 fn fatal_year(album: Album, survey: Survey, person: PersonId) -> Text {
-  life = album.people[person].life
-  if life.born is some(born) and born > album.photos[survey.photo].taken.last {
-    return "wasn't born until {born}"
+  match album.people[person].life.absence_from(album.photos[survey.photo].taken) {
+    :born_after(year) => "wasn't born until {year}"
+    :died_before(year) => "had died in {year}"
   }
-
-  "had died in {life.died else panic("no year rules this out")}"
 }
 
 fn never_met(album: Album, earlier: PersonId, later: PersonId) -> (Text, Text) {

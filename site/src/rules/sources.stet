@@ -4,8 +4,8 @@ import ./album { Album }
 import ./names { is_same_name }
 import ./records { FigureId, Suggestion, SuggestionId, Words }
 
-// `id` is its suggestions' `source_key`, and `name` is the first spelling that was recorded.
-// `count` includes those that are rejected.
+// `id` is its suggestions' `source_key`, and `name` is its `listed_spelling`. `count` includes
+// those that are rejected.
 pub data Source { key id: Text, name: Words, count: Int = 0, rejected: Int = 0 }
 
 spec fn count_from(album: Album, source_key: Str) -> Int {
@@ -35,7 +35,10 @@ pub fn sources(album: Album) -> List<Source> {
     }
 
     id = said.source_key()
-    edit source = found.get_or_insert(id, Source { id, name: said.testimony.source })
+    edit source = found.get_or_insert_by(id, () => {
+      Source { id, name: listed_spelling(album, said.testimony.source, from: at) }
+    })
+
     source.count += 1
     if said.is_rejected() { source.rejected += 1 }
   }
@@ -43,14 +46,16 @@ pub fn sources(album: Album) -> List<Source> {
   found.values().sorted_by(source => text_search.fold(source.id))
 }
 
-// How People shows a source that's spelled in this way. One that isn't listed stays as it is.
-pub fn listed_spelling(album: Album, source: Words) -> Words {
+// How a source is shown, in People and in the questions: by the first of its spellings that was
+// recorded. One that has no suggestion stays as it is. A caller who knows the position of its first
+// suggestion passes that as `from`, which saves a search.
+pub fn listed_spelling(album: Album, source: Words, from: Int = 0) -> Words {
   // Thousands of suggestions share a few spellings, and comparing names is slow.
   var tried = Set<Str>()
-  for _, said in album.suggestions {
-    recorded = said.testimony.source
+  for at in from..album.suggestions.size {
+    recorded = album.suggestions.value_at(at).testimony.source
     if tried.has(recorded) { continue }
-    if is_same_name(recorded, source) { return recorded }
+    if recorded == source or is_same_name(recorded, source) { return recorded }
     tried.add(recorded)
   }
 
@@ -105,7 +110,7 @@ pub fn Erasure.of(album: Album, source: Source) -> Erasure {
   var after = copy album
   after.erase_source(source.id)
   proof only_its_own_names_go(album, after, source.id)
-  unnamed = renamed(album, after)
+  unnamed = losing_names(album, after)
   Erasure {
     erased: album.suggestions.size - after.suggestions.size,
     kept: after.suggestions.count((_, said) => said.source_key() == source.id),
@@ -113,17 +118,19 @@ pub fn Erasure.of(album: Album, source: Source) -> Erasure {
   }
 }
 
-// The figures whose confirmed names differ, in two albums that have the same links.
-fn renamed(before: Album, after: Album) -> List<FigureId> {
+// The figures that have a confirmed name in one album and none in the next, which has the same
+// links.
+fn losing_names(before: Album, after: Album) -> List<FigureId> {
   claim every id: FigureId {
     result.has(id)
       == (before.figures.get(id)?.chain is some(chain)
-        and after.confirmed_for(chain) != before.confirmed_for(chain))
+        and before.confirmed_for(chain) is not none
+        and after.confirmed_for(chain) is none)
   }
 
   before.figures.keys().filter(id => {
     chain = before.figures[id].chain
-    after.confirmed_for(chain) != before.confirmed_for(chain)
+    before.confirmed_for(chain) is not none and after.confirmed_for(chain) is none
   })
 }
 

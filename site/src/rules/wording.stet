@@ -151,10 +151,9 @@ fn explain_dates(album: Album, person: PersonId, photo: PhotoId) -> Text {
     return "{name} fits {title} only if it's from {alive.label()}. Narrow its date to confirm this."
   }
 
-  if life.born is some(born) and born > taken.last {
-    "{name} was born in {born}, after {title} was taken ({taken.label()})."
-  } else {
-    "{name} died in {life.died else panic("no year rules this out")}, before {title} was taken ({taken.label()})."
+  match life.absence_from(taken) {
+    :born_after(year) => "{name} was born in {year}, after {title} was taken ({taken.label()})."
+    :died_before(year) => "{name} died in {year}, before {title} was taken ({taken.label()})."
   }
 }
 

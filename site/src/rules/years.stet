@@ -35,6 +35,20 @@ pub fn Lifetime.covers(self, period: Period) -> Bool {
   is_in_order(@born, period.first) and is_in_order(period.last, @died)
 }
 
+pub type Absence = born_after(Year) | died_before(Year)
+
+// Why this person was alive in no year of a period.
+pub fn Lifetime.absence_from(self, period: Period) -> Absence {
+  require @within(period) is none
+  claim match result {
+    :born_after(year) => @born == year and year > period.last
+    :died_before(year) => @died == year and year < period.first
+  }
+
+  if @born is some(born) and born > period.last { return :born_after(born) }
+  :died_before(@died else panic("no year rules this out"))
+}
+
 const greatest_likely_age = 110
 
 // How old this person would be in a picture's earliest year, if that's hard to believe and no death

@@ -14,6 +14,11 @@ test "a lifetime narrows a period, or misses it" {
   expect Lifetime { died: 1913 }.within(war_years) is none
 }
 
+test "someone who misses a period was born after it, or died before it" {
+  expect Lifetime { born: 1919, died: 1980 }.absence_from(war_years) == :born_after(1919)
+  expect Lifetime { born: 1850, died: 1913 }.absence_from(war_years) == :died_before(1913)
+}
+
 test "two people could meet in the year that one died and the other was born" {
   expect not Lifetime { died: 1916 }.ends_before(Lifetime { born: 1916 })
   expect Lifetime { died: 1916 }.ends_before(Lifetime { born: 1917 })

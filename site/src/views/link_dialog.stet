@@ -1,7 +1,7 @@
 // Sets a figure beside the faces from the other pictures, to pick the one that's the same person.
 import icons { Icon }
 import widgets/dialog { Dialog }
-import ../rules/captions { name_in_caption }
+import ../rules/captions { dated_title, name_in_caption }
 import ../rules/records { FigureId }
 import ../rules/rows { Boxed }
 import ../rules/survey { Survey }
@@ -68,7 +68,7 @@ view Faces(survey: Survey, boxed: Boxed, picked: FigureId?, on.pick: FigureId) {
   photo = archive.album.photos.get(survey.photo) else return
 
   <section>
-    <h3 class="eyebrow">"{photo.title}, {photo.taken.label()}"</h3>
+    <h3 class="eyebrow">{dated_title(photo)}</h3>
     <div class="faces">
       for index, entry in survey.entries() key entry.boxed.id {
         <button
