@@ -62,6 +62,8 @@ pub type SaveRefusal =
 //   save_agreed           a yes to a change      while its question was open
 //   check_replace         a yes to Replace       while its question was open, or the tab was asleep
 //   check_not_overtaken   Undo, Redo, Replace    after this tab had failed to save
+//
+// The dialogs for a person and a picture add their own, since their fields don't follow the album.
 
 // A tab that was asleep may have missed a write, and the change was meant for what it showed.
 pub fn album_to_change() -> Album fails SaveRefusal {
